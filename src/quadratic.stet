@@ -1,0 +1,87 @@
+// The lowest value of a quadratic over an interval, worked out exactly. This is what finds an
+// unsafe middle between two safe ends.
+import ./fraction { Fraction }
+
+// The function a·x² + b·x + c.
+pub data Quadratic { a: i128, b: i128, c: i128 }
+
+// The value at x, multiplied by the square of x's bottom to make it whole.
+pub spec fn Quadratic.scaled_at(self, x: Fraction) -> Int {
+  @a * x.top * x.top + @b * x.top * x.bottom + @c * x.bottom * x.bottom
+}
+
+pub fn Quadratic.negated(self) -> Quadratic { Quadratic { a: -@a, b: -@b, c: -@c } }
+
+fn Quadratic.at(self, x: Int) -> i128 { (@a * x + @b) * x + @c }
+
+// Whether the curve falls at `from` and rises at `to`, and so is lowest in between.
+fn Quadratic.dips_between(self, from: Int, to: Int) -> Bool {
+  @a > 0 and 2 * @a * from < -@b < 2 * @a * to
+}
+
+// Returns the lowest value from `from` to `to`, rounded down.
+pub fn Quadratic.lowest(self, from: Int, to: Int) -> i128 {
+  claim every x: Fraction {
+    if x.is_between(from, to) { result * x.bottom * x.bottom <= @scaled_at(x) }
+  }
+
+  if @dips_between(from, to) {
+    bottom = (4 * @a * @c - @b * @b).floor_div(4 * @a)
+    prove every x: Fraction { bottom * x.bottom * x.bottom <= @scaled_at(x) } by {
+      above_turning_point(self, bottom, x)
+    }
+
+    return bottom
+  }
+
+  least = min(@at(from), @at(to))
+  prove every x: Fraction {
+    if x.is_between(from, to) { least * x.bottom * x.bottom <= @scaled_at(x) }
+  } by {
+    above_lower_end(self, from, to, least, x)
+  }
+
+  least
+}
+
+// By completing the square.
+proof fn above_turning_point(f: Quadratic, least: Int, x: Fraction) {
+  require f.a > 0, 4 * f.a * least <= 4 * f.a * f.c - f.b * f.b
+  claim least * x.bottom * x.bottom <= f.scaled_at(x)
+
+  spec slope = 2 * f.a * x.top + f.b * x.bottom
+  spec room = 4 * f.a * f.c - f.b * f.b - 4 * f.a * least
+  prove slope * slope >= 0
+  mul_nonnegative(room, x.bottom * x.bottom)
+  prove 4 * f.a * (f.scaled_at(x) - least * x.bottom * x.bottom)
+    == slope * slope + room * (x.bottom * x.bottom)
+}
+
+// Without a dip, either the chord from `from` to x rises, or the chord from x to `to` falls.
+proof fn above_lower_end(f: Quadratic, from: Int, to: Int, least: Int, x: Fraction) {
+  require x.is_between(from, to)
+  require not (f.a > 0 and 2 * f.a * from < -f.b < 2 * f.a * to)
+  require least <= (f.a * from + f.b) * from + f.c, least <= (f.a * to + f.b) * to + f.c
+  claim least * x.bottom * x.bottom <= f.scaled_at(x)
+
+  spec first = f.a * (x.top + from * x.bottom) + f.b * x.bottom
+  spec second = f.a * (x.top + to * x.bottom) + f.b * x.bottom
+  if f.a <= 0 {
+    mul_nonnegative(-f.a, to * x.bottom - from * x.bottom)
+  } else if 2 * f.a * from + f.b >= 0 {
+    mul_nonnegative(f.a, x.top - from * x.bottom)
+    mul_nonnegative(2 * f.a * from + f.b, x.bottom)
+  } else {
+    mul_nonnegative(f.a, to * x.bottom - x.top)
+    mul_nonnegative(-(2 * f.a * to + f.b), x.bottom)
+  }
+
+  prove first >= 0 or second <= 0
+  if first >= 0 {
+    mul_nonnegative(x.top - from * x.bottom, first)
+    mul_monotonic(least, (f.a * from + f.b) * from + f.c, x.bottom * x.bottom)
+  } else {
+    mul_nonnegative(to * x.bottom - x.top, -second)
+    mul_monotonic(least, (f.a * to + f.b) * to + f.c, x.bottom * x.bottom)
+  }
+}
