@@ -18,9 +18,12 @@ pub spec fn Fraction.over(self, other: Fraction) -> Fraction {
   Fraction { top: @top * other.bottom, bottom: @bottom * other.top }
 }
 
-pub spec fn Fraction.is_at_most(self, other: Fraction) -> Bool {
-  @top * other.bottom <= other.top * @bottom
+// The difference, multiplied by both bottoms.
+pub spec fn Fraction.scaled_excess_over(self, other: Fraction) -> Int {
+  @top * other.bottom - other.top * @bottom
 }
+
+pub spec fn Fraction.is_at_most(self, other: Fraction) -> Bool { @scaled_excess_over(other) <= 0 }
 
 pub spec fn Fraction.is_between(self, low: Int, high: Int) -> Bool {
   @bottom > 0 and low * @bottom <= @top <= high * @bottom

@@ -1,5 +1,8 @@
 // A slow and obvious version of the spec's rules, which calls none of the program's code.
 import ./envelope { Corner }
+import ./fuel { Entry }
+
+pub data Chart { outline: List<Corner>, table: List<Entry>, takeoff_kg: Int, landing_kg: Int }
 
 // Whether the point at weight `kg / kg_scale` and center of gravity `mm / mm_scale` is on the
 // outline or inside it. It's inside if a ray toward the nose crosses the outline an odd number of
@@ -25,4 +28,23 @@ pub fn is_in_outline(
   }
 
   is_inside
+}
+
+// Whether the aircraft is inside the outline with `fuel / scale` kg of fuel aboard.
+fn is_balanced_at(chart: Chart, kg: Int, moment: Int, fuel: Int, scale: Int) -> Bool {
+  i = chart.table[1..].find_where(entry => fuel <= entry.fuel_kg * scale) else panic("no entry")
+  (a, b) = (chart.table[i], chart.table[i + 1])
+  gap = i128(b.fuel_kg - a.fuel_kg) * scale
+  arm_by_gap = i128(a.arm_mm) * (b.fuel_kg * scale - fuel) + b.arm_mm * (fuel - a.fuel_kg * scale)
+  total = kg * scale + fuel
+  is_in_outline(chart.outline, total, scale, gap * moment * scale + arm_by_gap * fuel, gap * total)
+}
+
+// Looks at the burn `per_kg` times in each kilogram of fuel.
+pub fn is_balanced(chart: Chart, kg: Int, moment: Int, per_kg: Int) -> Bool {
+  for fuel in chart.landing_kg * per_kg..=chart.takeoff_kg * per_kg {
+    if not is_balanced_at(chart, kg, moment, fuel, per_kg) { return false }
+  }
+
+  true
 }

@@ -1,0 +1,191 @@
+// Decides whether the center of gravity stays inside the envelope for the whole fuel burn.
+//
+// The burn is cut into stages at each entry of the fuel table and each corner of the envelope.
+// Within a stage, the moment between the center of gravity and an edge is a quadratic in the fuel
+// that's left, so its lowest value can be found exactly, without sampling.
+import ./envelope { Band, Envelope }
+import ./fraction { Fraction, whole }
+import ./fuel
+import ./quadratic { Quadratic }
+import ./segment { Segment }
+import ./units { Kg }
+
+pub data Burn { envelope: Envelope, fuel: fuel.Table, takeoff_kg: Kg, landing_kg: Kg }
+  where fuel.least_kg() <= landing_kg <= takeoff_kg <= fuel.most_kg()
+
+// The aircraft and its cargo, without fuel. A moment is a weight times its distance, in kg·mm.
+pub data Load { kg: Int, moment: Int }
+
+// Distances from the center of gravity to the envelope's edges.
+pub data Margins { forward_mm: Int = 0, aft_mm: Int = 0 }
+
+// The part of the burn with `from_kg` to `to_kg` of fuel aboard.
+pub data Stage { from_kg: Kg, to_kg: Kg, leg: Segment } where leg.spans(from_kg, to_kg)
+
+// The weighted average position of the load and the fuel.
+pub spec fn center_of_gravity(load: Load, leg: Segment, fuel_kg: Fraction) -> Fraction {
+  whole(load.moment).plus(fuel_kg.times(leg.mm_at(fuel_kg))).over(whole(load.kg).plus(fuel_kg))
+}
+
+pub spec fn is_in_band(band: Band, total_kg: Fraction, cg_mm: Fraction, margins: Margins) -> Bool {
+  total_kg.is_between(band.low_kg, band.high_kg)
+    and band.forward.mm_at(total_kg).plus(whole(margins.forward_mm)).is_at_most(cg_mm)
+    and cg_mm.is_at_most(band.aft.mm_at(total_kg).plus(whole(-margins.aft_mm)))
+}
+
+pub spec fn Burn.is_inside_at(self, load: Load, margins: Margins, fuel_kg: Fraction) -> Bool {
+  any leg in @fuel.legs {
+    fuel_kg.is_between(leg.low_kg, leg.high_kg) and any band in @envelope.bands {
+      is_in_band(band, whole(load.kg).plus(fuel_kg), center_of_gravity(load, leg, fuel_kg), margins)
+    }
+  }
+}
+
+pub spec fn Burn.is_inside_throughout(self, load: Load, margins: Margins) -> Bool {
+  every fuel_kg: Fraction {
+    if fuel_kg.is_between(@landing_kg, @takeoff_kg) { @is_inside_at(load, margins, fuel_kg) }
+  }
+}
+
+// Whether the center of gravity is inside the envelope, by these margins, from takeoff to landing.
+pub fn Burn.keeps(self, load: Load, margins: Margins = Margins {}) -> Bool {
+  claim if result { @is_inside_throughout(load, margins) }
+
+  if not @allows_weight(load.kg) { return false }
+  stages = @stages(load.kg)
+  stages.all(stage => @envelope.bands.any(band => stage.stays_in(band, load, margins)))
+}
+
+// How far under the top of the envelope the aircraft is at takeoff.
+pub fn Burn.spare_kg(self, load_kg: Int) -> Int { @envelope.heaviest_kg() - load_kg - @takeoff_kg }
+
+// How far under the bottom of the envelope the aircraft is at landing.
+pub fn Burn.missing_kg(self, load_kg: Int) -> Int {
+  @envelope.lightest_kg() - load_kg - @landing_kg
+}
+
+pub fn Burn.allows_weight(self, load_kg: Int) -> Bool {
+  @spare_kg(load_kg) >= 0 and @missing_kg(load_kg) <= 0
+}
+
+// Returns the stages, starting from the landing. A flight that burns no fuel has one.
+pub fn Burn.stages(self, load_kg: Int) -> List<Stage> {
+  claim every fuel_kg: Fraction {
+    if fuel_kg.is_between(@landing_kg, @takeoff_kg) { is_covered(result, fuel_kg) }
+  }
+
+  claim every stage in result { @fuel.legs.has(stage.leg) }
+
+  var stages = List<Stage>(), from_kg = @landing_kg
+  loop {
+    invariant every fuel_kg: Fraction {
+      if fuel_kg.is_between(@landing_kg, from_kg) and not stages.is_empty() {
+        is_covered(stages, fuel_kg)
+      }
+    }
+
+    invariant if stages.is_empty() { from_kg == @landing_kg }
+
+    leg = @fuel.leg_from(from_kg)
+    var to_kg = min(leg.high_kg, @takeoff_kg)
+    if @envelope.next_corner_kg(load_kg + from_kg) is some(corner_kg) {
+      to_kg = min(to_kg, corner_kg - load_kg)
+    }
+
+    stages.push(Stage { from_kg, to_kg, leg })
+    if to_kg == @takeoff_kg { return stages }
+    from_kg = to_kg
+  }
+}
+
+spec fn is_covered(stages: [Stage], fuel_kg: Fraction) -> Bool {
+  any stage in stages { fuel_kg.is_between(stage.from_kg, stage.to_kg) }
+}
+
+pub fn Stage.is_spanned_by(self, band: Band, load_kg: Int) -> Bool {
+  band.spans(load_kg + @from_kg, load_kg + @to_kg)
+}
+
+fn Stage.stays_in(self, band: Band, load: Load, margins: Margins) -> Bool {
+  claim if result {
+    every fuel_kg: Fraction {
+      if fuel_kg.is_between(@from_kg, @to_kg) {
+        is_in_band(
+          band,
+          whole(load.kg).plus(fuel_kg),
+          center_of_gravity(load, @leg, fuel_kg),
+          margins,
+        )
+      }
+    }
+  }
+
+  if not @is_spanned_by(band, load.kg) { return false }
+  forward = moment_aft_of(band.forward, margins.forward_mm, load, @leg)
+  aft = moment_aft_of(band.aft, -margins.aft_mm, load, @leg).negated()
+  forward.lowest(@from_kg, @to_kg) >= 0 and aft.lowest(@from_kg, @to_kg) >= 0
+}
+
+// The whole aircraft's moment about the point that's `offset_mm` aft of the edge, as a function of
+// the fuel aboard. It's multiplied by both segments' runs, so that nothing has to be divided.
+fn moment_aft_of(edge: Segment, offset_mm: Int, load: Load, leg: Segment) -> Quadratic {
+  claim every fuel_kg: Fraction {
+    pivot_mm = edge.mm_at(whole(load.kg).plus(fuel_kg)).plus(whole(offset_mm))
+    center_of_gravity(load, leg, fuel_kg).scaled_excess_over(pivot_mm)
+      == fuel_kg.bottom * fuel_kg.bottom * result.scaled_at(fuel_kg)
+  }
+
+  (edge_run, leg_run) = (i128(edge.run()), i128(leg.run()))
+  pivot = edge.scaled_mm_at(load.kg) + edge_run * offset_mm
+  moment = Quadratic {
+    a: edge_run * leg.rise() - leg_run * edge.rise(),
+    b: edge_run * leg.scaled_mm_at(0) - leg_run * (pivot + i128(edge.rise()) * load.kg),
+    c: edge_run * leg_run * load.moment - leg_run * pivot * load.kg,
+  }
+
+  prove every fuel_kg: Fraction {
+    pivot_mm = edge.mm_at(whole(load.kg).plus(fuel_kg)).plus(whole(offset_mm))
+    center_of_gravity(load, leg, fuel_kg).scaled_excess_over(pivot_mm)
+      == fuel_kg.bottom * fuel_kg.bottom * moment.scaled_at(fuel_kg)
+  } by {
+    cross_multiply(
+      load,
+      fuel_kg,
+      leg.mm_at(fuel_kg),
+      Line { run: leg_run, start: leg.scaled_mm_at(0), rise: leg.rise() },
+      edge.mm_at(whole(load.kg).plus(fuel_kg)).plus(whole(offset_mm)),
+      Line { run: edge_run, start: pivot, rise: edge.rise() },
+      moment,
+    )
+  }
+
+  moment
+}
+
+// The distance (start + rise·x) / run, where x is the fuel aboard.
+spec data Line { run: Int, start: Int, rise: Int }
+
+spec fn Line.gives(self, x: Fraction, mm: Fraction) -> Bool {
+  mm.bottom == @run * x.bottom and mm.top == @start * x.bottom + @rise * x.top
+}
+
+// The algebra behind `moment_aft_of`, with each segment reduced to three numbers.
+proof fn cross_multiply(
+  load: Load,
+  x: Fraction,
+  arm_mm: Fraction,
+  arm: Line,
+  pivot_mm: Fraction,
+  pivot: Line,
+  moment: Quadratic,
+) {
+  require arm.gives(x, arm_mm), pivot.gives(x, pivot_mm)
+  require moment.a == pivot.run * arm.rise - arm.run * pivot.rise
+  require moment.b == pivot.run * arm.start - arm.run * (pivot.start + pivot.rise * load.kg)
+  require moment.c == pivot.run * arm.run * load.moment - arm.run * pivot.start * load.kg
+  claim whole(load.moment)
+      .plus(x.times(arm_mm))
+      .over(whole(load.kg).plus(x))
+      .scaled_excess_over(pivot_mm)
+    == x.bottom * x.bottom * moment.scaled_at(x)
+}

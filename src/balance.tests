@@ -1,0 +1,98 @@
+import random
+import ./envelope { Corner }
+import ./model { Chart }
+
+fn chart(outline: [(Int, Int)], entries: [(Int, Int)], takeoff_kg: Int, landing_kg: Int) -> Chart {
+  Chart {
+    outline: outline.map(((weight_kg, cg_mm)) => Corner { weight_kg, cg_mm }),
+    table: entries.map(((fuel_kg, arm_mm)) => fuel.Entry { fuel_kg, arm_mm }),
+    takeoff_kg,
+    landing_kg,
+  }
+}
+
+fn burn_of(chart: Chart) -> Burn {
+  Burn {
+    envelope: Envelope.new(chart.outline),
+    fuel: fuel.Table.new(chart.table),
+    takeoff_kg: chart.takeoff_kg,
+    landing_kg: chart.landing_kg,
+  }
+}
+
+fn load_at(kg: Int, cg_mm: Int) -> Load { Load { kg, moment: kg * cg_mm } }
+
+// Whether takeoff and landing are safe, and yet the burn between them isn't.
+fn hides_unsafe_middle(burn: Burn, load: Load) -> Bool {
+  Burn { ..burn, landing_kg: burn.takeoff_kg }.keeps(load)
+    and Burn { ..burn, takeoff_kg: burn.landing_kg }.keeps(load)
+    and not burn.keeps(load)
+}
+
+const box: List<(Int, Int)> = [(100, -100), (300, -100), (300, 100), (100, 100)]
+
+test "an unsafe middle is found at an entry of the table" {
+  burn = burn_of(chart(box, [(0, 0), (50, 400), (100, 0)], 100, 0))
+  expect hides_unsafe_middle(burn, load_at(100, 0))
+}
+
+test "an unsafe middle is found between the only two entries" {
+  // With 50 kg of fuel at 400 mm, the center of gravity is at 133 mm.
+  arm_mm = each(800, -800)
+  burn = burn_of(chart(box, [(0, arm_mm), (100, 0)], 100, 0))
+  expect hides_unsafe_middle(burn, load_at(100, 0))
+}
+
+test "an unsafe middle is found within one kilogram" {
+  burn = burn_of(chart(box, [(0, 50_000), (1, 0)], 1, 0))
+  expect hides_unsafe_middle(burn, load_at(100, 0))
+}
+
+test "an unsafe middle is found at a dent in the envelope" {
+  dented = [(100, -100), (150, 10), (300, -100), (300, 100), (100, 100)]
+  expect hides_unsafe_middle(burn_of(chart(dented, [(0, 0), (100, 0)], 100, 0)), load_at(100, 0))
+}
+
+test "the outline itself is allowed, and nothing past it" {
+  burn = burn_of(chart(box, [(0, 100), (200, 100)], 200, 0))
+  expect burn.keeps(load_at(100, 100))
+  expect not burn.keeps(Load { kg: 100, moment: 10_001 })
+  expect not burn.keeps(load_at(99, 0)) and not burn.keeps(load_at(101, 0))
+}
+
+test "the most extreme figures don't overflow" {
+  (a, b, c) = (each(-200_000, 200_000), each(-200_000, 200_000), each(-200_000, 200_000))
+  kg = each(1, 500_000, 999_999)
+  wedge = [(1, a), (1_000_000, -a), (each(1, 1_000_000), 0)]
+  extreme = chart(wedge, [(0, b), (1_000_000, -b)], 1_000_000 - kg, 0)
+  for offset_mm in [0, 400_001] {
+    expect not burn_of(extreme)
+      .keeps(load_at(kg, c), Margins { forward_mm: offset_mm, aft_mm: 400_001 })
+  }
+}
+
+// A small chart whose outline has any shape, or none if the outline crosses itself.
+fn random_chart(edit rng: random.Rng) -> Chart? {
+  outline = List.filled_by(3 + rng.below(5), _ => (4 + 4 * rng.below(5), 10 * rng.below(7) - 30))
+  entries = [0, 1 + rng.below(7), 8].map(fuel_kg => (fuel_kg, rng.below(161) - 80))
+  (a, b) = (rng.below(9), rng.below(9))
+  made = chart(outline, entries, max(a, b), min(a, b))
+  _ = burn_of(made) catch _ { return none }
+  made
+}
+
+test "the answer is the same as from sampling the burn finely" {
+  var rng = random.new(1), safe = 0, hidden = 0
+  for _ in 0..6000 {
+    made = random_chart(edit rng) else continue
+    burn = burn_of(made)
+    for _ in 0..10 {
+      load = load_at(2 + rng.below(14), rng.below(61) - 30)
+      expect burn.keeps(load) == model.is_balanced(made, load.kg, load.moment, 128)
+      if burn.keeps(load) { safe += 1 }
+      if hides_unsafe_middle(burn, load) { hidden += 1 }
+    }
+  }
+
+  expect safe > 1000 and hidden > 50
+}
