@@ -126,6 +126,24 @@ fn Stage.stays_in(self, band: Band, load: Load, margins: Margins) -> Bool {
   forward.lowest(@from_kg, @to_kg) >= 0 and aft.lowest(@from_kg, @to_kg) >= 0
 }
 
+// How near a stage comes to one edge of a band. `moment` is how much the load's moment could change
+// toward that edge, and is negative if the stage is past it. It's least at about `fuel_kg`.
+pub data Clearance { moment: Int, fuel_kg: Int }
+
+// Returns the clearances from the forward edge and the aft edge.
+pub fn Stage.clearances(self, band: Band, load: Load, margins: Margins) -> (Clearance, Clearance) {
+  forward = moment_aft_of(band.forward, margins.forward_mm, load, @leg)
+  aft = moment_aft_of(band.aft, -margins.aft_mm, load, @leg).negated()
+  (@clearance(forward, band.forward), @clearance(aft, band.aft))
+}
+
+fn Stage.clearance(self, scaled_moment: Quadratic, edge: Segment) -> Clearance {
+  Clearance {
+    moment: Int(scaled_moment.lowest(@from_kg, @to_kg).floor_div(edge.run() * @leg.run())),
+    fuel_kg: scaled_moment.lowest_place(@from_kg, @to_kg),
+  }
+}
+
 // The whole aircraft's moment about the point that's `offset_mm` aft of the edge, as a function of
 // the fuel aboard. It's multiplied by both segments' runs, so that nothing has to be divided.
 fn moment_aft_of(edge: Segment, offset_mm: Int, load: Load, leg: Segment) -> Quadratic {

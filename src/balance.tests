@@ -1,26 +1,6 @@
 import random
-import ./envelope { Corner }
-import ./model { Chart }
-
-fn chart(outline: [(Int, Int)], entries: [(Int, Int)], takeoff_kg: Int, landing_kg: Int) -> Chart {
-  Chart {
-    outline: outline.map(((weight_kg, cg_mm)) => Corner { weight_kg, cg_mm }),
-    table: entries.map(((fuel_kg, arm_mm)) => fuel.Entry { fuel_kg, arm_mm }),
-    takeoff_kg,
-    landing_kg,
-  }
-}
-
-fn burn_of(chart: Chart) -> Burn {
-  Burn {
-    envelope: Envelope.new(chart.outline),
-    fuel: fuel.Table.new(chart.table),
-    takeoff_kg: chart.takeoff_kg,
-    landing_kg: chart.landing_kg,
-  }
-}
-
-fn load_at(kg: Int, cg_mm: Int) -> Load { Load { kg, moment: kg * cg_mm } }
+import ./model
+import ./samples { box, burn_of, chart, load_at, random_chart }
 
 // Whether takeoff and landing are safe, and yet the burn between them isn't.
 fn hides_unsafe_middle(burn: Burn, load: Load) -> Bool {
@@ -28,8 +8,6 @@ fn hides_unsafe_middle(burn: Burn, load: Load) -> Bool {
     and Burn { ..burn, takeoff_kg: burn.landing_kg }.keeps(load)
     and not burn.keeps(load)
 }
-
-const box: List<(Int, Int)> = [(100, -100), (300, -100), (300, 100), (100, 100)]
 
 test "an unsafe middle is found at an entry of the table" {
   burn = burn_of(chart(box, [(0, 0), (50, 400), (100, 0)], 100, 0))
@@ -69,16 +47,6 @@ test "the most extreme figures don't overflow" {
     expect not burn_of(extreme)
       .keeps(load_at(kg, c), Margins { forward_mm: offset_mm, aft_mm: 400_001 })
   }
-}
-
-// A small chart whose outline has any shape, or none if the outline crosses itself.
-fn random_chart(edit rng: random.Rng) -> Chart? {
-  outline = List.filled_by(3 + rng.below(5), _ => (4 + 4 * rng.below(5), 10 * rng.below(7) - 30))
-  entries = [0, 1 + rng.below(7), 8].map(fuel_kg => (fuel_kg, rng.below(161) - 80))
-  (a, b) = (rng.below(9), rng.below(9))
-  made = chart(outline, entries, max(a, b), min(a, b))
-  _ = burn_of(made) catch _ { return none }
-  made
 }
 
 test "the answer is the same as from sampling the burn finely" {

@@ -44,6 +44,12 @@ pub fn Quadratic.lowest(self, from: Int, to: Int) -> i128 {
   least
 }
 
+// Returns the whole number that's nearest to where the value is lowest.
+pub fn Quadratic.lowest_place(self, from: Int, to: Int) -> Int {
+  if @dips_between(from, to) { return Int((@a - @b).floor_div(2 * @a)) }
+  if @at(from) <= @at(to) { from } else { to }
+}
+
 // By completing the square.
 proof fn above_turning_point(f: Quadratic, least: Int, x: Fraction) {
   require f.a > 0, 4 * f.a * least <= 4 * f.a * f.c - f.b * f.b

@@ -1,0 +1,69 @@
+// Measures how near a load comes to the envelope's edges, and finds where an unsafe one leaves it.
+import ./balance { Burn, Load, Margins }
+import ./units { max_mm }
+
+pub type Direction = forward | aft
+
+// A way of being outside the envelope.
+pub type Breach =
+  | too_heavy(by_kg: Int)
+  | too_light(by_kg: Int)
+  | off_balance(Direction, fuel_kg: Int)
+
+pub fn Direction.margins(self, mm: Int) -> Margins {
+  match self {
+    :forward => Margins { forward_mm: mm }
+    :aft => Margins { aft_mm: mm }
+  }
+}
+
+// Returns the least distance to the edge in this direction during the burn, rounded down.
+pub fn margin_mm(burn: Burn, load: Load, direction: Direction) -> Int {
+  require burn.keeps(load)
+  claim result >= 0 and burn.is_inside_throughout(load, direction.margins(result))
+
+  var kept = 0, too_wide = 2 * max_mm + 1
+  while too_wide - kept > 1 {
+    invariant kept >= 0 and burn.is_inside_throughout(load, direction.margins(kept))
+
+    middle = (kept + too_wide) / 2
+    if burn.keeps(load, direction.margins(middle)) { kept = middle } else { too_wide = middle }
+  }
+
+  kept
+}
+
+// Returns about how much fuel is aboard when the margin in this direction is least. Margins that
+// round to the same millimeter aren't told apart.
+pub fn tightest_fuel_kg(burn: Burn, load: Load, direction: Direction) -> Int {
+  too_wide = direction.margins(margin_mm(burn, load, direction) + 1)
+  some(:off_balance(_, fuel_kg)) =
+    breach(burn, load, too_wide) else panic("the margin is the widest")
+  fuel_kg
+}
+
+// Returns the worst way in which the load fails to keep these margins, or none if it keeps them.
+pub fn breach(burn: Burn, load: Load, margins: Margins = Margins {}) -> Breach? {
+  if burn.spare_kg(load.kg) < 0 { return :too_heavy(-burn.spare_kg(load.kg)) }
+  if burn.missing_kg(load.kg) > 0 { return :too_light(burn.missing_kg(load.kg)) }
+
+  var worst: Breach? = none, worst_mm = 0.0
+  for stage in burn.stages(load.kg) {
+    // Where the envelope has a notch, the band that the stage comes nearest to staying in.
+    (forward, aft) = burn.envelope.bands
+        .filter(band => stage.is_spanned_by(band, load.kg))
+        .map(band => stage.clearances(band, load, margins))
+        .max_by(((ahead, behind)) => min(ahead.moment, behind.moment))
+      else panic("a band spans each stage")
+
+    for (direction, clearance) in [(Direction.forward, forward), (Direction.aft, aft)] {
+      clear_mm = F64(clearance.moment) / F64(load.kg + clearance.fuel_kg)
+      if clear_mm < worst_mm {
+        worst = :off_balance(direction, clearance.fuel_kg)
+        worst_mm = clear_mm
+      }
+    }
+  }
+
+  worst
+}

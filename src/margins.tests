@@ -1,0 +1,70 @@
+import random
+import ./envelope { Corner }
+import ./model { Chart }
+import ./samples { box, burn_of, chart, load_at, random_chart }
+
+test "a margin is measured where it's least, between the table's entries" {
+  // The center of gravity is at 4q(100 - q) / (100 + q), which peaks at 68.6 mm when q is 41.4.
+  burn = burn_of(chart(box, [(0, 400), (100, 0)], 100, 0))
+  expect margin_mm(burn, load_at(100, 0), :aft) == 31
+  expect margin_mm(burn, load_at(100, 0), :forward) == 100
+
+  // The moment about 68 mm peaks when q is 41.5, and the margin there is also 31 mm.
+  expect tightest_fuel_kg(burn, load_at(100, 0), :aft) == 42
+}
+
+test "a load on the edge has no margin there" {
+  burn = burn_of(chart(box, [(0, 0), (100, 0)], 100, 0))
+  expect margin_mm(burn, load_at(100, -100), :forward) == 0
+  expect tightest_fuel_kg(burn, load_at(100, -100), :forward) == 0
+  expect margin_mm(burn, load_at(100, -100), :aft) == 150
+  expect tightest_fuel_kg(burn, load_at(100, -100), :aft) == 100
+}
+
+test "each kind of breach is told apart" {
+  burn = burn_of(chart(box, [(0, 0), (50, 400), (100, 0)], 100, 0))
+  expect breach(burn, load_at(203, 0)) == :too_heavy(3)
+  expect breach(burn, load_at(98, 0)) == :too_light(2)
+  expect breach(burn, load_at(100, 0)) == :off_balance(:aft, 50)
+  expect breach(burn, load_at(100, -101)) == :off_balance(:forward, 0)
+  expect breach(burn, load_at(100, -90)) is none
+}
+
+// Moving the outline aft is the same as moving the center of gravity forward.
+fn shifted(made: Chart, mm: Int) -> Chart {
+  Chart {
+    ..made,
+    outline: made.outline.map(corner => Corner { ..corner, cg_mm: corner.cg_mm + mm }),
+  }
+}
+
+test "the outline can be moved by a margin, and no further" {
+  var rng = random.new(2), measured = 0
+  for _ in 0..10_000 {
+    made = random_chart(edit rng) else continue
+    burn = burn_of(made)
+    load = load_at(2 + rng.below(14), rng.below(61) - 30)
+    expect (breach(burn, load) is none) == burn.keeps(load)
+    if not burn.keeps(load) { continue }
+
+    measured += 1
+    for (direction, sign) in [(Direction.forward, 1), (Direction.aft, -1)] {
+      margin = margin_mm(burn, load, direction)
+      expect made.landing_kg <= tightest_fuel_kg(burn, load, direction) <= made.takeoff_kg
+      for mm in 0..=margin {
+        expect model.is_balanced(shifted(made, sign * mm), load.kg, load.moment, 16)
+      }
+
+      // One more millimeter could jump a narrow notch into the next band.
+      if not has_notch(burn) {
+        expect not model.is_balanced(shifted(made, sign * (margin + 1)), load.kg, load.moment, 128)
+      }
+    }
+  }
+
+  expect measured > 200
+}
+
+fn has_notch(burn: Burn) -> Bool {
+  burn.envelope.bands.chunks_by(band => band.low_kg).any(level => level.size > 1)
+}
