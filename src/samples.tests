@@ -41,3 +41,6 @@ pub fn random_chart(edit rng: random.Rng) -> Chart? {
   _ = burn_of(made) catch _ { return none }
   made
 }
+
+pub const feeder: Str = embed "../examples/feeder.json"
+pub const feeder_flight: Str = embed "../examples/feeder-flight.json"

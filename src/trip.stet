@@ -1,0 +1,51 @@
+// One flight of one aircraft: all that a plan is made from.
+import unicode
+import ./balance { Burn }
+import ./units { Kg, Mm, PositiveKg }
+
+// Names are compared exactly and printed on the load sheet, so they can't hide anything.
+pub type Name = Text
+  where is_name(it), "must be visible text on one line, with no space at either end"
+
+fn is_name(text: Str) -> Bool {
+  not text.is_empty()
+    and unicode.trim(text) == text
+    and not text.chars.any(c => c.is_unsafe_to_print())
+}
+
+pub data Container { id: Name, size: Name, weight_kg: PositiveKg }
+
+pub data Position {
+  name: Name,
+  arm_mm: Mm,
+  max_kg: Kg,
+  sizes: List<Name>,
+  overlaps: List<Name> = [],
+}
+
+// A cumulative limit on the cargo in part of the fuselage.
+pub data Stretch { name: Name, from_mm: Mm, to_mm: Mm, max_kg: Kg }
+  where from_mm <= to_mm, "has a from_mm that's aft of its to_mm"
+
+pub data EmptyAircraft { weight_kg: PositiveKg, cg_mm: Mm }
+
+pub data Trip {
+  aircraft: Name,
+  flight: Name,
+  empty: EmptyAircraft,
+  positions: List<Position>,
+  stretches: List<Stretch>,
+  burn: Burn,
+  containers: List<Container>,
+}
+
+pub fn Position.accepts(self, container: Container) -> Bool {
+  @sizes.has(container.size) and container.weight_kg <= @max_kg
+}
+
+// It's enough for either position to list the other.
+pub fn Position.shares_floor_with(self, other: Position) -> Bool {
+  @overlaps.has(other.name) or other.overlaps.has(@name)
+}
+
+pub fn Stretch.includes(self, position: Position) -> Bool { @from_mm <= position.arm_mm <= @to_mm }
