@@ -43,9 +43,9 @@ pub fn Position.accepts(self, container: Container) -> Bool {
   @sizes.has(container.size) and container.weight_kg <= @max_kg
 }
 
-// It's enough for either position to list the other.
-pub fn Position.shares_floor_with(self, other: Position) -> Bool {
-  @overlaps.has(other.name) or other.overlaps.has(@name)
+// Whether filling one rules out the other. It's enough for either to list the other as an overlap.
+pub fn Position.blocks(self, other: Position) -> Bool {
+  @name == other.name or @overlaps.has(other.name) or other.overlaps.has(@name)
 }
 
 pub fn Stretch.includes(self, position: Position) -> Bool { @from_mm <= position.arm_mm <= @to_mm }

@@ -1,0 +1,127 @@
+// What makes a loading safe. The search only proposes loadings, and `Plan.checked` is the one way
+// to turn a proposal into a Plan that can be printed.
+//
+// The claims spell each rule out again, on purpose, so that they don't share a slip with the code.
+import ./balance { Load, Margins }
+import ./trip { Container, Position, Stretch, Trip }
+
+pub data Placement { container: Container, position: Position }
+
+pub type Plan {
+  pub readonly trip: Trip,
+  pub readonly placements: List<Placement>,
+  pub readonly left_behind: List<Container>,
+}
+  claim is_safe(@trip, @placements)
+  claim every placement in @placements { @trip.positions.has(placement.position) }
+
+  // No container is lost, loaded twice or made up.
+  claim every container: Container {
+    @placements.count(placement => placement.container == container)
+        + @left_behind.count_of(container)
+      == @trip.containers.count_of(container)
+  }
+
+spec fn is_safe(trip: Trip, placements: [Placement]) -> Bool {
+  each_container_fits(placements)
+    and no_floor_is_shared(placements)
+    and no_stretch_is_overloaded(trip.stretches, placements)
+    and stays_in_envelope(trip, placements)
+}
+
+spec fn each_container_fits(placements: [Placement]) -> Bool {
+  every placed in placements {
+    placed.position.sizes.has(placed.container.size)
+      and placed.container.weight_kg <= placed.position.max_kg
+  }
+}
+
+spec fn no_floor_is_shared(placements: [Placement]) -> Bool {
+  every i, a in placements {
+    every j, b in placements {
+      if i != j {
+        a.position.name != b.position.name and not a.position.overlaps.has(b.position.name)
+      }
+    }
+  }
+}
+
+spec fn no_stretch_is_overloaded(stretches: [Stretch], placements: [Placement]) -> Bool {
+  every stretch in stretches {
+    stretch.max_kg >= placements.sum(placed => {
+      if stretch.from_mm <= placed.position.arm_mm <= stretch.to_mm {
+        placed.container.weight_kg
+      } else {
+        0
+      }
+    })
+  }
+}
+
+spec fn stays_in_envelope(trip: Trip, placements: [Placement]) -> Bool {
+  any load: Load {
+    load.kg == trip.empty.weight_kg + placements.sum(placed => placed.container.weight_kg)
+      and load.moment
+        == trip.empty.weight_kg * trip.empty.cg_mm
+          + placements.sum(placed => placed.container.weight_kg * placed.position.arm_mm)
+      and trip.burn.is_inside_throughout(load, Margins {})
+  }
+}
+
+// `places` gives each container's index in the trip's positions, or none to leave it behind.
+// Returns none if that breaks a rule.
+pub fn Plan.checked(trip: Trip, places: [Size?]) -> Plan? {
+  require places.size == trip.containers.size
+  claim if result is some(plan) { plan.trip == trip }
+
+  var placements = List<Placement>(), left_behind = List<Container>()
+  for i, container in trip.containers {
+    if places[i] is some(place) {
+      placements.push(Placement { container, position: trip.positions[place] })
+    } else {
+      left_behind.push(container)
+    }
+  }
+
+  if not keeps_every_rule(trip, placements) { return none }
+  Plan { trip, placements, left_behind }
+}
+
+fn keeps_every_rule(trip: Trip, placements: [Placement]) -> Bool {
+  claim if result { is_safe(trip, placements) }
+
+  placements.all(placed => placed.position.accepts(placed.container))
+    and not has_shared_floor(placements)
+    and trip.stretches.all(stretch => cargo_kg_in(stretch, placements) <= stretch.max_kg)
+    and trip.burn.keeps(load_of(trip, placements))
+}
+
+fn has_shared_floor(placements: [Placement]) -> Bool {
+  claim if not result { no_floor_is_shared(placements) }
+
+  for i, placement in placements {
+    if placements[..i].any(other => other.position.blocks(placement.position)) { return true }
+  }
+
+  false
+}
+
+pub fn cargo_kg(placements: [Placement]) -> Int {
+  placements.sum(placed => placed.container.weight_kg)
+}
+
+pub fn cargo_kg_in(stretch: Stretch, placements: [Placement]) -> Int {
+  placements.sum(placed => if stretch.includes(placed.position) {
+    placed.container.weight_kg
+  } else {
+    0
+  })
+}
+
+pub fn load_of(trip: Trip, placements: [Placement]) -> Load {
+  cargo_moment = placements.sum(placed => placed.container.weight_kg * placed.position.arm_mm)
+  Load {
+    kg: trip.empty.weight_kg + cargo_kg(placements),
+    moment: trip.empty.weight_kg * trip.empty.cg_mm + cargo_moment,
+  }
+}
