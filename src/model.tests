@@ -1,6 +1,7 @@
 // A slow and obvious version of the spec's rules, which calls none of the program's code.
 import ./envelope { Corner }
 import ./fuel { Entry }
+import ./trip { Trip }
 
 pub data Chart { outline: List<Corner>, table: List<Entry>, takeoff_kg: Int, landing_kg: Int }
 
@@ -47,4 +48,58 @@ pub fn is_balanced(chart: Chart, kg: Int, moment: Int, per_kg: Int) -> Bool {
   }
 
   true
+}
+
+// Whether the containers may fly in these places, each an index in the trip's positions.
+pub fn is_safe(chart: Chart, trip: Trip, places: [Int?]) -> Bool {
+  var kg = Int(trip.empty.weight_kg), moment = trip.empty.weight_kg * trip.empty.cg_mm
+  var kg_at = List.filled(trip.positions.size, 0)
+  for i, container in trip.containers {
+    at = places[i] else continue
+    position = trip.positions[at]
+    if kg_at[at] > 0 or not position.sizes.has(container.size) { return false }
+    kg_at[at] = container.weight_kg
+    kg += container.weight_kg
+    moment += container.weight_kg * position.arm_mm
+  }
+
+  for at, position in trip.positions {
+    if kg_at[at] > position.max_kg { return false }
+    for other_at, other in trip.positions {
+      if kg_at[at] > 0 and kg_at[other_at] > 0 and other.overlaps.has(position.name) {
+        return false
+      }
+    }
+  }
+
+  for stretch in trip.stretches {
+    var total = 0
+    for at, position in trip.positions {
+      if stretch.from_mm <= position.arm_mm and position.arm_mm <= stretch.to_mm {
+        total += kg_at[at]
+      }
+    }
+
+    if total > stretch.max_kg { return false }
+  }
+
+  is_balanced(chart, kg, moment, 64)
+}
+
+// Tries every way to place the containers. Returns none if no way is safe.
+pub fn most_cargo_kg(chart: Chart, trip: Trip) -> Int? {
+  ways = trip.positions.size + 1
+  var most: Int? = none
+  for code in 0..ways.pow(trip.containers.size) {
+    var places = List<Int?>(), kg = 0
+    for i, container in trip.containers {
+      digit = code / ways.pow(i) % ways
+      places.push(if digit == 0 { none } else { digit - 1 })
+      if digit != 0 { kg += container.weight_kg }
+    }
+
+    if kg > (most else -1) and is_safe(chart, trip, places) { most = kg }
+  }
+
+  most
 }

@@ -4,6 +4,7 @@ import ./balance { Burn, Load }
 import ./envelope { Corner, Envelope }
 import ./fuel
 import ./model { Chart }
+import ./trip { Container, EmptyAircraft, Position, Stretch, Trip }
 
 pub const box: List<(Int, Int)> = [(100, -100), (300, -100), (300, 100), (100, 100)]
 
@@ -44,3 +45,30 @@ pub fn random_chart(edit rng: random.Rng) -> Chart? {
 
 pub const feeder: Str = embed "../examples/feeder.json"
 pub const feeder_flight: Str = embed "../examples/feeder-flight.json"
+
+// A trip that's small enough to try every loading of, in which each rule often matters.
+pub fn random_trip(edit rng: random.Rng, made: Chart) -> Trip {
+  sizes = ["S", "S", "L"]
+  var positions = List<Position>()
+  for i in 0..rng.below(6) {
+    positions.push(Position {
+      name: "P{i}",
+      arm_mm: 20 * rng.below(9) - 80,
+      max_kg: 2 + rng.below(5),
+      sizes: List.filled_by(1 + rng.below(2), _ => sizes[rng.below(3)]),
+      overlaps: if i > 0 and rng.chance(0.3) { ["P{rng.below(i)}"] } else { [] },
+    })
+  }
+
+  stretches = List.filled_by(rng.below(3), i => {
+    from_mm = 20 * rng.below(6) - 80
+    Stretch { name: "Z{i}", from_mm, to_mm: from_mm + 20 * rng.below(6), max_kg: rng.below(8) }
+  })
+
+  containers = List.filled_by(rng.below(6), i => {
+    Container { id: "C{i}", size: sizes[rng.below(3)], weight_kg: 1 + rng.below(5) }
+  })
+
+  empty = EmptyAircraft { weight_kg: 2 + rng.below(8), cg_mm: rng.below(41) - 20 }
+  Trip { aircraft: "A", flight: "F", empty, positions, stretches, burn: burn_of(made), containers }
+}

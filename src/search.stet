@@ -1,0 +1,24 @@
+// Finds the safe plan that carries the most weight.
+import ./draft { Draft, Proposal }
+import ./exhaustive
+import ./plan { Plan }
+import ./trip { Trip }
+
+// `is_final` says that no safe plan is heavier, or if there's no plan, that none exists.
+pub data Outcome { plan: Plan?, is_final: Bool }
+
+// How much work the search may do. It's counted in steps and not in time, so that the same files
+// always give the same plan.
+pub data Budget { exhaustive_steps: Int }
+
+pub fn Budget.for_effort(effort: Int) -> Budget { Budget { exhaustive_steps: 20_000_000 * effort } }
+
+pub fn find_plan(trip: Trip, budget: Budget) -> Outcome {
+  claim if result.plan is some(plan) { plan.trip == trip }
+
+  var draft = Draft.new(trip), best: Proposal? = none
+  is_final = exhaustive.search(edit draft, edit best, budget.exhaustive_steps)
+  proposal = best else return Outcome { plan: none, is_final }
+  plan = Plan.checked(trip, proposal.places) else panic("the search proposed an unsafe loading")
+  Outcome { plan, is_final }
+}
