@@ -56,6 +56,19 @@ pub fn Burn.keeps(self, load: Load, margins: Margins = Margins {}) -> Bool {
   stages.all(stage => @envelope.bands.any(band => stage.stays_in(band, load, margins)))
 }
 
+// The one moment of the burn when this much fuel is aboard.
+pub fn Burn.at(self, fuel_kg: Kg) -> Burn {
+  Burn { ..self, takeoff_kg: fuel_kg, landing_kg: fuel_kg }
+}
+
+// The center of gravity to the nearest millimeter. It's for display, and nothing is decided by it.
+pub fn Burn.rounded_cg_mm(self, load: Load, fuel_kg: Kg) -> Int {
+  leg = @fuel.leg_from(fuel_kg)
+  scaled_moment = i128(load.moment) * leg.run() + leg.scaled_mm_at(fuel_kg) * fuel_kg
+  scaled_kg = i128(load.kg + fuel_kg) * leg.run()
+  Int((2 * scaled_moment + scaled_kg).floor_div(2 * scaled_kg))
+}
+
 // How far under the top of the envelope the aircraft is at takeoff.
 pub fn Burn.spare_kg(self, load_kg: Int) -> Int { @envelope.heaviest_kg() - load_kg - @takeoff_kg }
 

@@ -1,0 +1,123 @@
+// The load sheet that the command prints.
+import unicode { Align }
+import ./balance { Burn, Load }
+import ./margins { Direction, margin_mm, tightest_fuel_kg }
+import ./plan { Plan, cargo_kg, cargo_kg_in, load_of }
+import ./trip { Container, Trip }
+import ./units { Kg }
+
+// `is_final` says that no safe plan is heavier.
+pub fn for_plan(plan: Plan, is_final: Bool) -> Text {
+  sections: List<Text> = [
+    summary(plan, is_final),
+    placements(plan),
+    left_behind(plan.left_behind),
+    stretches(plan),
+    balance(plan.trip.burn, load_of(plan.trip, plan.placements)),
+  ]
+
+  join_sections(sections)
+}
+
+// `is_final` says that no safe plan exists.
+pub fn for_no_plan(trip: Trip, is_final: Bool) -> Text {
+  verdict = if is_final {
+    "No loading keeps the aircraft inside its envelope."
+  } else {
+    "The search found no loading that keeps the aircraft inside its envelope. More --effort might."
+  }
+
+  join_sections([
+    "NO SAFE PLAN for {trip.flight} on {trip.aircraft}\n{verdict}\n",
+    left_behind(trip.containers),
+  ])
+}
+
+fn join_sections(sections: [Text]) -> Text {
+  sections.filter(section => not section.is_empty()).join("\n")
+}
+
+fn summary(plan: Plan, is_final: Bool) -> Text {
+  total = plan.trip.containers.size.with_noun("container", "containers")
+  verdict = if plan.left_behind.is_empty() {
+    "Nothing is left behind."
+  } else if is_final {
+    "No safe plan carries more weight."
+  } else {
+    "More --effort might find a plan that carries more weight."
+  }
+
+  "Load plan for {plan.trip.flight} on {plan.trip.aircraft}\n"
+    + "Loaded {plan.placements.size} of {total}, {cargo_kg(plan.placements).with_commas()} kg. {verdict}\n"
+}
+
+fn placements(plan: Plan) -> Text {
+  rows = plan.placements
+    .sorted_by(placed => (placed.position.arm_mm, placed.position.name[..]))
+    .map(placed => {
+      (position, container) = (placed.position, placed.container)
+      row(
+        [position.name, container.id, container.size],
+        [
+          position.arm_mm,
+          container.weight_kg,
+          position.max_kg,
+          position.max_kg - container.weight_kg,
+        ],
+      )
+    })
+
+  columns(["Position", "Container", "Size"], ["Arm mm", "Weight kg", "Limit kg", "Margin kg"], rows)
+}
+
+fn left_behind(containers: [Container]) -> Text {
+  rows = containers.map(container => row([container.id, container.size], [container.weight_kg]))
+  columns(["Left behind", "Size"], ["Weight kg"], rows)
+}
+
+fn stretches(plan: Plan) -> Text {
+  rows = plan.trip.stretches.map(stretch => {
+    kg = cargo_kg_in(stretch, plan.placements)
+    row([stretch.name], [stretch.from_mm, stretch.to_mm, kg, stretch.max_kg, stretch.max_kg - kg])
+  })
+
+  columns(["Stretch"], ["From mm", "To mm", "Cargo kg", "Limit kg", "Margin kg"], rows)
+}
+
+fn balance(burn: Burn, load: Load) -> Text {
+  var text = columns(
+    ["Balance"],
+    ["Fuel kg", "Total kg", "CG mm", "Forward margin mm", "Aft margin mm"],
+    [
+      balance_row("Takeoff", burn, load, burn.takeoff_kg),
+      balance_row("Landing", burn, load, burn.landing_kg),
+    ],
+  )
+
+  text.add("\nThe center of gravity stays inside the envelope from takeoff to landing.\n")
+  for direction in Direction.all {
+    mm = margin_mm(burn, load, direction).with_commas()
+    fuel_kg = tightest_fuel_kg(burn, load, direction).with_commas()
+    text.add("The least {direction} margin is {mm} mm, with about {fuel_kg} kg of fuel aboard.\n")
+  }
+
+  text
+    + "Takeoff is {burn.spare_kg(load.kg).with_commas()} kg under the envelope's highest weight.\n"
+}
+
+fn balance_row(name: Str, burn: Burn, load: Load, fuel_kg: Kg) -> List<Text> {
+  forward_mm = margin_mm(burn.at(fuel_kg), load, :forward)
+  aft_mm = margin_mm(burn.at(fuel_kg), load, :aft)
+  row([name], [fuel_kg, load.kg + fuel_kg, burn.rounded_cg_mm(load, fuel_kg), forward_mm, aft_mm])
+}
+
+fn row(words: [Text], numbers: [Int]) -> List<Text> {
+  words + numbers.map(number => number.with_commas())
+}
+
+// Words are aligned left and numbers right. A table with no rows is left out.
+fn columns(word_titles: [Text], number_titles: [Text], rows: [List<Text>]) -> Text {
+  if rows.is_empty() { return "" }
+  alignments = word_titles.map(_ => Align.left) + number_titles.map(_ => Align.right)
+  unicode.format_table([word_titles + number_titles] + rows, alignments)
+}
