@@ -62,6 +62,16 @@ fn indexes_where<T>(items: [T], is_wanted: fn(T) -> Bool) -> List<Size> {
 
 pub fn Draft.weight_kg(self, container: Size) -> Int { @trip.containers[container].weight_kg }
 
+// The containers that some position accepts.
+pub fn Draft.loadable(self) -> List<Size> {
+  indexes_where(@choices, places => not places.is_empty())
+}
+
+// Returns a container that's in this position or in one that overlaps it.
+pub fn Draft.blocker_of(self, position: Size) -> Size? {
+  @holders[try @blocked_by[position].first_where(other => @holders[other] is not none)]
+}
+
 pub fn Draft.is_free(self, position: Size) -> Bool { @blocker_counts[position] == 0 }
 
 pub fn Draft.free_count(self) -> Size { @blocker_counts.count(count => count == 0) }

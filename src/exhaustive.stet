@@ -12,9 +12,7 @@ type Walk {
 pub fn search(edit draft: Draft, edit best: Proposal?, max_steps: Int) -> Bool {
   require draft.cargo_kg == 0
 
-  var order = List.filled_by(draft.places.size, i => Size(i))
-  order.retain(container => not draft.choices[container].is_empty())
-  order.sort_by(container => -draft.weight_kg(container))
+  order = draft.loadable().sorted_by(container => -draft.weight_kg(container))
   var kg_before: List<Int> = [0]
   for i, container in order { kg_before.push(kg_before[i] + draft.weight_kg(container)) }
 

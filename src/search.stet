@@ -1,4 +1,5 @@
 // Finds the safe plan that carries the most weight.
+import ./anneal
 import ./draft { Draft, Proposal }
 import ./exhaustive
 import ./plan { Plan }
@@ -9,15 +10,28 @@ pub data Outcome { plan: Plan?, is_final: Bool }
 
 // How much work the search may do. It's counted in steps and not in time, so that the same files
 // always give the same plan.
-pub data Budget { exhaustive_steps: Int }
+pub data Budget { rounds: Size, steps_per_round: Int, exhaustive_steps: Int }
 
-pub fn Budget.for_effort(effort: Int) -> Budget { Budget { exhaustive_steps: 20_000_000 * effort } }
+pub fn Budget.for_effort(effort: Int) -> Budget {
+  Budget { rounds: 12 * effort, steps_per_round: 1_000_000, exhaustive_steps: 20_000_000 * effort }
+}
 
 pub fn find_plan(trip: Trip, budget: Budget) -> Outcome {
   claim if result.plan is some(plan) { plan.trip == trip }
 
   var draft = Draft.new(trip), best: Proposal? = none
-  is_final = exhaustive.search(edit draft, edit best, budget.exhaustive_steps)
+
+  // A small flight is settled at once. For a larger one, what annealing finds lets the second
+  // exhaustive search skip far more.
+  var is_final = exhaustive.search(edit draft, edit best, budget.exhaustive_steps / 100)
+  if not is_final {
+    for round in 0..budget.rounds {
+      anneal.search(edit draft, edit best, round, budget.steps_per_round)
+    }
+
+    is_final = exhaustive.search(edit draft, edit best, budget.exhaustive_steps)
+  }
+
   proposal = best else return Outcome { plan: none, is_final }
   plan = Plan.checked(trip, proposal.places) else panic("the search proposed an unsafe loading")
   Outcome { plan, is_final }

@@ -34,6 +34,11 @@ test "a small flight gets the heaviest safe plan, or there's none" {
 }
 
 test "a search that's cut short doesn't call its answer final" {
-  outcome = find_plan(input.read_trip(feeder, feeder_flight), Budget { exhaustive_steps: 2 })
+  outcome = find_plan(input.read_trip(feeder, feeder_flight), Budget {
+    rounds: 0,
+    steps_per_round: 0,
+    exhaustive_steps: 2,
+  })
+
   expect outcome.plan is not none and not outcome.is_final
 }

@@ -1,0 +1,131 @@
+// Finds good loadings of a large aircraft by simulated annealing: it makes random changes, keeps
+// those that help, and keeps fewer and fewer of those that don't. Floats only steer the search
+// here. Whether a loading is safe is decided exactly.
+import random
+import ./draft { Draft, Proposal }
+
+type Round {
+  rng: random.Rng,
+  penalty: F64,  // what a kilogram over a limit costs, in kilograms of cargo
+  lever_mm: F64,  // turns a moment that's out of balance into kilograms over a limit
+  movable: List<Size>,  // the containers that some position accepts
+  moved: List<(Size, Size?)> = [],  // each container that this step has lifted, and where it was
+}
+
+// Some flights need to pass through unsafe loadings freely, and others need to be kept from them,
+// so the rounds take turns with these.
+const penalties = [1.5, 4.0, 12.0]
+
+// Likewise for the first temperature, as a share of the average container's weight.
+const first_temperatures = [0.3, 0.12]
+
+// How many other containers a step offers the room that's left.
+const refill_tries = [0, 0, 0, 0, 1, 1, 4, 16]
+
+// Worse than any loading whose weight is inside the envelope.
+const unflyable_cost = 1e12
+
+// Runs one round from an empty draft, and leaves it empty. The same number gives the same round.
+pub fn search(edit draft: Draft, edit best: Proposal?, round_number: Size, steps: Int) {
+  require draft.cargo_kg == 0
+
+  if draft.max_cargo_kg <= 0 or best?.cargo_kg == draft.max_cargo_kg { return }
+  movable = draft.loadable()
+  var round = Round {
+    rng: random.new(round_number),
+    penalty: penalties[round_number % penalties.size],
+    lever_mm: lever_mm(draft),
+    movable,
+  }
+
+  average_kg = F64(movable.sum(container => draft.weight_kg(container))) / F64(movable.size)
+  var temperature = average_kg * first_temperatures[round_number % first_temperatures.size]
+  cooling = 0.015.pow(1.0 / F64(steps))
+  var cost = round.cost(edit draft)
+  for _ in 0..steps {
+    temperature *= cooling
+    max_cost = cost - temperature * (1.0 - round.rng.float()).ln()
+    round.change(edit draft)
+    if round.cost_within(edit draft, max_cost) is some(new_cost) {
+      cost = new_cost
+      if draft.offer(edit best) and draft.cargo_kg == draft.max_cargo_kg { break }
+    } else {
+      round.undo(edit draft)
+    }
+  }
+
+  for container in movable { draft.lift(container) }
+}
+
+// About how far a container can be moved to correct the balance.
+fn lever_mm(draft: Draft) -> F64 {
+  empty_cg_mm = draft.trip.empty.cg_mm
+  positions = draft.trip.positions
+  max(
+    F64(positions.sum(position => (position.arm_mm - empty_cg_mm).abs())) / F64(positions.size),
+    1.0,
+  )
+}
+
+fn Round.cost(self, edit draft: Draft) -> F64 {
+  slack = draft.slack() else return unflyable_cost - F64(draft.cargo_kg)
+  @weight_cost(draft) + @penalty * F64(max(-slack, 0)) / @lever_mm
+}
+
+fn Round.weight_cost(self, draft: Draft) -> F64 {
+  @penalty * F64(draft.overload_kg) - F64(draft.cargo_kg)
+}
+
+// Most changes are refused on weight alone, which saves working out their balance.
+fn Round.cost_within(self, edit draft: Draft, max_cost: F64) -> F64? {
+  if draft.cargo_kg > draft.max_cargo_kg or @weight_cost(draft) > max_cost { return none }
+  cost = @cost(edit draft)
+  if cost <= max_cost { cost } else { none }
+}
+
+// Unloads a container, or puts one somewhere and finds room for those that were in its way.
+fn Round.change(edit self, edit draft: Draft) {
+  @moved.clear()
+  container = @movable[@rng.below(@movable.size)]
+  @lift(edit draft, container)
+  if @rng.below(16) != 0 {
+    position = draft.choices[container][@rng.below(draft.choices[container].size)]
+    while draft.blocker_of(position) is some(blocker) { @lift(edit draft, blocker) }
+    draft.put(container, position)
+    for i in 1..@moved.size { @put_anywhere(edit draft, @moved[i].0) }
+  }
+
+  // Others may be able to use the room that was made. A pallet can leave room for several.
+  for _ in 0..refill_tries[@rng.below(refill_tries.size)] {
+    other = @movable[@rng.below(@movable.size)]
+    if draft.places[other] is none {
+      @lift(edit draft, other)
+      @put_anywhere(edit draft, other)
+    }
+  }
+}
+
+fn Round.lift(edit self, edit draft: Draft, container: Size) {
+  if not @moved.any(((earlier, _)) => earlier == container) {
+    @moved.push((container, draft.places[container]))
+  }
+
+  draft.lift(container)
+}
+
+// Leaves the container off if none of its choices is free.
+fn Round.put_anywhere(edit self, edit draft: Draft, container: Size) {
+  choices = draft.choices[container]
+  start = @rng.below(choices.size)
+  position = choices[start..].first_where(choice => draft.is_free(choice))
+    else choices[..start].first_where(choice => draft.is_free(choice))
+    else return
+  draft.put(container, position)
+}
+
+fn Round.undo(self, edit draft: Draft) {
+  for (container, _) in @moved { draft.lift(container) }
+  for (container, place) in @moved {
+    if place is some(position) { draft.put(container, position) }
+  }
+}
