@@ -50,7 +50,7 @@ pub fn search(edit draft: Draft, edit best: Proposal?, round_number: Size, steps
       cost = new_cost
       if draft.offer(edit best) and draft.cargo_kg == draft.max_cargo_kg { break }
     } else {
-      round.undo(edit draft)
+      draft.restore(round.moved)
     }
   }
 
@@ -121,11 +121,4 @@ fn Round.put_anywhere(edit self, edit draft: Draft, container: Size) {
     else choices[..start].first_where(choice => draft.is_free(choice))
     else return
   draft.put(container, position)
-}
-
-fn Round.undo(self, edit draft: Draft) {
-  for (container, _) in @moved { draft.lift(container) }
-  for (container, place) in @moved {
-    if place is some(position) { draft.put(container, position) }
-  }
 }

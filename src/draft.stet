@@ -93,6 +93,14 @@ pub fn Draft.lift(edit self, container: Size) {
   @tally(container, position, -1)
 }
 
+// Undoes a change, given each container that it moved and where that was before.
+pub fn Draft.restore(edit self, moved: [(Size, Size?)]) {
+  for (container, _) in moved { @lift(container) }
+  for (container, place) in moved {
+    if place is some(position) { @put(container, position) }
+  }
+}
+
 fn Draft.tally(edit self, container: Size, position: Size, sign: Int) {
   kg = sign * @weight_kg(container)
   @cargo_kg += kg

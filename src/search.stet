@@ -3,6 +3,7 @@ import ./anneal
 import ./draft { Draft, Proposal }
 import ./exhaustive
 import ./plan { Plan }
+import ./polish
 import ./trip { Trip }
 
 // `is_final` says that no safe plan is heavier, or if there's no plan, that none exists.
@@ -32,7 +33,8 @@ pub fn find_plan(trip: Trip, budget: Budget) -> Outcome {
     is_final = exhaustive.search(edit draft, edit best, budget.exhaustive_steps)
   }
 
+  polish.improve(edit draft, edit best)
   proposal = best else return Outcome { plan: none, is_final }
   plan = Plan.checked(trip, proposal.places) else panic("the search proposed an unsafe loading")
-  Outcome { plan, is_final }
+  Outcome { plan, is_final: is_final or proposal.cargo_kg == draft.max_cargo_kg }
 }
