@@ -7,9 +7,9 @@ BC        PAG1001    PAG   10,750      2,600     3,000        400
 D         AKE2001    AKE   14,500      1,350     1,500        150
 E         AKE2003    AKE   17,000        760     1,000        240
 
-Left behind  Size  Weight kg
-AKE2004      AKE         540
-PMC3001      PMC       2,100
+Left behind  Size  Weight kg  Why
+AKE2004      AKE         540  every position that could take it is filled or overlapped
+PMC3001      PMC       2,100  no position accepts this size
 
 Stretch  From mm   To mm  Cargo kg  Limit kg  Margin kg
 Forward    5,000  11,000     3,580     3,600         20

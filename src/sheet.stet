@@ -3,6 +3,7 @@ import unicode { Align }
 import ./balance { Burn, Load }
 import ./margins { Direction, margin_mm, tightest_fuel_kg }
 import ./plan { Plan, cargo_kg, cargo_kg_in, load_of }
+import ./reasons
 import ./trip { Container, Trip }
 import ./units { Kg }
 
@@ -11,7 +12,7 @@ pub fn for_plan(plan: Plan, is_final: Bool) -> Text {
   sections: List<Text> = [
     summary(plan, is_final),
     placements(plan),
-    left_behind(plan.left_behind),
+    left_behind(plan.left_behind, container => reasons.why_left(plan, container)),
     stretches(plan),
     balance(plan.trip.burn, load_of(plan.trip, plan.placements)),
   ]
@@ -27,9 +28,10 @@ pub fn for_no_plan(trip: Trip, is_final: Bool) -> Text {
     "The search found no loading that keeps the aircraft inside its envelope. More --effort might."
   }
 
+  cause = reasons.why_not_empty(trip) else panic("carrying nothing would be a plan")
   join_sections([
-    "NO SAFE PLAN for {trip.flight} on {trip.aircraft}\n{verdict}\n",
-    left_behind(trip.containers),
+    "NO SAFE PLAN for {trip.flight} on {trip.aircraft}\n{cause}\n{verdict}\n",
+    left_behind(trip.containers, _ => "there is no plan"),
   ])
 }
 
@@ -70,9 +72,14 @@ fn placements(plan: Plan) -> Text {
   columns(["Position", "Container", "Size"], ["Arm mm", "Weight kg", "Limit kg", "Margin kg"], rows)
 }
 
-fn left_behind(containers: [Container]) -> Text {
-  rows = containers.map(container => row([container.id, container.size], [container.weight_kg]))
-  columns(["Left behind", "Size"], ["Weight kg"], rows)
+fn left_behind(containers: [Container], why: fn(Container) -> Text) -> Text {
+  if containers.is_empty() { return "" }
+  var rows: List<List<Text>> = [["Left behind", "Size", "Weight kg", "Why"]]
+  for container in containers {
+    rows.push([container.id, container.size, container.weight_kg.with_commas(), why(container)])
+  }
+
+  unicode.format_table(rows, [:left, :left, :right, :left])
 }
 
 fn stretches(plan: Plan) -> Text {

@@ -1,0 +1,62 @@
+// Says why a container is left behind, and why an aircraft can't fly empty.
+import ./margins { breach }
+import ./plan { Placement, Plan, cargo_kg_in, load_of }
+import ./trip { Container, Position, Trip }
+
+// Says what stops this container from being added to the plan as it stands. The plan has to be one
+// that nothing can simply be added to.
+pub fn why_left(plan: Plan, container: Container) -> Text {
+  sized = plan.trip.positions.filter(position => position.sizes.has(container.size))
+  max_kg = sized.map(position => position.max_kg).max() else return "no position accepts this size"
+  if container.weight_kg > max_kg {
+    return "positions for this size take at most {max_kg.with_commas()} kg"
+  }
+
+  var names_by_obstacle = Map<Text, List<Text>>()
+  for position in sized {
+    if position.accepts(container) and is_free(plan, position) {
+      names_by_obstacle.get_or_insert(obstacle(plan, Placement { container, position }), [])
+        .push(position.name)
+    }
+  }
+
+  if names_by_obstacle.is_empty() {
+    return "every position that could take it is filled or overlapped"
+  }
+
+  names_by_obstacle.map((text, names) => "in {some_of(names)} it would {text}").join("; ")
+}
+
+fn is_free(plan: Plan, position: Position) -> Bool {
+  not plan.placements.any(placed => placed.position.blocks(position))
+}
+
+fn some_of(names: [Text]) -> Text {
+  if names.size <= 3 { return names.join(" or ") }
+  "{names[0]} or {names.size - 1} other free positions"
+}
+
+fn obstacle(plan: Plan, added: Placement) -> Text {
+  placements = plan.placements + [added]
+  overloaded =
+    plan.trip.stretches.first_where(stretch => cargo_kg_in(stretch, placements) > stretch.max_kg)
+  if overloaded is some(stretch) { return "overload stretch {stretch.name}" }
+
+  found = breach(plan.trip.burn, load_of(plan.trip, placements))
+    else panic("the search adds whatever fits")
+  match found {
+    :too_heavy(by_kg) => "put takeoff {by_kg.with_commas()} kg over the envelope's highest weight"
+    :too_light(_) => panic("a safe plan is heavy enough, and this is heavier")
+    :off_balance(direction, _) => "take the center of gravity too far {direction}"
+  }
+}
+
+// Returns none if the aircraft can fly with no cargo.
+pub fn why_not_empty(trip: Trip) -> Text? {
+  match try breach(trip.burn, load_of(trip, [])) {
+    :too_heavy(by_kg) => "With no cargo, takeoff is already {by_kg.with_commas()} kg over the envelope's highest weight."
+    :too_light(by_kg) =>
+      "With no cargo, landing is {by_kg.with_commas()} kg under the envelope's lowest weight."
+    :off_balance(direction, fuel_kg) => "With no cargo, the center of gravity is too far {direction} with about {fuel_kg.with_commas()} kg of fuel aboard."
+  }
+}

@@ -1,0 +1,38 @@
+import random
+import ./samples { random_chart, random_trip }
+import ./search { Budget }
+
+// Returns the first words of each line in the table whose heading starts with `title`.
+fn first_words(sheet: Str, title: Str, count: Size) -> List<Text> {
+  lines = sheet.lines()
+  heading = lines.find_where(line => line.starts_with(title)) else return []
+  rows = lines[heading + 1..]
+  rows[..rows.find_where(line => line.is_empty()) else rows.size].map(
+    line => line.words().list().first_items(count).join(" ")
+  )
+}
+
+test "every sheet names each container once, in its position or as left behind" (seed: u32) {
+  var rng = random.new(seed)
+  for _ in 0..20 {
+    made = random_chart(edit rng) else continue
+    trip = random_trip(edit rng, made)
+
+    // A search that's cut short has to give a whole sheet too.
+    budget = Budget { rounds: 1, steps_per_round: rng.below(9), exhaustive_steps: rng.below(400) }
+    outcome = search.find_plan(trip, budget)
+    plan = outcome.plan else {
+      expect first_words(for_no_plan(trip, outcome.is_final), "Left behind", 1)
+        == trip.containers.map(container => "{container.id}")
+      continue
+    }
+
+    sheet = for_plan(plan, outcome.is_final)
+    expect first_words(sheet, "Position", 2).sorted()
+      == plan.placements.map(placed => "{placed.position.name} {placed.container.id}").sorted()
+    expect first_words(sheet, "Left behind", 1)
+      == plan.left_behind.map(container => "{container.id}")
+    expect sheet.contains("No safe plan carries more")
+      == (outcome.is_final and not plan.left_behind.is_empty())
+  }
+}
