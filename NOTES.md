@@ -14,3 +14,13 @@
 5. Every container is either in exactly one position or named as left behind.
 6. A margin is never reported as larger than it is.
 7. The planner is never told that no plan, or no heavier plan, exists when one does.
+
+## Other rules that a user would notice
+- A limit may be met exactly: a weight may equal its limit, and the center of gravity may be on the outline.
+- Overlap isn't passed on. If A overlaps B and B overlaps C, then A and C may both be filled.
+- Names and sizes are compared exactly, including their case. A container whose size no position accepts is left behind, and isn't a mistake in the input.
+- A fuel table that's out of order is refused, and not sorted. So is fuel beyond either end of the table.
+- An outline may have steps and notches, and may repeat its first corner at the end, but it may not cross or touch itself.
+- A reason for leaving a container says why it can't be added to the plan as printed. Another plan might carry it in place of something else.
+- The sheet's CG is rounded to the nearest millimeter, and its balance margins are rounded down. So a CG and a margin may add up to 1 mm less than the edge.
+- The takeoff weight is compared with the envelope's highest point. Where the top slopes, less weight than that can be added at the same center of gravity.
