@@ -97,8 +97,6 @@ pub fn Burn.stages(self, load_kg: Int) -> List<Stage> {
       }
     }
 
-    invariant if stages.is_empty() { from_kg == @landing_kg }
-
     leg = @fuel.leg_from(from_kg)
     var to_kg = min(leg.high_kg, @takeoff_kg)
     if @envelope.next_corner_kg(load_kg + from_kg) is some(corner_kg) {

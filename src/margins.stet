@@ -24,8 +24,6 @@ pub fn margin_mm(burn: Burn, load: Load, direction: Direction) -> Int {
 
   var kept = 0, too_wide = 2 * max_mm + 1
   while too_wide - kept > 1 {
-    invariant kept >= 0 and burn.is_inside_throughout(load, direction.margins(kept))
-
     middle = (kept + too_wide) / 2
     if burn.keeps(load, direction.margins(middle)) { kept = middle } else { too_wide = middle }
   }

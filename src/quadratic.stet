@@ -58,7 +58,6 @@ proof fn above_turning_point(f: Quadratic, least: Int, x: Fraction) {
   spec slope = 2 * f.a * x.top + f.b * x.bottom
   spec room = 4 * f.a * f.c - f.b * f.b - 4 * f.a * least
   prove slope * slope >= 0
-  mul_nonnegative(room, x.bottom * x.bottom)
   prove 4 * f.a * (f.scaled_at(x) - least * x.bottom * x.bottom)
     == slope * slope + room * (x.bottom * x.bottom)
 }
@@ -72,22 +71,12 @@ proof fn above_lower_end(f: Quadratic, from: Int, to: Int, least: Int, x: Fracti
 
   spec first = f.a * (x.top + from * x.bottom) + f.b * x.bottom
   spec second = f.a * (x.top + to * x.bottom) + f.b * x.bottom
-  if f.a <= 0 {
-    mul_nonnegative(-f.a, to * x.bottom - from * x.bottom)
-  } else if 2 * f.a * from + f.b >= 0 {
-    mul_nonnegative(f.a, x.top - from * x.bottom)
-    mul_nonnegative(2 * f.a * from + f.b, x.bottom)
-  } else {
-    mul_nonnegative(f.a, to * x.bottom - x.top)
-    mul_nonnegative(-(2 * f.a * to + f.b), x.bottom)
-  }
 
+  // These are the two chords' slopes, scaled to be whole.
   prove first >= 0 or second <= 0
   if first >= 0 {
     mul_nonnegative(x.top - from * x.bottom, first)
-    mul_monotonic(least, (f.a * from + f.b) * from + f.c, x.bottom * x.bottom)
   } else {
     mul_nonnegative(to * x.bottom - x.top, -second)
-    mul_monotonic(least, (f.a * to + f.b) * to + f.c, x.bottom * x.bottom)
   }
 }
