@@ -20,7 +20,12 @@ pub fn Direction.margins(self, mm: Int) -> Margins {
 // Returns the least distance to the edge in this direction during the burn, rounded down.
 pub fn margin_mm(burn: Burn, load: Load, direction: Direction) -> Int {
   require burn.keeps(load)
-  claim result >= 0 and burn.is_inside_throughout(load, direction.margins(result))
+  claim result >= 0
+  claim if direction is :forward {
+    burn.is_inside_throughout(load, Margins { forward_mm: result })
+  }
+
+  claim if direction is :aft { burn.is_inside_throughout(load, Margins { aft_mm: result }) }
 
   var kept = 0, too_wide = 2 * max_mm + 1
   while too_wide - kept > 1 {
