@@ -48,6 +48,13 @@ fn print_sheet(exit: Exit, text: Str) -> u8 {
 }
 
 fn main() -> u8 {
+  // The search is of the flight that was read, with the effort that was asked for.
+  claim before search.find_plan(searched, budget) {
+    any cli.read<Options>(_, _, _, _, _) returned asked {
+      budget == Budget.for_effort(asked.effort) and read_files(asked) returned searched
+    }
+  }
+
   options = cli.read<Options>("loadplan") catch e { return cli.report(e) }
   trip = read_files(options) catch e {
     return match e {
