@@ -1,4 +1,6 @@
 import random
+import ./full_size { Scale }
+import ./geometry
 import ./model
 import ./samples { box, burn_of, chart, load_at, random_chart }
 
@@ -57,10 +59,37 @@ test "the answer is the same as from sampling the burn finely" {
     for _ in 0..10 {
       load = load_at(2 + rng.below(14), rng.below(61) - 30)
       expect burn.keeps(load) == model.is_balanced(made, load.kg, load.moment, 128)
+      expect burn.keeps(load) == geometry.stays_inside(made, load.kg, load.moment)
       if burn.keeps(load) { safe += 1 }
       if hides_unsafe_middle(burn, load) { hidden += 1 }
     }
   }
 
   expect safe > 1000 and hidden > 50
+}
+
+test "at full size, the check agrees with the outline right up to the last safe moment" {
+  scale = each(Scale.all)
+  var rng = random.new(8), safe = 0, hidden = 0
+  for _ in 0..1500 {
+    made = scale.chart(edit rng, rng.below(12))
+    burn = burn_of(made)
+    kg = rng.between(scale.low_kg, scale.high_kg - made.takeoff_kg)
+    load = load_at(kg, rng.between(scale.forward_mm, scale.aft_mm))
+    expect burn.keeps(load) == geometry.stays_inside(made, kg, load.moment)
+    if not burn.keeps(load) { continue }
+    safe += 1
+
+    // This closes in on two moments that are 1 kg·mm apart, of which only one is kept.
+    var kept = load.moment, refused = [-1, 1][rng.below(2)] * 500_000_000_000
+    while (refused - kept).abs() > 1 {
+      middle = (kept + refused) / 2
+      if burn.keeps(Load { kg, moment: middle }) { kept = middle } else { refused = middle }
+    }
+
+    expect geometry.stays_inside(made, kg, kept) and not geometry.stays_inside(made, kg, refused)
+    if hides_unsafe_middle(burn, Load { kg, moment: refused }) { hidden += 1 }
+  }
+
+  expect safe > 200 and hidden > 20
 }

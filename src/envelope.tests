@@ -1,5 +1,7 @@
 import random
-import ./model
+import ./full_size { Scale }
+import ./geometry
+import ./model { Point }
 
 fn outline(points: [(Int, Int)]) -> List<Corner> {
   points.map(((weight_kg, cg_mm)) => Corner { weight_kg, cg_mm })
@@ -33,6 +35,58 @@ test "the bands cover just what's inside the outline" (seed: u32) {
       }
     }
   }
+}
+
+fn Envelope.has(self, point: Point) -> Bool {
+  @bands.any(
+    band => band.low_kg * point.kg_scale <= point.kg <= band.high_kg * point.kg_scale
+      and band.forward.scaled_aft(point) >= 0
+      and band.aft.scaled_aft(point) <= 0
+  )
+}
+
+fn Segment.scaled_aft(self, point: Point) -> i128 {
+  (point.mm - @low_mm * point.mm_scale) * point.kg_scale * (@high_kg - @low_kg)
+    - (point.kg - @low_kg * point.kg_scale) * point.mm_scale * (@high_mm - @low_mm)
+}
+
+test "at full size, the bands and the outline agree on each side and a hair from it" (seed: u32) {
+  var rng = random.new(seed)
+  for scale in Scale.all {
+    corners = scale.outline(edit rng, rng.below(40))
+    envelope = Envelope.new(corners)
+    parts = 10_000_000
+    for (a, b) in geometry.sides(corners) {
+      for share in [0, 1, rng.below(parts), parts - 1] {
+        kg = a.weight_kg * parts + (b.weight_kg - a.weight_kg) * share
+        mm = a.cg_mm * parts + (b.cg_mm - a.cg_mm) * share
+        for (up, aft) in [(0, 0), (-1, 0), (1, 0), (0, -1), (0, 1)] {
+          point = Point { kg: kg + up, kg_scale: parts, mm: mm + aft, mm_scale: parts }
+          expect envelope.has(point) == point.is_in(corners)
+        }
+      }
+    }
+  }
+}
+
+test "at full size, an outline is refused just when it crosses or touches itself" {
+  var rng = random.new(7), accepted = 0, refused = 0
+  for _ in 0..3000 {
+    scale = Scale.all[rng.below(Scale.all.size)]
+    var corners = scale.outline(edit rng, rng.below(12))
+    corner = scale.corner(edit rng, corners)
+    if corners.has(corner) { continue }
+    corners.insert(rng.below(corners.size), corner)
+    if geometry.is_simple(corners) {
+      expect Envelope.new(corners) succeeds
+      accepted += 1
+    } else {
+      expect Envelope.new(corners) fails :touches_itself(_, _)
+      refused += 1
+    }
+  }
+
+  expect accepted > 500 and refused > 500
 }
 
 test "a notch in the top leaves two bands side by side" {

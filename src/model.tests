@@ -31,20 +31,32 @@ pub fn is_in_outline(
   is_inside
 }
 
-// Whether the aircraft is inside the outline with `fuel / scale` kg of fuel aboard.
-fn is_balanced_at(chart: Chart, kg: Int, moment: Int, fuel: Int, scale: Int) -> Bool {
+// The weight `kg / kg_scale` and the center of gravity `mm / mm_scale`.
+pub data Point { kg: i128, kg_scale: i128 = 1, mm: i128, mm_scale: i128 = 1 }
+
+pub fn Point.is_in(self, outline: [Corner]) -> Bool {
+  is_in_outline(outline, @kg, @kg_scale, @mm, @mm_scale)
+}
+
+// Where the aircraft is with `fuel / scale` kg of fuel aboard.
+pub fn point_at(chart: Chart, kg: Int, moment: Int, fuel: Int, scale: Int) -> Point {
   i = chart.table[1..].find_where(entry => fuel <= entry.fuel_kg * scale) else panic("no entry")
   (a, b) = (chart.table[i], chart.table[i + 1])
   gap = i128(b.fuel_kg - a.fuel_kg) * scale
   arm_by_gap = i128(a.arm_mm) * (b.fuel_kg * scale - fuel) + b.arm_mm * (fuel - a.fuel_kg * scale)
   total = kg * scale + fuel
-  is_in_outline(chart.outline, total, scale, gap * moment * scale + arm_by_gap * fuel, gap * total)
+  Point {
+    kg: total,
+    kg_scale: scale,
+    mm: gap * moment * scale + arm_by_gap * fuel,
+    mm_scale: gap * total,
+  }
 }
 
 // Looks at the burn `per_kg` times in each kilogram of fuel.
 pub fn is_balanced(chart: Chart, kg: Int, moment: Int, per_kg: Int) -> Bool {
   for fuel in chart.landing_kg * per_kg..=chart.takeoff_kg * per_kg {
-    if not is_balanced_at(chart, kg, moment, fuel, per_kg) { return false }
+    if not point_at(chart, kg, moment, fuel, per_kg).is_in(chart.outline) { return false }
   }
 
   true
