@@ -5,6 +5,8 @@ import ./envelope { Corner }
 import ./fuel
 import ./geometry
 import ./model { Chart }
+import ./samples { burn_of }
+import ./trip { Container, EmptyAircraft, Position, Stretch, Trip }
 
 // The weights and distances that an outline is drawn in. The fuel can be further out, by
 // `reach_mm`.
@@ -69,5 +71,48 @@ pub fn Scale.chart(self, edit rng: random.Rng, changes: Int) -> Chart {
     table: quantities.map(fuel_kg => fuel.Entry { fuel_kg, arm_mm: @arm_mm(edit rng) }),
     takeoff_kg: max(burn[0], burn[1]),
     landing_kg: min(burn[0], burn[1]),
+  }
+}
+
+// A trip in which each rule often matters. Its weights are few, so that limits are met exactly.
+pub fn Scale.trip(
+  self,
+  edit rng: random.Rng,
+  made: Chart,
+  positions: Size,
+  containers: Size,
+) -> Trip {
+  sizes = ["AKE", "AKE", "PMC"]
+  weights = List.filled_by(5, _ => rng.between(1, @span_kg() / 8))
+  arms = List.filled_by(positions + 1, _ => @arm_mm(edit rng))
+  Trip {
+    aircraft: "A",
+    flight: "F",
+    empty: EmptyAircraft {
+      weight_kg: max(@low_kg + rng.between(-@span_kg() / 4, @span_kg() * 2 / 3), 1),
+      cg_mm: rng.between(@forward_mm, @aft_mm),
+    },
+    positions: List.filled_by(positions, i => Position {
+      name: "P{i}",
+      arm_mm: arms[rng.below(arms.size)],
+      max_kg: max(weights[rng.below(5)], weights[rng.below(5)]) - rng.below(2),
+      sizes: List.filled_by(1 + rng.below(2), _ => sizes[rng.below(3)]),
+      overlaps: if positions > 1 and rng.chance(0.3) {
+        ["P{(i + 1 + rng.below(positions - 1)) % positions}"]
+      } else {
+        []
+      },
+    }),
+    stretches: List.filled_by(rng.below(4), i => {
+      (a, b) = (arms[rng.below(arms.size)], arms[rng.below(arms.size)])
+      max_kg = weights[rng.below(5)] + weights[rng.below(5)] - rng.below(2)
+      Stretch { name: "Z{i}", from_mm: min(a, b), to_mm: max(a, b), max_kg }
+    }),
+    burn: burn_of(made),
+    containers: List.filled_by(containers, i => Container {
+      id: "C{i}",
+      size: sizes[rng.below(3)],
+      weight_kg: weights[rng.below(5)],
+    }),
   }
 }

@@ -3,9 +3,17 @@
 // of the program's code.
 import ./envelope { Corner }
 import ./model { Chart, Point }
+import ./trip { Trip }
 
 // Fuel is counted here in parts of a kilogram. With many more, the sums wouldn't fit in 128 bits.
 pub const parts_per_kg = 4096
+
+// Tries every way to place the containers. Returns none if no way is safe.
+pub fn most_cargo_kg(chart: Chart, trip: Trip) -> Int? {
+  loads = model.every_load(trip).keys().sorted()
+  heaviest = try loads.last_where(((kg, moment)) => stays_inside(chart, kg, moment))
+  heaviest.0 - trip.empty.weight_kg
+}
 
 // Whether the aircraft stays inside the outline for the whole burn.
 pub fn stays_inside(chart: Chart, kg: Int, moment: Int) -> Bool {

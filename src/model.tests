@@ -64,23 +64,27 @@ pub fn is_balanced(chart: Chart, kg: Int, moment: Int, per_kg: Int) -> Bool {
 
 // Whether the containers may fly in these places, each an index in the trip's positions.
 pub fn is_safe(chart: Chart, trip: Trip, places: [Int?]) -> Bool {
+  (kg, moment) = weigh(trip, places) else return false
+  is_balanced(chart, kg, moment, 64)
+}
+
+// Returns the weight and the moment without fuel, or none if a structural limit is broken.
+pub fn weigh(trip: Trip, places: [Int?]) -> (Int, Int)? {
   var kg = Int(trip.empty.weight_kg), moment = trip.empty.weight_kg * trip.empty.cg_mm
   var kg_at = List.filled(trip.positions.size, 0)
   for i, container in trip.containers {
     at = places[i] else continue
     position = trip.positions[at]
-    if kg_at[at] > 0 or not position.sizes.has(container.size) { return false }
+    if kg_at[at] > 0 or not position.sizes.has(container.size) { return none }
     kg_at[at] = container.weight_kg
     kg += container.weight_kg
     moment += container.weight_kg * position.arm_mm
   }
 
   for at, position in trip.positions {
-    if kg_at[at] > position.max_kg { return false }
+    if kg_at[at] > position.max_kg { return none }
     for other_at, other in trip.positions {
-      if kg_at[at] > 0 and kg_at[other_at] > 0 and other.overlaps.has(position.name) {
-        return false
-      }
+      if kg_at[at] > 0 and kg_at[other_at] > 0 and other.overlaps.has(position.name) { return none }
     }
   }
 
@@ -92,10 +96,10 @@ pub fn is_safe(chart: Chart, trip: Trip, places: [Int?]) -> Bool {
       }
     }
 
-    if total > stretch.max_kg { return false }
+    if total > stretch.max_kg { return none }
   }
 
-  is_balanced(chart, kg, moment, 64)
+  (kg, moment)
 }
 
 // Tries every way to place the containers. Returns none if no way is safe.
@@ -114,4 +118,20 @@ pub fn most_cargo_kg(chart: Chart, trip: Trip) -> Int? {
   }
 
   most
+}
+
+// Returns each weight and moment that some loading within the structural limits has.
+pub fn every_load(trip: Trip) -> Set<(Int, Int)> {
+  var loadings: List<List<Int?>> = [List.filled(trip.containers.size, none)]
+  for container in 0..trip.containers.size {
+    for earlier in 0..loadings.size {
+      for position in 0..trip.positions.size {
+        var places = copy loadings[earlier]
+        places[container] = position
+        if weigh(trip, places) is not none { loadings.push(places) }
+      }
+    }
+  }
+
+  Set.of(loadings.filter_map(places => weigh(trip, places)))
 }

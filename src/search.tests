@@ -1,8 +1,12 @@
 import random
+import ./full_size { Scale }
+import ./geometry
 import ./input
 import ./model
 import ./plan { cargo_kg }
 import ./samples { feeder, feeder_flight, random_chart, random_trip }
+
+fn Outcome.cargo_kg(self) -> Int? { @plan.map(plan => cargo_kg(plan.placements)) }
 
 fn places_of(plan: Plan) -> List<Int?> {
   plan.trip.containers.map(container => {
@@ -18,7 +22,7 @@ test "a small flight gets the heaviest safe plan, or there's none" {
     trip = random_trip(edit rng, made)
     outcome = find_plan(trip, Budget.for_effort(1))
     expect outcome.is_final
-    expect outcome.plan.map(plan => cargo_kg(plan.placements)) == model.most_cargo_kg(made, trip)
+    expect outcome.cargo_kg() == model.most_cargo_kg(made, trip)
 
     plan = outcome.plan else {
       impossible += 1
@@ -58,7 +62,7 @@ test "wherever the search is cut short, an answer that it calls final is right" 
     for exhaustive_steps in [0, 1, 2, 3, 5, 8, 13, 30, 100, 300] {
       budget = Budget { rounds: rng.below(2), steps_per_round: rng.below(4), exhaustive_steps }
       outcome = find_plan(trip, budget)
-      if outcome.plan.map(plan => cargo_kg(plan.placements)) == most_kg { continue }
+      if outcome.cargo_kg() == most_kg { continue }
 
       expect not outcome.is_final
       if outcome.plan is none { missed_plans += 1 } else { wrong_plans += 1 }
@@ -66,4 +70,32 @@ test "wherever the search is cut short, an answer that it calls final is right" 
   }
 
   expect wrong_plans > 30 and missed_plans > 100
+}
+
+test "with six to ten containers at full size, an answer is final only if it's the heaviest" {
+  set_time_limit(120s)
+  scale = each(Scale.all)
+  var rng = random.new(9), settled_late = 0, too_light = 0, most_loaded = 0
+  for _ in 0..200 {
+    made = scale.chart(edit rng, rng.below(5))
+    trip = scale.trip(edit rng, made, rng.between(5, 7), rng.between(6, 10))
+    most_kg = geometry.most_cargo_kg(made, trip)
+
+    ample = find_plan(trip, Budget.for_effort(1))
+    expect ample.is_final and ample.cargo_kg() == most_kg
+    most_loaded = max(most_loaded, ample.plan?.placements.size else 0)
+
+    // With fewer than 100 steps, it's all left to the second exhaustive search.
+    for exhaustive_steps in [20, 99, 3000] {
+      scant = find_plan(trip, Budget { rounds: 1, steps_per_round: 5, exhaustive_steps })
+      if scant.cargo_kg() != most_kg {
+        expect not scant.is_final
+        too_light += 1
+      } else if scant.is_final and exhaustive_steps < 100 and most_kg is not none {
+        settled_late += 1
+      }
+    }
+  }
+
+  expect settled_late > 10 and too_light > 10 and most_loaded >= 6
 }
