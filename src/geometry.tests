@@ -17,43 +17,63 @@ pub fn most_cargo_kg(chart: Chart, trip: Trip) -> Int? {
 
 // Whether the aircraft stays inside the outline for the whole burn.
 pub fn stays_inside(chart: Chart, kg: Int, moment: Int) -> Bool {
+  passages(chart, kg, moment).all(passage => passage.is_inside)
+}
+
+// Whether the aircraft leaves the outline while there's room inside it further aft, or for a
+// negative `sign`, further forward.
+pub fn strays(chart: Chart, kg: Int, moment: Int, sign: Int) -> Bool {
+  passages(chart, kg, moment).any(passage => {
+    not passage.is_inside and passage.hands.count(hands => hands.has(-sign)) >= 2
+  })
+}
+
+// How many sides the aircraft is ever aft of, or for a negative `sign`, forward of.
+pub fn sides_passed(chart: Chart, kg: Int, moment: Int, sign: Int) -> Int {
+  passages(chart, kg, moment).sum(passage => passage.hands.count(hands => hands.has(sign)))
+}
+
+// A part of the burn that passes no corner and no entry of the fuel table. For each side that's
+// beside it, `hands` has -1 if the aircraft is ever forward of that side, and 1 if it's ever aft.
+data Passage { is_inside: Bool, hands: List<List<Int>> }
+
+fn passages(chart: Chart, kg: Int, moment: Int) -> List<Passage> {
   corners = chart.table.map(entry => Int(entry.fuel_kg))
     + chart.outline.map(corner => corner.weight_kg - kg)
   stops = [chart.landing_kg]
     + corners.filter(fuel_kg => chart.landing_kg < fuel_kg < chart.takeoff_kg).sorted()
     + [chart.takeoff_kg]
-  for i in 1..stops.size {
-    (from, to) = (stops[i - 1] * parts_per_kg, stops[i] * parts_per_kg)
-    if not stays_inside_between(chart, kg, moment, from, to) { return false }
-  }
-
-  true
+  List.filled_by(stops.size - 1, i => {
+    passage(chart, kg, moment, stops[i] * parts_per_kg, stops[i + 1] * parts_per_kg)
+  })
 }
 
-// Between two stops, the aircraft can only leave the outline by crossing a side that's beside it
-// all the way. Its moment about that side is a parabola, so only the ends and the tip can differ.
-fn stays_inside_between(chart: Chart, kg: Int, moment: Int, from: Int, to: Int) -> Bool {
+// The aircraft can only leave the outline by crossing a side that's beside it. Its moment about
+// that side is a parabola, so only the ends and the tip can differ.
+fn passage(chart: Chart, kg: Int, moment: Int, from: Int, to: Int) -> Passage {
   points = List.filled_by(5, i => point_at(chart, kg, moment, from + (to - from) * i / 4))
-  if not points.all(point => point.is_in(chart.outline)) { return false }
-  if from == to { return true }
+  var hands = List<List<Int>>()
+  for (one, other) in sides(chart.outline) {
+    (a, b) = if one.weight_kg < other.weight_kg { (one, other) } else { (other, one) }
+    if a.weight_kg * parts_per_kg > points[0].kg or b.weight_kg * parts_per_kg < points[4].kg {
+      continue
+    }
 
-  for (a, b) in sides(chart.outline) {
-    if min(a.weight_kg, b.weight_kg) * parts_per_kg > points[0].kg { continue }
-    if max(a.weight_kg, b.weight_kg) * parts_per_kg < points[4].kg { continue }
-
-    // These are just inside the stops, so that all three are scaled by the same leg of the table.
-    (middle, reach) = ((from + to) / 2, (to - from) / 4)
-    [before, during, after] = [middle - reach, middle, middle + reach].map(
-      fuel => turn(a, b, point_at(chart, kg, moment, fuel))
-    ) else panic("there are three")
-    bend = F64(before - 2 * during + after)
-    shift = if bend == 0.0 { 0.0 } else { F64(reach) * F64(before - after) / (2.0 * bend) }
-    tip = (F64(middle) + shift).round().to_int_clamped(from, to)
-    turns = [from, tip, to].map(fuel => turn(a, b, point_at(chart, kg, moment, fuel)))
-    if turns.any(amount => amount < 0) and turns.any(amount => amount > 0) { return false }
+    // These keep clear of the ends, so that all three are scaled by the same leg of the table.
+    turns = points[1..4].map(point => turn(a, b, point))
+    bend = F64(turns[0] - 2 * turns[1] + turns[2])
+    quarters = if bend == 0.0 { 2.0 } else { 2.0 + F64(turns[0] - turns[2]) / (2.0 * bend) }
+    tip = (F64(from) + quarters * F64(to - from) / 4.0).round().to_int_clamped(from, to)
+    hands.push(
+      [from, tip, to].map(fuel => Int(turn(a, b, point_at(chart, kg, moment, fuel)).sign()))
+    )
   }
 
-  true
+  Passage {
+    is_inside: points.all(point => point.is_in(chart.outline))
+      and not hands.any(seen => seen.has(-1) and seen.has(1)),
+    hands,
+  }
 }
 
 pub fn point_at(chart: Chart, kg: Int, moment: Int, fuel: Int) -> Point {

@@ -21,6 +21,24 @@ test "a load on the edge has no margin there" {
   expect tightest_fuel_kg(burn, load_at(100, -100), :aft) == 100
 }
 
+test "at exactly a step's weight, a margin is measured in the band above it or the one below" {
+  stair = [
+    (100, -100),
+    (200, -100),
+    (200, 0),
+    (300, 0),
+    (300, 150),
+    (200, 150),
+    (200, 50),
+    (100, 50),
+  ]
+  burn = burn_of(chart(stair, [(0, 0), (100, 0)], 0, 0))
+  expect margin_mm(burn, load_at(200, 50), :forward) == 150
+
+  // The outline itself goes on for another 100 mm, along the step.
+  expect margin_mm(burn, load_at(200, 51), :forward) == 51
+}
+
 test "each kind of breach is told apart" {
   burn = burn_of(chart(box, [(0, 0), (50, 400), (100, 0)], 100, 0))
   expect breach(burn, load_at(203, 0)) == :too_heavy(3)

@@ -3,7 +3,13 @@ import ./envelope { Corner }
 import ./fuel { Entry }
 import ./trip { Trip }
 
-pub data Chart { outline: List<Corner>, table: List<Entry>, takeoff_kg: Int, landing_kg: Int }
+pub data Chart {
+  outline: List<Corner>,
+  table: List<Entry>,
+  takeoff_kg: Int,
+  landing_kg: Int,
+  shift_mm: Int = 0,  // moves the center of gravity aft, to try a margin
+}
 
 // Whether the point at weight `kg / kg_scale` and center of gravity `mm / mm_scale` is on the
 // outline or inside it. It's inside if a ray toward the nose crosses the outline an odd number of
@@ -48,7 +54,7 @@ pub fn point_at(chart: Chart, kg: Int, moment: Int, fuel: Int, scale: Int) -> Po
   Point {
     kg: total,
     kg_scale: scale,
-    mm: gap * moment * scale + arm_by_gap * fuel,
+    mm: gap * moment * scale + arm_by_gap * fuel + gap * total * chart.shift_mm,
     mm_scale: gap * total,
   }
 }

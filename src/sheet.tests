@@ -1,4 +1,7 @@
 import random
+import ./audit { Audit }
+import ./full_size { Scale }
+import ./model { Chart }
 import ./samples { random_chart, random_trip }
 import ./search { Budget }
 
@@ -34,5 +37,28 @@ test "every sheet names each container once, in its position or as left behind" 
       == plan.left_behind.map(container => "{container.id}")
     expect sheet.contains("No safe plan carries more")
       == (outcome.is_final and not plan.left_behind.is_empty())
+  }
+}
+
+// A small flight, where ties are common, or a full-size one.
+fn drawn_flight(edit rng: random.Rng) -> (Chart, Trip) {
+  if rng.chance(0.5) and random_chart(edit rng) is some(made) {
+    return (made, random_trip(edit rng, made))
+  }
+
+  scale = Scale.all[rng.below(Scale.all.size)]
+  made = scale.chart(edit rng, rng.below(8))
+  (made, scale.trip(edit rng, made, rng.below(8), rng.below(8)))
+}
+
+test "every figure on the sheet is right" (seed: u32) {
+  var rng = random.new(seed)
+  for _ in 0..40 {
+    (made, trip) = drawn_flight(edit rng)
+    budget = Budget { rounds: 1, steps_per_round: rng.below(9), exhaustive_steps: rng.below(400) }
+    outcome = search.find_plan(trip, budget)
+    printed = Audit.new(made, trip, for_plan(outcome.plan else continue, outcome.is_final))
+    printed.check_weights()
+    printed.check_balance()
   }
 }

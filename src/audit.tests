@@ -1,0 +1,117 @@
+// Reads a printed load sheet as a planner would, and checks each line of it against the models. It
+// calls none of the program's code, and sees only the text.
+import ./geometry { sides_passed, stays_inside }
+import ./model { Chart }
+import ./trip { Trip }
+
+// A sheet, and the loading that its table of positions gives.
+pub data Audit { chart: Chart, trip: Trip, sheet: Text, places: List<Int?>, kg: Int, moment: Int }
+
+pub fn Audit.new(chart: Chart, trip: Trip, sheet: Str) -> Audit {
+  loaded = rows(sheet, "Position")
+  places: List<Int?> = trip.containers.map(container => {
+    row = try loaded.first_where(cells => cells[1] == container.id)
+    trip.positions.find_where(position => position.name == row[0]) else panic("no such position")
+  })
+
+  (kg, moment) = model.weigh(trip, places) else panic("the sheet breaks a structural limit")
+  Audit { chart, trip, sheet, places, kg, moment }
+}
+
+// Returns the cells of the table whose heading starts with `title`, without that heading.
+pub fn rows(sheet: Str, title: Str) -> List<List<Text>> {
+  section = sheet.split_text("\n\n").first_where(part => part.starts_with(title)) else return []
+  section.lines()[1..].map(line => {
+    line.split_text("  ").map(cell => "{cell.trim()}").filter(cell => not cell.is_empty())
+  })
+}
+
+pub fn number(cell: Str) -> Int { cell.replace(",", "").to_int() else panic("not a number") }
+
+fn cells(words: [Text], numbers: [Int]) -> List<Text> { words + numbers.map(n => n.with_commas()) }
+
+// Returns the words after `start` in the line that begins with it.
+pub fn Audit.words_after(self, start: Str) -> List<Text> {
+  line = @sheet.lines().first_where(line => line.starts_with(start)) else panic("no such line")
+  line[start.size..].words().map(word => "{word}")
+}
+
+pub fn Audit.check_weights(self) {
+  var loaded = List<List<Text>>(), left = List<List<Text>>(), cargo = List<(Int, Int)>()
+  for i, container in @trip.containers {
+    kg = container.weight_kg
+    if @places[i] is some(at) {
+      position = @trip.positions[at]
+      figures = [position.arm_mm, kg, position.max_kg, position.max_kg - kg]
+      loaded.push(cells([position.name, container.id, container.size], figures))
+      cargo.push((kg, position.arm_mm))
+    } else {
+      left.push(cells([container.id, container.size], [kg]))
+    }
+  }
+
+  expect rows(@sheet, "Position") == loaded.sorted_by(row => (number(row[3]), row[0][..]))
+  expect rows(@sheet, "Left behind").map(row => copy row[..3]) == left
+  expect rows(@sheet, "Stretch") == @trip.stretches.map(stretch => {
+    kg = cargo.sum(((kg, mm)) => if stretch.from_mm <= mm <= stretch.to_mm { kg } else { 0 })
+    cells([stretch.name], [stretch.from_mm, stretch.to_mm, kg, stretch.max_kg, stretch.max_kg - kg])
+  })
+
+  summary = @words_after("Loaded ")
+  expect [0, 2, 4].map(at => number(summary[at]))
+    == [loaded.size, @trip.containers.size, @kg - @trip.empty.weight_kg]
+  expect number(@words_after("Takeoff is ")[0]) == @highest_kg() - @kg - @chart.takeoff_kg
+}
+
+pub fn Audit.check_balance(self) {
+  expect stays_inside(@chart, @kg, @moment)
+
+  printed = rows(@sheet, "Balance")
+  expect printed.size == 2
+  for i, (name, fuel_kg) in [("Takeoff", @chart.takeoff_kg), ("Landing", @chart.landing_kg)] {
+    row = printed[i]
+    expect row[..3] == cells([name], [fuel_kg, @kg + fuel_kg])
+    point = model.point_at(@chart, @kg, @moment, fuel_kg, 1)
+    expect 2 * (number(row[3]) * point.mm_scale - point.mm).abs() <= point.mm_scale
+
+    instant = Chart { ..@chart, takeoff_kg: fuel_kg, landing_kg: fuel_kg }
+    @check_margin(instant, -1, number(row[4]), fuel_kg)
+    @check_margin(instant, 1, number(row[5]), fuel_kg)
+  }
+
+  for (direction, sign) in [("forward", -1), ("aft", 1)] {
+    words = @words_after("The least {direction} margin is ")
+    @check_margin(@chart, sign, number(words[0]), number(words[4]))
+  }
+}
+
+// The center of gravity can move by the margin, and at about `tightest_kg` of fuel, no further.
+fn Audit.check_margin(self, chart: Chart, sign: Int, margin_mm: Int, tightest_kg: Int) {
+  expect margin_mm >= 0 and chart.landing_kg <= tightest_kg <= chart.takeoff_kg
+  for eighths in 1..=8 {
+    expect stays_inside(Chart { ..chart, shift_mm: sign * margin_mm * eighths / 8 }, @kg, @moment)
+  }
+
+  // At exactly the weight of a step, the margin may stop short (NOTES.md).
+  level_corners = chart.outline.count(corner => corner.weight_kg == @kg + tightest_kg)
+  if chart.landing_kg == chart.takeoff_kg and level_corners > 2 { return }
+
+  // One more millimeter leaves the outline, unless it jumps both sides of a narrow notch.
+  tightest = around(chart, tightest_kg)
+  too_far = Chart { ..tightest, shift_mm: sign * (margin_mm + 1) }
+  expect not stays_inside(too_far, @kg, @moment)
+    or sides_passed(tightest, @kg, @moment, -sign) - sides_passed(too_far, @kg, @moment, -sign) >= 2
+}
+
+// The part of the burn that's within a kilogram of this much fuel.
+pub fn around(chart: Chart, fuel_kg: Int) -> Chart {
+  Chart {
+    ..chart,
+    takeoff_kg: min(fuel_kg + 1, chart.takeoff_kg),
+    landing_kg: max(fuel_kg - 1, chart.landing_kg),
+  }
+}
+
+pub fn Audit.highest_kg(self) -> Int {
+  @chart.outline.map(corner => corner.weight_kg).max() else panic("there are corners")
+}
