@@ -20,11 +20,11 @@ pub fn stays_inside(chart: Chart, kg: Int, moment: Int) -> Bool {
   passages(chart, kg, moment).all(passage => passage.is_inside)
 }
 
-// Whether the aircraft leaves the outline while there's room inside it further aft, or for a
-// negative `sign`, further forward.
+// Whether the aircraft leaves the outline while it's aft of a part of it, or for a negative `sign`,
+// forward of one.
 pub fn strays(chart: Chart, kg: Int, moment: Int, sign: Int) -> Bool {
   passages(chart, kg, moment).any(passage => {
-    not passage.is_inside and passage.hands.count(hands => hands.has(-sign)) >= 2
+    not passage.is_inside and passage.hands.count(hands => hands.has(sign)) >= 2
   })
 }
 

@@ -1,5 +1,6 @@
 // Measures how near a load comes to the envelope's edges, and finds where an unsafe one leaves it.
-import ./balance { Burn, Load, Margins }
+import ./balance { Burn, Clearance, Load, Margins, Stage }
+import ./envelope { Band }
 import ./units { max_mm }
 
 pub type Direction = forward | aft
@@ -52,13 +53,11 @@ pub fn breach(burn: Burn, load: Load, margins: Margins = Margins {}) -> Breach? 
 
   var worst: Breach? = none, worst_mm = 0.0
   for stage in burn.stages(load.kg) {
-    // Where the envelope has a notch, the band that the stage comes nearest to staying in.
-    (forward, aft) = burn.envelope.bands
-        .filter(band => stage.is_spanned_by(band, load.kg))
-        .map(band => stage.clearances(band, load, margins))
-        .max_by(((ahead, behind)) => min(ahead.moment, behind.moment))
-      else panic("a band spans each stage")
+    bands = burn.envelope.bands.filter(band => stage.is_spanned_by(band, load.kg))
 
+    // Beside a notch, where the stage is furthest from one band may well be inside another.
+    part = if bands.size > 1 { worst_kilogram(stage, bands, load, margins) } else { stage }
+    (forward, aft) = nearest_band(part, bands, load, margins)
     for (direction, clearance) in [(Direction.forward, forward), (Direction.aft, aft)] {
       clear_mm = F64(clearance.moment) / F64(load.kg + clearance.fuel_kg)
       if clear_mm < worst_mm {
@@ -69,4 +68,32 @@ pub fn breach(burn: Burn, load: Load, margins: Margins = Margins {}) -> Breach? 
   }
 
   worst
+}
+
+// Returns the clearances from the band that the stage comes nearest to staying in.
+fn nearest_band(
+  stage: Stage,
+  bands: [Band],
+  load: Load,
+  margins: Margins,
+) -> (Clearance, Clearance) {
+  bands
+      .map(band => stage.clearances(band, load, margins))
+      .max_by(((forward, aft)) => min(forward.moment, aft.moment))
+    else panic("a band spans each stage")
+}
+
+// Keeps halving the stage. If it stays in no band, then nor does the part that's returned.
+fn worst_kilogram(stage: Stage, bands: [Band], load: Load, margins: Margins) -> Stage {
+  var part = stage
+  while part.to_kg - part.from_kg > 1 {
+    middle_kg = (part.from_kg + part.to_kg) / 2
+    halves = [Stage { ..part, to_kg: middle_kg }, Stage { ..part, from_kg: middle_kg }]
+    part = halves.min_by(half => {
+      (forward, aft) = nearest_band(half, bands, load, margins)
+      min(forward.moment, aft.moment)
+    }) else panic("there are two halves")
+  }
+
+  part
 }

@@ -48,6 +48,29 @@ test "each kind of breach is told apart" {
   expect breach(burn, load_at(100, -90)) is none
 }
 
+test "a burn that crosses a notch is out of balance in the notch, and not beyond it" {
+  // The center of gravity is at 0 mm with no fuel, 40 mm with 25 kg, 60 mm with 43 kg, and 100 mm
+  // with 100 kg.
+  fork = [(50, -10), (300, -10), (300, 40), (60, 40), (60, 60), (300, 60), (300, 110), (50, 110)]
+  burn = burn_of(chart(fork, [(0, 200), (100, 200)], 100, 0))
+  expect breach(burn, load_at(100, 0)) is some(:off_balance(_, fuel_kg)) and 25 < fuel_kg < 43
+}
+
+test "the drawn flight whose breach was first found to be named inside the envelope" {
+  outline = [
+    (999_000, -199_900),
+    (1_000_000, -199_900),
+    (1_000_000, -200_000),
+    (999_923, -199_939),
+    (999_573, -200_000),
+    (999_743, -199_901),
+    (999_585, -199_984),
+  ]
+  burn = burn_of(chart(outline, [(0, -64_125), (147, -185_371), (344, -130_285)], 344, 0))
+  load = load_at(999_550, -199_955)
+  expect breach(burn, load) is some(:off_balance(_, fuel_kg)) and not burn.at(fuel_kg).keeps(load)
+}
+
 // Moving the outline aft is the same as moving the center of gravity forward.
 fn shifted(made: Chart, mm: Int) -> Chart {
   Chart {

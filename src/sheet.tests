@@ -1,5 +1,6 @@
 import random
 import ./audit { Audit }
+import ./audit_reasons { check_no_plan, check_reasons }
 import ./full_size { Scale }
 import ./model { Chart }
 import ./samples { random_chart, random_trip }
@@ -61,4 +62,25 @@ test "every figure on the sheet is right" (seed: u32) {
     printed.check_weights()
     printed.check_balance()
   }
+}
+
+test "every reason on the sheet is true" {
+  var rng = random.new(10), reasons = Map<Text, Int>(), causes = Map<Text, Int>()
+  for _ in 0..6000 {
+    (made, trip) = drawn_flight(edit rng)
+    budget = Budget { rounds: 1, steps_per_round: rng.below(9), exhaustive_steps: rng.below(400) }
+    outcome = search.find_plan(trip, budget)
+    if outcome.plan is some(plan) {
+      printed = Audit.new(made, trip, for_plan(plan, outcome.is_final))
+      for kind in check_reasons(printed) { reasons.increment(kind) }
+    } else {
+      causes.increment(check_no_plan(Audit.new(made, trip, for_no_plan(trip, outcome.is_final))))
+    }
+  }
+
+  for kind in ["size", "kg", "overlapped", "Z0", "Z1", "weight", "forward", "aft"] {
+    expect (reasons.get(kind) else 0) > 50
+  }
+
+  for kind in ["takeoff", "landing", "forward", "aft"] { expect (causes.get(kind) else 0) > 50 }
 }

@@ -1,0 +1,122 @@
+// Checks that what a printed sheet says about the containers that it leaves behind is true.
+import ./audit { Audit, around, number, rows }
+import ./geometry { strays }
+import ./trip { Container, Position }
+
+// Returns each reason's last word, so that a test can tell which kinds it has seen.
+pub fn check_reasons(printed: Audit) -> List<Text> {
+  rows(printed.sheet, "Left behind").map(row => {
+    container =
+      printed.trip.containers.first_where(left => left.id == row[0]) else panic("no such id")
+    check_reason(printed, container, row[3])
+    row[3].split(' ').map(word => "{word}").last() else panic("there's a reason")
+  })
+}
+
+fn check_reason(printed: Audit, container: Container, reason: Str) {
+  sized = printed.trip.positions.filter(position => position.sizes.has(container.size))
+  strong = sized.filter(position => position.max_kg >= container.weight_kg)
+  free = strong.filter(position => is_free(printed, position))
+  if sized.is_empty() {
+    expect reason == "no position accepts this size"
+  } else if strong.is_empty() {
+    most_kg = sized.map(position => position.max_kg).max() else panic("there's a position")
+    expect reason == "positions for this size take at most {most_kg.with_commas()} kg"
+  } else if free.is_empty() {
+    expect reason == "every position that could take it is filled or overlapped"
+  } else {
+    check_obstacles(printed, container, free, reason)
+  }
+}
+
+fn is_free(printed: Audit, position: Position) -> Bool {
+  printed.places.filter_map(place => place).map(at => printed.trip.positions[at]).all(filled => {
+    filled != position
+      and not filled.overlaps.has(position.name)
+      and not position.overlaps.has(filled.name)
+  })
+}
+
+// Each clause is true of the positions that it names or counts, and they add up to the free ones.
+fn check_obstacles(printed: Audit, container: Container, free: [Position], reason: Str) {
+  var named = List<Text>(), counted = 0
+  for clause in reason.split_text("; ") {
+    (places, some(obstacle)) = clause.cut_text(" it would ") else panic("a clause has two parts")
+    stopped = free.filter(position => is_true(printed, container, position, obstacle))
+    var others = 0
+    for name in places.trim_prefix("in ").split_text(" or ") {
+      if name.strip_suffix(" other free positions") is some(count) {
+        others = number(count)
+      } else {
+        expect stopped.any(position => position.name == name) and not named.has("{name}")
+        named.push(name)
+      }
+    }
+
+    expect stopped.size > others
+    counted += others
+  }
+
+  expect named.size + counted == free.size
+  expect free.all(position => reason.split_text("; ").any(clause => {
+    is_true(printed, container, position, clause.cut_text(" it would ").1 else "")
+  }))
+}
+
+// Whether this is what would happen with the container added in this position.
+fn is_true(printed: Audit, container: Container, position: Position, obstacle: Str) -> Bool {
+  kg = printed.kg + container.weight_kg
+  moment = printed.moment + container.weight_kg * position.arm_mm
+  over_kg = kg + printed.chart.takeoff_kg - printed.highest_kg()
+  if obstacle == "put takeoff {over_kg.with_commas()} kg over the envelope's highest weight" {
+    return over_kg > 0
+  }
+
+  for (direction, sign) in [("forward", -1), ("aft", 1)] {
+    if obstacle == "take the center of gravity too far {direction}" {
+      return strays(printed.chart, kg, moment, sign)
+    }
+  }
+
+  // `check_weights` has checked these rows.
+  rows(printed.sheet, "Stretch").any(row => {
+    obstacle == "overload stretch {row[0]}"
+      and number(row[1]) <= position.arm_mm <= number(row[2])
+      and container.weight_kg > number(row[5])
+  })
+}
+
+// Checks a sheet with no plan. Returns a word that says which kind of cause it gives.
+pub fn check_no_plan(printed: Audit) -> Text {
+  expect rows(printed.sheet, "Left behind") == printed.trip.containers.map(container => {
+    row: List<Text> = [
+      container.id,
+      container.size,
+      container.weight_kg.with_commas(),
+      "there is no plan",
+    ]
+    row
+  })
+
+  (chart, kg) = (printed.chart, printed.kg)
+  lowest_kg = chart.outline.map(corner => corner.weight_kg).min() else panic("there are corners")
+  words = printed.words_after("With no cargo, ")
+  match words[0][..] {
+    "takeoff" => {
+      over_kg = kg + chart.takeoff_kg - printed.highest_kg()
+      expect over_kg > 0 and number(words[3]) == over_kg
+    }
+    "landing" => {
+      under_kg = lowest_kg - kg - chart.landing_kg
+      expect under_kg > 0 and number(words[2]) == under_kg
+    }
+    else => {
+      expect words[7] == "forward" or words[7] == "aft"
+      sign = if words[7] == "aft" { 1 } else { -1 }
+      expect strays(around(chart, number(words[10])), kg, printed.moment, sign)
+      return words[7]
+    }
+  }
+
+  words[0]
+}
