@@ -5,7 +5,7 @@ import ./envelope { Corner }
 import ./fuel
 import ./geometry
 import ./model { Chart }
-import ./samples { burn_of }
+import ./samples { burn_of, random_chart, random_trip }
 import ./trip { Container, EmptyAircraft, Position, Stretch, Trip }
 
 // The weights and distances that an outline is drawn in. The fuel can be further out, by
@@ -115,4 +115,15 @@ pub fn Scale.trip(
       weight_kg: weights[rng.below(5)],
     }),
   }
+}
+
+// A small flight, where ties are common, or a full-size one.
+pub fn drawn_flight(edit rng: random.Rng) -> (Chart, Trip) {
+  if rng.chance(0.5) and random_chart(edit rng) is some(made) {
+    return (made, random_trip(edit rng, made))
+  }
+
+  scale = Scale.all[rng.below(Scale.all.size)]
+  made = scale.chart(edit rng, rng.below(8))
+  (made, scale.trip(edit rng, made, rng.below(8), rng.below(8)))
 }

@@ -1,6 +1,16 @@
 // These tests run the real main on a simulated machine.
+import json { Json }
+import random
 import server/scenarios { CommandResult, run_command, start_command }
+import ./audit { Audit }
+import ./audit_reasons { check_no_plan, check_reasons }
+import ./envelope { Corner }
+import ./fuel { Entry }
+import ./full_size { drawn_flight }
+import ./geometry
+import ./model { Chart }
 import ./samples { feeder, feeder_flight }
+import ./trip { Container, EmptyAircraft, Position, Stretch }
 
 fn with_files(aircraft: Str, flight: Str, scene: fn()) {
   scenarios.run(main, autostart: false, files: [("a.json", aircraft), ("f.json", flight)], scene)
@@ -38,6 +48,65 @@ test "with no safe plan, every container is named" with scenarios {
     expect run.exit_code == 3 and run.stdout.starts_with("NO SAFE PLAN for FX 101")
     for id in ["PAG1001", "AKE2001", "AKE2002", "AKE2003", "AKE2004", "PMC3001"] {
       expect run.stdout.contains("\n{id} ")
+    }
+  })
+}
+
+data WrittenAircraft {
+  name: Text = "A",
+  empty: EmptyAircraft,
+  positions: List<Position>,
+  stretches: List<Stretch>,
+  fuel_table: List<Entry>,
+  envelope: List<Corner>,
+}
+
+data WrittenFlight {
+  name: Text = "F",
+  takeoff_fuel_kg: Int,
+  landing_fuel_kg: Int,
+  containers: List<Container>,
+}
+
+WrittenAircraft is Json
+WrittenFlight is Json
+
+fn files_of(made: Chart, trip: Trip) -> (Text, Text) {
+  aircraft = WrittenAircraft {
+    empty: trip.empty,
+    positions: trip.positions,
+    stretches: trip.stretches,
+    fuel_table: made.table,
+    envelope: made.outline,
+  }
+
+  flight = WrittenFlight {
+    takeoff_fuel_kg: made.takeoff_kg,
+    landing_fuel_kg: made.landing_kg,
+    containers: trip.containers,
+  }
+
+  (json.encode(aircraft), json.encode(flight))
+}
+
+test "from drawn files, the sheet is true and its plan is the heaviest" with scenarios {
+  var rng = random.new(each(0..150))
+  (made, trip) = drawn_flight(edit rng)
+  (aircraft, flight) = files_of(made, trip)
+  with_files(aircraft, flight, () => {
+    run = run_command("a.json f.json")
+    printed = Audit.new(made, trip, run.stdout)
+    if geometry.most_cargo_kg(made, trip) is some(most_kg) {
+      expect printed.kg == trip.empty.weight_kg + most_kg
+      printed.check_weights()
+      printed.check_balance()
+      is_all_loaded = check_reasons(printed).is_empty()
+      expect run.exit_code == if is_all_loaded { 0 } else { 1 }
+      expect run.stdout.contains("Nothing is left behind.") == is_all_loaded
+      expect run.stdout.contains("No safe plan carries more weight.") != is_all_loaded
+    } else {
+      _ = check_no_plan(printed)
+      expect run.exit_code == 3 and run.stdout.contains("No loading keeps the aircraft inside")
     }
   })
 }

@@ -1,8 +1,7 @@
 import random
 import ./audit { Audit }
 import ./audit_reasons { check_no_plan, check_reasons }
-import ./full_size { Scale }
-import ./model { Chart }
+import ./full_size { drawn_flight }
 import ./samples { random_chart, random_trip }
 import ./search { Budget }
 
@@ -28,6 +27,7 @@ test "every sheet names each container once, in its position or as left behind" 
     plan = outcome.plan else {
       expect first_words(for_no_plan(trip, outcome.is_final), "Left behind", 1)
         == trip.containers.map(container => "{container.id}")
+      expect for_no_plan(trip, outcome.is_final).contains("No loading keeps") == outcome.is_final
       continue
     }
 
@@ -39,17 +39,6 @@ test "every sheet names each container once, in its position or as left behind" 
     expect sheet.contains("No safe plan carries more")
       == (outcome.is_final and not plan.left_behind.is_empty())
   }
-}
-
-// A small flight, where ties are common, or a full-size one.
-fn drawn_flight(edit rng: random.Rng) -> (Chart, Trip) {
-  if rng.chance(0.5) and random_chart(edit rng) is some(made) {
-    return (made, random_trip(edit rng, made))
-  }
-
-  scale = Scale.all[rng.below(Scale.all.size)]
-  made = scale.chart(edit rng, rng.below(8))
-  (made, scale.trip(edit rng, made, rng.below(8), rng.below(8)))
 }
 
 test "every figure on the sheet is right" (seed: u32) {
