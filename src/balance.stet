@@ -3,7 +3,9 @@
 // The burn is cut into stages at each entry of the fuel table and each corner of the envelope.
 // Within a stage, the moment between the center of gravity and an edge is a quadratic in the fuel
 // that's left, so its lowest value can be found exactly, without sampling.
-import ./envelope { Band, Envelope }
+part proofs/balance
+
+import ./envelope { Band, Envelope, encloses }
 import ./fraction { Fraction, whole }
 import ./fuel
 import ./quadratic { Quadratic }
@@ -47,13 +49,48 @@ pub spec fn Burn.is_inside_throughout(self, load: Load, margins: Margins) -> Boo
   }
 }
 
+// Whether the center of gravity, moved aft by `shift_mm`, is inside the user's own outline for the
+// whole burn. Unlike `is_inside_throughout`, this doesn't depend on how the outline was cut up.
+pub spec fn Burn.stays_in_outline(self, load: Load, shift_mm: Fraction) -> Bool {
+  every fuel_kg: Fraction {
+    if fuel_kg.is_between(@landing_kg, @takeoff_kg) {
+      any leg in @fuel.legs {
+        fuel_kg.is_between(leg.low_kg, leg.high_kg)
+          and is_enclosed(self, load, shift_mm, leg, fuel_kg)
+      }
+    }
+  }
+}
+
+spec fn is_enclosed(
+  burn: Burn,
+  load: Load,
+  shift_mm: Fraction,
+  leg: Segment,
+  fuel_kg: Fraction,
+) -> Bool {
+  total_kg = whole(load.kg).plus(fuel_kg)
+  cg_mm = center_of_gravity(load, leg, fuel_kg)
+  total_kg.top > 0 and encloses(burn.envelope.outline, total_kg, cg_mm.plus(shift_mm))
+}
+
 // Whether the center of gravity is inside the envelope, by these margins, from takeoff to landing.
 pub fn Burn.keeps(self, load: Load, margins: Margins = Margins {}) -> Bool {
   claim if result { @is_inside_throughout(load, margins) }
+  claim if result and margins == Margins {} { @stays_in_outline(load, whole(0)) } by {
+    bands_lie_in_outline(self, load, margins, whole(0))
+  }
 
   if not @allows_weight(load.kg) { return false }
   stages = @stages(load.kg)
-  stages.all(stage => @envelope.bands.any(band => stage.stays_in(band, load, margins)))
+  for i, stage in stages {
+    invariant every done in stages[..i] { done.is_inside(@envelope.bands, load, margins) }
+
+    if not stage.stays_in_any(@envelope.bands, load, margins) { return false }
+  }
+
+  proof stages_make_up_burn(self, stages, load, margins)
+  true
 }
 
 // The one moment of the burn when this much fuel is aboard.
@@ -115,6 +152,31 @@ spec fn is_covered(stages: [Stage], fuel_kg: Fraction) -> Bool {
 
 pub fn Stage.is_spanned_by(self, band: Band, load_kg: Int) -> Bool {
   band.spans(load_kg + @from_kg, load_kg + @to_kg)
+}
+
+spec fn Stage.is_inside(self, bands: [Band], load: Load, margins: Margins) -> Bool {
+  every fuel_kg: Fraction {
+    if fuel_kg.is_between(@from_kg, @to_kg) {
+      any band in bands {
+        is_in_band(
+          band,
+          whole(load.kg).plus(fuel_kg),
+          center_of_gravity(load, @leg, fuel_kg),
+          margins,
+        )
+      }
+    }
+  }
+}
+
+fn Stage.stays_in_any(self, bands: [Band], load: Load, margins: Margins) -> Bool {
+  claim if result { @is_inside(bands, load, margins) }
+
+  for band in bands {
+    if @stays_in(band, load, margins) { return true }
+  }
+
+  false
 }
 
 fn Stage.stays_in(self, band: Band, load: Load, margins: Margins) -> Bool {

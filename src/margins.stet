@@ -1,6 +1,7 @@
 // Measures how near a load comes to the envelope's edges, and finds where an unsafe one leaves it.
 import ./balance { Burn, Clearance, Load, Margins, Stage }
 import ./envelope { Band }
+import ./fraction { Fraction }
 import ./units { max_mm }
 
 pub type Direction = forward | aft
@@ -27,6 +28,20 @@ pub fn margin_mm(burn: Burn, load: Load, direction: Direction) -> Int {
   }
 
   claim if direction is :aft { burn.is_inside_throughout(load, Margins { aft_mm: result }) }
+
+  // The center of gravity could be moved by any part of the margin, and stay inside the outline.
+  claim every shift_mm: Fraction {
+    if (direction is :forward and shift_mm.is_between(-result, 0))
+        or (direction is :aft and shift_mm.is_between(0, result)) {
+      burn.stays_in_outline(load, shift_mm)
+    }
+  } by {
+    if direction is :forward {
+      balance.bands_lie_in_outline(burn, load, Margins { forward_mm: result }, shift_mm)
+    } else {
+      balance.bands_lie_in_outline(burn, load, Margins { aft_mm: result }, shift_mm)
+    }
+  }
 
   var kept = 0, too_wide = 2 * max_mm + 1
   while too_wide - kept > 1 {

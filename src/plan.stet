@@ -2,7 +2,8 @@
 // to turn a proposal into a Plan that can be printed.
 //
 // The claims spell each rule out again, on purpose, so that they don't share a slip with the code.
-import ./balance { Load, Margins }
+import ./balance { Load }
+import ./fraction { whole }
 import ./trip { Container, Position, Stretch, Trip }
 
 pub data Placement { container: Container, position: Position }
@@ -64,7 +65,7 @@ spec fn stays_in_envelope(trip: Trip, placements: [Placement]) -> Bool {
       and load.moment
         == trip.empty.weight_kg * trip.empty.cg_mm
           + placements.sum(placed => placed.container.weight_kg * placed.position.arm_mm)
-      and trip.burn.is_inside_throughout(load, Margins {})
+      and trip.burn.stays_in_outline(load, whole(0))
   }
 }
 
