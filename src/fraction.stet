@@ -28,3 +28,8 @@ pub spec fn Fraction.is_at_most(self, other: Fraction) -> Bool { @scaled_excess_
 pub spec fn Fraction.is_between(self, low: Int, high: Int) -> Bool {
   @bottom > 0 and low * @bottom <= @top <= high * @bottom
 }
+
+// The distance to the nearer end of a range, multiplied by the bottom. It's negative outside it.
+pub spec fn Fraction.room_in(self, low: Int, high: Int) -> Int {
+  min(@top - low * @bottom, high * @bottom - @top)
+}

@@ -1,5 +1,7 @@
 // The lowest value of a quadratic over an interval, worked out exactly. This is what finds an
 // unsafe middle between two safe ends.
+part proofs/quadratic
+
 import ./fraction { Fraction }
 
 // The function a·x² + b·x + c.
@@ -9,6 +11,15 @@ pub data Quadratic { a: i128, b: i128, c: i128 }
 pub spec fn Quadratic.scaled_at(self, x: Fraction) -> Int {
   @a * x.top * x.top + @b * x.top * x.bottom + @c * x.bottom * x.bottom
 }
+
+// The same for proofs, with no limit on its numbers.
+pub spec data Parabola { a: Int, b: Int, c: Int }
+
+pub spec fn Parabola.scaled_at(self, x: Fraction) -> Int {
+  @a * x.top * x.top + @b * x.top * x.bottom + @c * x.bottom * x.bottom
+}
+
+pub spec fn Parabola.negated(self) -> Parabola { Parabola { a: -@a, b: -@b, c: -@c } }
 
 pub fn Quadratic.negated(self) -> Quadratic { Quadratic { a: -@a, b: -@b, c: -@c } }
 
@@ -25,12 +36,21 @@ pub fn Quadratic.lowest(self, from: Int, to: Int) -> i128 {
     if x.is_between(from, to) { result * x.bottom * x.bottom <= @scaled_at(x) }
   }
 
+  claim if from <= to {
+    any x: Fraction {
+      x.is_between(from, to) and @scaled_at(x) < (result + 1) * x.bottom * x.bottom
+    }
+  }
+
   if @dips_between(from, to) {
     bottom = (4 * @a * @c - @b * @b).floor_div(4 * @a)
     prove every x: Fraction { bottom * x.bottom * x.bottom <= @scaled_at(x) } by {
       above_turning_point(self, bottom, x)
     }
 
+    spec tip = Fraction { top: -@b, bottom: 2 * @a }
+    prove @scaled_at(tip) == @a * (4 * @a * @c - @b * @b)
+    prove tip.is_between(from, to) and @scaled_at(tip) < (bottom + 1) * tip.bottom * tip.bottom
     return bottom
   }
 
@@ -41,6 +61,8 @@ pub fn Quadratic.lowest(self, from: Int, to: Int) -> i128 {
     above_lower_end(self, from, to, least, x)
   }
 
+  spec end = Fraction { top: if @at(from) <= @at(to) { from } else { to }, bottom: 1 }
+  prove if from <= to { end.is_between(from, to) and @scaled_at(end) == least }
   least
 }
 
