@@ -3,14 +3,14 @@
 // The burn is cut into stages at each entry of the fuel table and each corner of the envelope.
 // Within a stage, the moment between the center of gravity and an edge is a quadratic in the fuel
 // that's left, so its lowest value can be found exactly, without sampling.
-part proofs/balance
+part proofs/balance, proofs/one_band
 
 import ./envelope { Band, Envelope, encloses }
 import ./fraction { Fraction, whole }
 import ./fuel
-import ./quadratic { Quadratic }
+import ./quadratic { Parabola, Quadratic }
 import ./segment { Segment }
-import ./units { Kg }
+import ./units { Kg, max_kg }
 
 pub data Burn { envelope: Envelope, fuel: fuel.Table, takeoff_kg: Kg, landing_kg: Kg }
   where fuel.least_kg() <= landing_kg <= takeoff_kg <= fuel.most_kg()
@@ -22,7 +22,8 @@ pub data Load { kg: Int, moment: Int }
 pub data Margins { forward_mm: Int = 0, aft_mm: Int = 0 }
 
 // The part of the burn with `from_kg` to `to_kg` of fuel aboard.
-pub data Stage { from_kg: Kg, to_kg: Kg, leg: Segment } where leg.spans(from_kg, to_kg)
+pub data Stage { from_kg: Kg, to_kg: Kg, leg: Segment }
+  where from_kg <= to_kg and leg.spans(from_kg, to_kg)
 
 // The weighted average position of the load and the fuel.
 pub spec fn center_of_gravity(load: Load, leg: Segment, fuel_kg: Fraction) -> Fraction {
@@ -81,11 +82,16 @@ pub fn Burn.keeps(self, load: Load, margins: Margins = Margins {}) -> Bool {
     bands_lie_in_outline(self, load, margins, whole(0))
   }
 
+  // No safe load is refused.
+  claim if margins == Margins {} and @stays_in_outline(load, whole(0)) { result }
+
+  proof outline_limits_weight(self, load)
   if not @allows_weight(load.kg) { return false }
   stages = @stages(load.kg)
   for i, stage in stages {
     invariant every done in stages[..i] { done.is_inside(@envelope.bands, load, margins) }
 
+    proof outline_means_one_band(self, load, stage)
     if not stage.stays_in_any(@envelope.bands, load, margins) { return false }
   }
 
@@ -124,7 +130,7 @@ pub fn Burn.stages(self, load_kg: Int) -> List<Stage> {
     if fuel_kg.is_between(@landing_kg, @takeoff_kg) { is_covered(result, fuel_kg) }
   }
 
-  claim every stage in result { @fuel.legs.has(stage.leg) }
+  claim every stage in result { @has_stage(stage, load_kg) }
 
   var stages = List<Stage>(), from_kg = @landing_kg
   loop {
@@ -133,6 +139,8 @@ pub fn Burn.stages(self, load_kg: Int) -> List<Stage> {
         is_covered(stages, fuel_kg)
       }
     }
+
+    invariant @landing_kg <= from_kg and every stage in stages { @has_stage(stage, load_kg) }
 
     leg = @fuel.leg_from(from_kg)
     var to_kg = min(leg.high_kg, @takeoff_kg)
@@ -144,6 +152,16 @@ pub fn Burn.stages(self, load_kg: Int) -> List<Stage> {
     if to_kg == @takeoff_kg { return stages }
     from_kg = to_kg
   }
+}
+
+// Whether this is a part of the burn that passes no entry of the fuel table and no corner.
+pub spec fn Burn.has_stage(self, stage: Stage, load_kg: Int) -> Bool {
+  @fuel.legs.has(stage.leg)
+    and @landing_kg <= stage.from_kg
+    and stage.to_kg <= @takeoff_kg
+    and every band in @envelope.bands {
+      if load_kg + stage.from_kg < band.high_kg { load_kg + stage.to_kg <= band.high_kg }
+    }
 }
 
 spec fn is_covered(stages: [Stage], fuel_kg: Fraction) -> Bool {
@@ -169,8 +187,21 @@ spec fn Stage.is_inside(self, bands: [Band], load: Load, margins: Margins) -> Bo
   }
 }
 
+// Whether the whole stage is in this one band.
+pub spec fn Stage.clears(self, band: Band, load: Load) -> Bool {
+  band.low_kg <= load.kg + @from_kg
+    and load.kg + @to_kg <= band.high_kg
+    and every fuel_kg: Fraction {
+      if fuel_kg.is_between(@from_kg, @to_kg) {
+        moment_curve(band.forward, 0, load, @leg).scaled_at(fuel_kg) >= 0
+          and moment_curve(band.aft, 0, load, @leg).scaled_at(fuel_kg) <= 0
+      }
+    }
+}
+
 fn Stage.stays_in_any(self, bands: [Band], load: Load, margins: Margins) -> Bool {
   claim if result { @is_inside(bands, load, margins) }
+  claim if margins == Margins {} and (any band in bands { @clears(band, load) }) { result }
 
   for band in bands {
     if @stays_in(band, load, margins) { return true }
@@ -192,6 +223,8 @@ fn Stage.stays_in(self, band: Band, load: Load, margins: Margins) -> Bool {
       }
     }
   }
+
+  claim if margins == Margins {} and @clears(band, load) { result }
 
   if not @is_spanned_by(band, load.kg) { return false }
   forward = moment_aft_of(band.forward, margins.forward_mm, load, @leg)
@@ -226,6 +259,9 @@ fn moment_aft_of(edge: Segment, offset_mm: Int, load: Load, leg: Segment) -> Qua
       == fuel_kg.bottom * fuel_kg.bottom * result.scaled_at(fuel_kg)
   }
 
+  claim Parabola { a: result.a, b: result.b, c: result.c }
+    == moment_curve(edge, offset_mm, load, leg)
+
   (edge_run, leg_run) = (i128(edge.run()), i128(leg.run()))
   pivot = edge.scaled_mm_at(load.kg) + edge_run * offset_mm
   moment = Quadratic {
@@ -239,44 +275,8 @@ fn moment_aft_of(edge: Segment, offset_mm: Int, load: Load, leg: Segment) -> Qua
     center_of_gravity(load, leg, fuel_kg).scaled_excess_over(pivot_mm)
       == fuel_kg.bottom * fuel_kg.bottom * moment.scaled_at(fuel_kg)
   } by {
-    cross_multiply(
-      load,
-      fuel_kg,
-      leg.mm_at(fuel_kg),
-      Line { run: leg_run, start: leg.scaled_mm_at(0), rise: leg.rise() },
-      edge.mm_at(whole(load.kg).plus(fuel_kg)).plus(whole(offset_mm)),
-      Line { run: edge_run, start: pivot, rise: edge.rise() },
-      moment,
-    )
+    curve_is_moment(edge, offset_mm, load, leg, fuel_kg)
   }
 
   moment
-}
-
-// The distance (start + rise·x) / run, where x is the fuel aboard.
-spec data Line { run: Int, start: Int, rise: Int }
-
-spec fn Line.gives(self, x: Fraction, mm: Fraction) -> Bool {
-  mm.bottom == @run * x.bottom and mm.top == @start * x.bottom + @rise * x.top
-}
-
-// The algebra behind `moment_aft_of`, with each segment reduced to three numbers.
-proof fn cross_multiply(
-  load: Load,
-  x: Fraction,
-  arm_mm: Fraction,
-  arm: Line,
-  pivot_mm: Fraction,
-  pivot: Line,
-  moment: Quadratic,
-) {
-  require arm.gives(x, arm_mm), pivot.gives(x, pivot_mm)
-  require moment.a == pivot.run * arm.rise - arm.run * pivot.rise
-  require moment.b == pivot.run * arm.start - arm.run * (pivot.start + pivot.rise * load.kg)
-  require moment.c == pivot.run * arm.run * load.moment - arm.run * pivot.start * load.kg
-  claim whole(load.moment)
-      .plus(x.times(arm_mm))
-      .over(whole(load.kg).plus(x))
-      .scaled_excess_over(pivot_mm)
-    == x.bottom * x.bottom * moment.scaled_at(x)
 }

@@ -4,7 +4,7 @@ part proofs/envelope
 
 import ./fraction { Fraction }
 import ./segment { Segment }
-import ./units { Mm, PositiveKg }
+import ./units { Mm, PositiveKg, max_kg }
 
 pub data Corner { weight_kg: PositiveKg, cg_mm: Mm }
 
@@ -74,7 +74,9 @@ pub spec fn any_holds(bands: [Band], kg: Fraction, mm: Fraction) -> Bool {
 // Each band is wholly lighter than a later one, or else has the same weights and is ahead of it.
 pub spec fn are_in_order(bands: [Band]) -> Bool {
   every j, b in bands {
-    b.low_kg < b.high_kg and every i in 0..j { bands[i].comes_before(b) }
+    b.low_kg < b.high_kg
+      and b.forward.stays_ahead(b.aft, b.low_kg, b.high_kg)
+      and every i in 0..j { bands[i].comes_before(b) }
   }
 }
 
@@ -129,6 +131,10 @@ pub fn Envelope.heaviest_kg(self) -> PositiveKg { @bands[@bands.size - 1].high_k
 
 // Returns the weight of the next corner above this weight, if there is one.
 pub fn Envelope.next_corner_kg(self, kg: Int) -> PositiveKg? {
+  claim every band in @bands {
+    if band.high_kg > kg { result is some(corner_kg) and corner_kg <= band.high_kg }
+  }
+
   @bands.first_where(band => band.high_kg > kg)?.high_kg
 }
 

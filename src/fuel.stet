@@ -6,6 +6,12 @@ pub data Entry { fuel_kg: Kg, arm_mm: Mm }
 
 // Each leg joins one entry to the next.
 pub type Table { pub readonly legs: List<Segment> } where not legs.is_empty()
+  // No quantity of fuel has two balance points.
+  claim every j, b in @legs {
+    every a in @legs[..j] {
+      a.high_kg < b.low_kg or (a.high_kg == b.low_kg and a.high_mm == b.low_mm)
+    }
+  }
 
 pub type TableError = too_few_entries | out_of_order(Entry)
 
@@ -45,4 +51,11 @@ pub fn Table.leg_from(self, fuel_kg: Kg) -> Segment {
   claim @legs.has(result)
 
   @legs[@legs[..@legs.size - 1].partition_point(leg => leg.high_kg <= fuel_kg)]
+}
+
+pub proof fn legs_agree(table: Table, a: Segment, b: Segment) {
+  require table.legs.has(a), table.legs.has(b), a.low_kg <= b.high_kg, b.low_kg <= a.high_kg
+  claim a == b
+    or (a.high_kg == b.low_kg and a.high_mm == b.low_mm)
+    or (b.high_kg == a.low_kg and b.high_mm == a.low_mm)
 }

@@ -1,7 +1,7 @@
 // A distance that changes in a straight line with a weight. The fuel's balance point does that
 // between two entries of its table, and so does the envelope's edge between two corners.
 import ./fraction { Fraction, whole }
-import ./units { Kg, Mm }
+import ./units { Kg, Mm, max_kg }
 
 pub data Segment { low_kg: Kg, low_mm: Mm, high_kg: Kg, high_mm: Mm } where low_kg < high_kg
 
@@ -59,7 +59,8 @@ pub proof fn ahead_is_transitive(a: Segment, b: Segment, c: Segment, from_kg: In
   prove a.gap(c, to_kg) * b_run == a.gap(b, to_kg) * c_run + b.gap(c, to_kg) * a_run
 }
 
-// A point that's aft of `b` is aft of any segment that's ahead of `b`.
+// A point that's aft of `b` is aft of any segment that's ahead of `b`. The further it is from the
+// two weights, where the segments might meet, the further it has to be from one or the other.
 pub proof fn aft_of_both(
   a: Segment,
   b: Segment,
@@ -68,15 +69,35 @@ pub proof fn aft_of_both(
   kg: Fraction,
   mm: Fraction,
 ) {
-  require a.stays_ahead(b, from_kg, to_kg), from_kg < to_kg
+  require a.stays_ahead(b, from_kg, to_kg), 0 <= from_kg < to_kg <= max_kg
   require kg.is_between(from_kg, to_kg), mm.bottom > 0
   claim if b.offset(kg, mm) >= 0 { a.offset(kg, mm) >= 0 }
   claim if b.offset(kg, mm) > 0 { a.offset(kg, mm) > 0 }
+  claim if b.offset(kg, mm) >= 0 {
+    max_kg * max_kg * a.offset(kg, mm) >= kg.room_in(from_kg, to_kg) * mm.bottom
+  }
+
+  claim if a.offset(kg, mm) <= 0 {
+    max_kg * max_kg * -b.offset(kg, mm) >= kg.room_in(from_kg, to_kg) * mm.bottom
+  }
 
   spec (a_run, b_run) = (a.high_kg - a.low_kg, b.high_kg - b.low_kg)
   spec gap = a.gap(b, from_kg) * (to_kg * kg.bottom - kg.top)
     + a.gap(b, to_kg) * (kg.top - from_kg * kg.bottom)
-  prove gap >= 0
+  prove gap >= kg.room_in(from_kg, to_kg) and gap >= 0
+  mul_monotonic(kg.room_in(from_kg, to_kg), gap, mm.bottom)
   prove (a.offset(kg, mm) * b_run - b.offset(kg, mm) * a_run) * (to_kg - from_kg) == gap * mm.bottom
   prove a.offset(kg, mm) * b_run >= b.offset(kg, mm) * a_run
+  if b.offset(kg, mm) >= 0 {
+    outweighs(a.offset(kg, mm), b_run, b.offset(kg, mm) * a_run, to_kg - from_kg)
+  }
+
+  if a.offset(kg, mm) <= 0 {
+    outweighs(-b.offset(kg, mm), a_run, -a.offset(kg, mm) * b_run, to_kg - from_kg)
+  }
+}
+
+proof fn outweighs(offset: Int, run: Int, less: Int, span: Int) {
+  require offset >= 0, less >= 0, 0 < run <= max_kg, 0 < span <= max_kg
+  claim (offset * run - less) * span <= max_kg * max_kg * offset
 }

@@ -91,3 +91,72 @@ proof fn shift_keeps_order(
     == x.scaled_excess_over(high.plus(whole(-above))) * shift.bottom
       - (above * shift.bottom - shift.top) * (x.bottom * high.bottom)
 }
+
+// What `moment_aft_of` works out, with no limit on its numbers.
+spec fn moment_curve(edge: Segment, offset_mm: Int, load: Load, leg: Segment) -> Parabola {
+  (pivot, arm) = (line_of(edge, load.kg, offset_mm), line_of(leg, 0, 0))
+  Parabola {
+    a: pivot.run * arm.rise - arm.run * pivot.rise,
+    b: pivot.run * arm.start - arm.run * (pivot.start + pivot.rise * load.kg),
+    c: pivot.run * arm.run * load.moment - arm.run * pivot.start * load.kg,
+  }
+}
+
+spec fn line_of(segment: Segment, start_kg: Int, offset_mm: Int) -> Line {
+  (run, rise) = (segment.high_kg - segment.low_kg, segment.high_mm - segment.low_mm)
+  Line {
+    run,
+    start: segment.low_mm * run + rise * (start_kg - segment.low_kg) + run * offset_mm,
+    rise,
+  }
+}
+
+proof fn curve_is_moment(
+  edge: Segment,
+  offset_mm: Int,
+  load: Load,
+  leg: Segment,
+  fuel_kg: Fraction,
+) {
+  claim center_of_gravity(load, leg, fuel_kg)
+      .scaled_excess_over(edge.mm_at(whole(load.kg).plus(fuel_kg)).plus(whole(offset_mm)))
+    == fuel_kg.bottom * fuel_kg.bottom * moment_curve(edge, offset_mm, load, leg).scaled_at(fuel_kg)
+
+  cross_multiply(
+    load,
+    fuel_kg,
+    leg.mm_at(fuel_kg),
+    line_of(leg, 0, 0),
+    edge.mm_at(whole(load.kg).plus(fuel_kg)).plus(whole(offset_mm)),
+    line_of(edge, load.kg, offset_mm),
+    moment_curve(edge, offset_mm, load, leg),
+  )
+}
+
+// The distance (start + rise·x) / run, where x is the fuel aboard.
+spec data Line { run: Int, start: Int, rise: Int }
+
+spec fn Line.gives(self, x: Fraction, mm: Fraction) -> Bool {
+  mm.bottom == @run * x.bottom and mm.top == @start * x.bottom + @rise * x.top
+}
+
+// The algebra behind `moment_aft_of`, with each segment reduced to three numbers.
+proof fn cross_multiply(
+  load: Load,
+  x: Fraction,
+  arm_mm: Fraction,
+  arm: Line,
+  pivot_mm: Fraction,
+  pivot: Line,
+  moment: Parabola,
+) {
+  require arm.gives(x, arm_mm), pivot.gives(x, pivot_mm)
+  require moment.a == pivot.run * arm.rise - arm.run * pivot.rise
+  require moment.b == pivot.run * arm.start - arm.run * (pivot.start + pivot.rise * load.kg)
+  require moment.c == pivot.run * arm.run * load.moment - arm.run * pivot.start * load.kg
+  claim whole(load.moment)
+      .plus(x.times(arm_mm))
+      .over(whole(load.kg).plus(x))
+      .scaled_excess_over(pivot_mm)
+    == x.bottom * x.bottom * moment.scaled_at(x)
+}

@@ -85,7 +85,7 @@ proof fn pairs_make_up_level(
   kg: Fraction,
   mm: Fraction,
 ) {
-  require low_kg < high_kg, mm.bottom > 0
+  require 0 <= low_kg < high_kg <= max_kg, mm.bottom > 0
   require is_permutation(crossed, edges.filter(edge => crosses_level(edge, low_kg, high_kg)))
   require run_aft(crossed, low_kg, high_kg), crossed.size == 2 * bands.size
   require every k, band in bands {
@@ -216,5 +216,29 @@ proof fn crossed_just_below(
     prove every edge in edges {
       crosses_level(edge, low_kg, high_kg) == spans_below(edge, kg)
     }
+  }
+}
+
+// A point that's in some band isn't just outside another one.
+pub proof fn bands_keep_apart(bands: [Band], band: Band, other: Band, kg: Fraction, mm: Fraction) {
+  require are_in_order(bands), bands.has(band), bands.has(other), other.holds(kg, mm)
+  require kg.room_in(band.low_kg, band.high_kg) > 0, mm.bottom > 0
+  claim if band.aft.offset(kg, mm) > 0 {
+    max_kg * max_kg * band.aft.offset(kg, mm) >= kg.room_in(band.low_kg, band.high_kg) * mm.bottom
+  }
+
+  claim if band.forward.offset(kg, mm) < 0 {
+    max_kg * max_kg * -band.forward.offset(kg, mm)
+      >= kg.room_in(band.low_kg, band.high_kg) * mm.bottom
+  }
+
+  spec (low_kg, high_kg) = (band.low_kg, band.high_kg)
+  prove band == other or band.comes_before(other) or other.comes_before(band)
+  prove other.low_kg < high_kg and low_kg < other.high_kg
+  segment.aft_of_both(band.forward, band.aft, low_kg, high_kg, kg, mm)
+  if band.comes_before(other) {
+    segment.aft_of_both(band.aft, other.forward, low_kg, high_kg, kg, mm)
+  } else if other.comes_before(band) {
+    segment.aft_of_both(other.aft, band.forward, low_kg, high_kg, kg, mm)
   }
 }
