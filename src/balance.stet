@@ -238,16 +238,32 @@ pub data Clearance { moment: Int, fuel_kg: Int }
 
 // Returns the clearances from the forward edge and the aft edge.
 pub fn Stage.clearances(self, band: Band, load: Load, margins: Margins) -> (Clearance, Clearance) {
+  // Neither rules out a moment that would keep the stage in the band.
+  claim every moment: Int {
+    if margins == Margins {} and @clears(band, Load { ..load, moment }) {
+      load.moment - result.0.moment <= moment <= load.moment + result.1.moment
+    }
+  } by {
+    clearances_bound_moment(self, band, load, moment, result.0.moment, result.1.moment)
+  }
+
   forward = moment_aft_of(band.forward, margins.forward_mm, load, @leg)
   aft = moment_aft_of(band.aft, -margins.aft_mm, load, @leg).negated()
   (@clearance(forward, band.forward), @clearance(aft, band.aft))
 }
 
 fn Stage.clearance(self, scaled_moment: Quadratic, edge: Segment) -> Clearance {
-  Clearance {
-    moment: Int(scaled_moment.lowest(@from_kg, @to_kg).floor_div(edge.run() * @leg.run())),
-    fuel_kg: scaled_moment.lowest_place(@from_kg, @to_kg),
-  }
+  claim @falls_below(scaled_moment.exact(), (result.moment + 1) * (edge.run() * @leg.run()))
+
+  lowest = scaled_moment.lowest(@from_kg, @to_kg)
+  moment = Int(lowest.floor_div(edge.run() * @leg.run()))
+  proof falls_below_more(
+    self,
+    scaled_moment.exact(),
+    lowest + 1,
+    (moment + 1) * (edge.run() * @leg.run()),
+  )
+  Clearance { moment, fuel_kg: scaled_moment.lowest_place(@from_kg, @to_kg) }
 }
 
 // The whole aircraft's moment about the point that's `offset_mm` aft of the edge, as a function of
@@ -259,8 +275,7 @@ fn moment_aft_of(edge: Segment, offset_mm: Int, load: Load, leg: Segment) -> Qua
       == fuel_kg.bottom * fuel_kg.bottom * result.scaled_at(fuel_kg)
   }
 
-  claim Parabola { a: result.a, b: result.b, c: result.c }
-    == moment_curve(edge, offset_mm, load, leg)
+  claim result.exact() == moment_curve(edge, offset_mm, load, leg)
 
   (edge_run, leg_run) = (i128(edge.run()), i128(leg.run()))
   pivot = edge.scaled_mm_at(load.kg) + edge_run * offset_mm

@@ -15,6 +15,8 @@ pub spec fn Quadratic.scaled_at(self, x: Fraction) -> Int {
 // The same for proofs, with no limit on its numbers.
 pub spec data Parabola { a: Int, b: Int, c: Int }
 
+pub spec fn Quadratic.exact(self) -> Parabola { Parabola { a: @a, b: @b, c: @c } }
+
 pub spec fn Parabola.scaled_at(self, x: Fraction) -> Int {
   @a * x.top * x.top + @b * x.top * x.bottom + @c * x.bottom * x.bottom
 }

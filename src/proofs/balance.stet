@@ -92,6 +92,80 @@ proof fn shift_keeps_order(
       - (above * shift.bottom - shift.top) * (x.bottom * high.bottom)
 }
 
+spec fn Stage.falls_below(self, f: Parabola, limit: Int) -> Bool {
+  any x: Fraction {
+    x.is_between(@from_kg, @to_kg) and f.scaled_at(x) < limit * x.bottom * x.bottom
+  }
+}
+
+proof fn falls_below_more(stage: Stage, f: Parabola, limit: Int, higher: Int) {
+  require stage.falls_below(f, limit), limit <= higher
+  claim stage.falls_below(f, higher)
+
+  prove every x: Fraction { limit * x.bottom * x.bottom <= higher * x.bottom * x.bottom }
+}
+
+proof fn clearances_bound_moment(
+  stage: Stage,
+  band: Band,
+  load: Load,
+  moment: Int,
+  forward: Int,
+  aft: Int,
+) {
+  require Int.min_value() <= moment <= Int.max_value()
+  require stage.clears(band, Load { ..load, moment })
+  require stage.falls_below(
+    moment_curve(band.forward, 0, load, stage.leg),
+    (forward + 1) * (band.forward.run() * stage.leg.run()),
+  )
+  require stage.falls_below(
+    moment_curve(band.aft, 0, load, stage.leg).negated(),
+    (aft + 1) * (band.aft.run() * stage.leg.run()),
+  )
+  claim load.moment - forward <= moment <= load.moment + aft
+
+  spec (leg, moved) = (stage.leg, Load { ..load, moment })
+  prove every x: Fraction {
+    if x.is_between(stage.from_kg, stage.to_kg)
+        and moment_curve(band.forward, 0, load, leg).scaled_at(x)
+          < (forward + 1) * (band.forward.run() * leg.run()) * x.bottom * x.bottom {
+      load.moment - forward <= moment
+    }
+  } by {
+    moment_lifts_curve(band.forward, load, moved, leg, x, forward + 1)
+  }
+
+  prove every x: Fraction {
+    if x.is_between(stage.from_kg, stage.to_kg)
+        and moment_curve(band.aft, 0, load, leg).negated().scaled_at(x)
+          < (aft + 1) * (band.aft.run() * leg.run()) * x.bottom * x.bottom {
+      moment <= load.moment + aft
+    }
+  } by {
+    moment_lifts_curve(band.aft, moved, load, leg, x, aft + 1)
+  }
+}
+
+proof fn moment_lifts_curve(
+  edge: Segment,
+  a: Load,
+  b: Load,
+  leg: Segment,
+  x: Fraction,
+  change: Int,
+) {
+  require a.kg == b.kg, x.bottom > 0
+  require moment_curve(edge, 0, a, leg).scaled_at(x) - moment_curve(edge, 0, b, leg).scaled_at(x)
+    < change * (edge.run() * leg.run()) * x.bottom * x.bottom
+  claim a.moment - b.moment < change
+
+  spec scale = edge.run() * leg.run() * x.bottom * x.bottom
+  prove scale > 0
+  prove moment_curve(edge, 0, a, leg).scaled_at(x) - moment_curve(edge, 0, b, leg).scaled_at(x)
+    == (a.moment - b.moment) * scale
+}
+
 // What `moment_aft_of` works out, with no limit on its numbers.
 spec fn moment_curve(edge: Segment, offset_mm: Int, load: Load, leg: Segment) -> Parabola {
   (pivot, arm) = (line_of(edge, load.kg, offset_mm), line_of(leg, 0, 0))
