@@ -23,7 +23,20 @@ pub type Plan {
       == @trip.containers.count_of(container)
   }
 
-spec fn is_safe(trip: Trip, placements: [Placement]) -> Bool {
+// The plan that puts each container at its index in `places`, or leaves it behind for none.
+pub spec fn placements_of(trip: Trip, places: [Size?]) -> List<Placement> {
+  last = places.last() else return []
+  placements_of(trip, places[..places.size - 1]) + placement_of(trip, places.size - 1, last)
+}
+
+pub spec fn placement_of(trip: Trip, index: Int, place: Size?) -> List<Placement> {
+  container = trip.containers.get(index) else return []
+  at = place else return []
+  position = trip.positions.get(at) else return []
+  [Placement { container, position }]
+}
+
+pub spec fn is_safe(trip: Trip, placements: [Placement]) -> Bool {
   each_container_fits(placements)
     and no_floor_is_shared(placements)
     and no_stretch_is_overloaded(trip.stretches, placements)
@@ -73,10 +86,16 @@ spec fn stays_in_envelope(trip: Trip, placements: [Placement]) -> Bool {
 // Returns none if that breaks a rule.
 pub fn Plan.checked(trip: Trip, places: [Size?]) -> Plan? {
   require places.size == trip.containers.size
-  claim if result is some(plan) { plan.trip == trip }
+  claim if result is some(plan) {
+    plan.trip == trip and plan.placements == placements_of(trip, places)
+  }
+
+  claim (result is not none) == is_safe(trip, placements_of(trip, places))
 
   var placements = List<Placement>(), left_behind = List<Container>()
   for i, container in trip.containers {
+    invariant placements == placements_of(trip, places[..i])
+
     if places[i] is some(place) {
       placements.push(Placement { container, position: trip.positions[place] })
     } else {
@@ -89,7 +108,7 @@ pub fn Plan.checked(trip: Trip, places: [Size?]) -> Plan? {
 }
 
 fn keeps_every_rule(trip: Trip, placements: [Placement]) -> Bool {
-  claim if result { is_safe(trip, placements) }
+  claim result == is_safe(trip, placements)
 
   placements.all(placed => placed.position.accepts(placed.container))
     and not has_shared_floor(placements)
@@ -98,7 +117,7 @@ fn keeps_every_rule(trip: Trip, placements: [Placement]) -> Bool {
 }
 
 fn has_shared_floor(placements: [Placement]) -> Bool {
-  claim if not result { no_floor_is_shared(placements) }
+  claim result != no_floor_is_shared(placements)
 
   for i, placement in placements {
     if placements[..i].any(other => other.position.blocks(placement.position)) { return true }
