@@ -1,6 +1,7 @@
 // A loading that the search is working on. It always respects each position's sizes, weight limit
 // and overlaps, but it may overload a stretch or be out of balance on the way to something better.
 import ./balance { Load }
+import ./loading { is_loading, is_safe_loading, total }
 import ./trip { Trip }
 import ./windows { Windows }
 
@@ -21,18 +22,71 @@ pub type Draft {
   blocker_counts: List<Int>,  // for each position, how many of its `blocked_by` are filled
   spare_kg: List<Int>,        // for each stretch
 }
+  claim @windows.burn == @trip.burn
+  claim lists_choices(@trip, @choices) and lists_neighbors(@trip, @blocked_by, @stretches_over)
+
+  // The running totals are right.
+  claim is_loading(@trip, @places)
+  claim @cargo_kg == total(@trip, @places, :kg) and @cargo_moment == total(@trip, @places, :moment)
+  claim @blocker_counts.size == @trip.positions.size and every i, position in @trip.positions {
+    @blocker_counts[i] == total(@trip, @places, :blockers_of(position))
+  }
+
+  claim @spare_kg.size == @trip.stretches.size and every i, stretch in @trip.stretches {
+    @spare_kg[i] == stretch.max_kg - total(@trip, @places, :kg_in(stretch))
+  }
+
+  claim @overload_kg == @spare_kg.sum(spare => max(-spare, 0))
+
+spec fn lists_choices(trip: Trip, choices: [List<Size>]) -> Bool {
+  choices.size == trip.containers.size and every i, container in trip.containers {
+    every at, position in trip.positions {
+      choices[i].has(at)
+        == (position.sizes.has(container.size) and container.weight_kg <= position.max_kg)
+    }
+  }
+}
+
+spec fn lists_neighbors(
+  trip: Trip,
+  blocked_by: [List<Size>],
+  stretches_over: [List<Size>],
+) -> Bool {
+  blocked_by.size == trip.positions.size
+    and stretches_over.size == trip.positions.size
+    and every at, position in trip.positions {
+      are_rising(blocked_by[at])
+        and are_rising(stretches_over[at])
+        and (every i, other in trip.positions {
+          blocked_by[at].has(i) == loading.share_floor(position, other)
+        })
+        and every i, stretch in trip.stretches {
+          stretches_over[at].has(i) == (stretch.from_mm <= position.arm_mm <= stretch.to_mm)
+        }
+    }
+}
+
+spec fn are_rising(indexes: [Size]) -> Bool {
+  every j, later in indexes {
+    every earlier in indexes[..j] { earlier < later }
+  }
+}
 
 // A safe loading. More cargo is better, and then more slack in the balance.
 pub data Proposal { cargo_kg: Int, slack: Int, places: List<Size?> }
 
 // Returns a draft with nothing loaded.
 pub fn Draft.new(trip: Trip) -> Draft {
+  claim result.trip == trip
+
   positions = trip.positions
   choices = trip.containers.map(
     container => indexes_where(positions, position => position.accepts(container))
   )
   loadable_kg =
     indexes_where(choices, places => not places.is_empty()).sum(i => trip.containers[i].weight_kg)
+  places: List<Size?> = List.filled(trip.containers.size, none)
+  proof loading.nothing_is_placed(trip, places)
   Draft {
     trip,
     choices,
@@ -44,7 +98,7 @@ pub fn Draft.new(trip: Trip) -> Draft {
       position => indexes_where(trip.stretches, stretch => stretch.includes(position))
     ),
     windows: Windows.new(trip.burn),
-    places: List.filled(trip.containers.size, none),
+    places,
     holders: List.filled(positions.size, none),
     blocker_counts: List.filled(positions.size, 0),
     spare_kg: trip.stretches.map(stretch => Int(stretch.max_kg)),
@@ -52,6 +106,9 @@ pub fn Draft.new(trip: Trip) -> Draft {
 }
 
 fn indexes_where<T>(items: [T], is_wanted: fn(T) -> Bool) -> List<Size> {
+  claim are_rising(result) and every i in result { i < items.size }
+  claim every i, item in items { result.has(i) == is_wanted(item) }
+
   var indexes = List<Size>()
   for i, item in items {
     if is_wanted(item) { indexes.push(i) }
@@ -79,17 +136,16 @@ pub fn Draft.free_count(self) -> Size { @blocker_counts.count(count => count == 
 // The position has to be one of the container's choices.
 pub fn Draft.put(edit self, container: Size, position: Size) {
   require @places[container] is none, @is_free(position)
+  claim @places == (old @places).with_item_at(container, position)
 
-  @places[container] = position
-  @holders[position] = container
   @tally(container, position, 1)
 }
 
 // Takes the container off, if it's aboard.
 pub fn Draft.lift(edit self, container: Size) {
+  claim @places == (old @places).with_item_at(container, none)
+
   position = @places[container] else return
-  @places[container] = none
-  @holders[position] = none
   @tally(container, position, -1)
 }
 
@@ -101,15 +157,70 @@ pub fn Draft.restore(edit self, moved: [(Size, Size?)]) {
   }
 }
 
+// Puts the container in the position if `sign` is 1, and takes it out if `sign` is -1.
 fn Draft.tally(edit self, container: Size, position: Size, sign: Int) {
+  proved require container < @places.size
+  proved require (sign == 1 and @places[container] is none)
+    or (sign == -1 and @places[container] == position)
+  claim @places == (old @places).with_item_at(container, if sign > 0 { position } else { none })
+
   kg = sign * @weight_kg(container)
+  place: Size? = if sign > 0 { position } else { none }
+  prove every measure: loading.Measure {
+    total(@trip, @places.with_item_at(container, place), measure)
+      == total(@trip, @places, measure)
+        + sign * loading.share_at(@trip, container, position, measure)
+  } by {
+    loading.total_after_move(@trip, @places, container, place, measure)
+  }
+
+  @places[container] = place
+  @holders[position] = if sign > 0 { container } else { none }
   @cargo_kg += kg
   @cargo_moment += kg * @trip.positions[position].arm_mm
-  for other in @blocked_by[position] { @blocker_counts[other] += sign }
-  for stretch in @stretches_over[position] {
-    @overload_kg += max(kg - @spare_kg[stretch], 0) - max(-@spare_kg[stretch], 0)
-    @spare_kg[stretch] -= kg
+  add_to_each(edit @blocker_counts, @blocked_by[position], sign)
+  @overload_kg += use_up(edit @spare_kg, @stretches_over[position], kg)
+}
+
+fn add_to_each(edit counts: [Int], indexes: [Size], amount: Int) {
+  proved require are_rising(indexes)
+  claim every i, count in old counts {
+    counts[i] == count + if indexes.has(i) { amount } else { 0 }
   }
+
+  for n, index in indexes {
+    invariant every i, count in old counts {
+      counts[i] == count + if indexes[..n].has(i) { amount } else { 0 }
+    }
+
+    counts[index] += amount
+  }
+}
+
+// Takes `kg` from what each of these stretches has to spare. Returns the change in the overload.
+fn use_up(edit spare_kg: [Int], stretches: [Size], kg: Int) -> Int {
+  proved require are_rising(stretches)
+  claim every i, spare in old spare_kg {
+    spare_kg[i] == spare - if stretches.has(i) { kg } else { 0 }
+  }
+
+  claim spare_kg.sum(spare => max(-spare, 0))
+    == (old spare_kg).sum(spare => max(-spare, 0)) + result
+
+  var change = 0
+  for n, stretch in stretches {
+    invariant every i, spare in old spare_kg {
+      spare_kg[i] == spare - if stretches[..n].has(i) { kg } else { 0 }
+    }
+
+    invariant spare_kg.sum(spare => max(-spare, 0))
+      == (old spare_kg).sum(spare => max(-spare, 0)) + change
+
+    change += max(kg - spare_kg[stretch], 0) - max(-spare_kg[stretch], 0)
+    spare_kg[stretch] -= kg
+  }
+
+  change
 }
 
 // See `Windows.slack`.
