@@ -1,5 +1,7 @@
 // A loading that the search is working on. It always respects each position's sizes, weight limit
 // and overlaps, but it may overload a stretch or be out of balance on the way to something better.
+part proofs/draft
+
 import ./balance { Load }
 import ./loading { is_loading, is_safe_loading, total }
 import ./trip { Trip }
@@ -24,6 +26,7 @@ pub type Draft {
 }
   claim @windows.burn == @trip.burn
   claim lists_choices(@trip, @choices) and lists_neighbors(@trip, @blocked_by, @stretches_over)
+  claim loading.nothing_beats(@trip, @max_cargo_kg)
 
   // The running totals are right.
   claim is_loading(@trip, @places)
@@ -75,6 +78,17 @@ spec fn are_rising(indexes: [Size]) -> Bool {
 // A safe loading. More cargo is better, and then more slack in the balance.
 pub data Proposal { cargo_kg: Int, slack: Int, places: List<Size?> }
 
+// The most cargo that's been found so far, or -1 if there's no safe loading yet.
+pub spec fn best_kg(best: Proposal?) -> Int { best?.cargo_kg else -1 }
+
+// Whether the best loading is the same as before, or else is no lighter and weighs what it says.
+pub spec fn is_progress(trip: Trip, before: Proposal?, after: Proposal?) -> Bool {
+  after == before
+    or (after is some(found)
+      and found.cargo_kg >= best_kg(before)
+      and found.cargo_kg == total(trip, found.places, :kg))
+}
+
 // Returns a draft with nothing loaded.
 pub fn Draft.new(trip: Trip) -> Draft {
   claim result.trip == trip
@@ -83,14 +97,24 @@ pub fn Draft.new(trip: Trip) -> Draft {
   choices = trip.containers.map(
     container => indexes_where(positions, position => position.accepts(container))
   )
-  loadable_kg =
-    indexes_where(choices, places => not places.is_empty()).sum(i => trip.containers[i].weight_kg)
+  loadable = indexes_where(choices, places => not places.is_empty())
+  loadable_kg = loadable.sum(i => trip.containers[i].weight_kg)
+  max_cargo_kg = min(loadable_kg, trip.burn.spare_kg(trip.empty.weight_kg))
   places: List<Size?> = List.filled(trip.containers.size, none)
   proof loading.nothing_is_placed(trip, places)
+  prove loadable_kg == loading.weight_of(trip, loadable)
+  prove every rival: List<Size?> {
+    if is_safe_loading(trip, rival) { total(trip, rival, :kg) <= max_cargo_kg }
+  } by {
+    loads_only_loadable(trip, choices, loadable, rival, places)
+    loading.adds_at_most_all(trip, rival, places, loadable)
+    loading.safe_weight(trip, rival)
+  }
+
   Draft {
     trip,
     choices,
-    max_cargo_kg: min(loadable_kg, trip.burn.spare_kg(trip.empty.weight_kg)),
+    max_cargo_kg,
     blocked_by: positions.map(
       position => indexes_where(positions, other => other.blocks(position))
     ),
@@ -121,6 +145,9 @@ pub fn Draft.weight_kg(self, container: Size) -> Int { @trip.containers[containe
 
 // The containers that some position accepts.
 pub fn Draft.loadable(self) -> List<Size> {
+  claim every i in result { i < @choices.size }
+  claim every i, places in @choices { places.is_empty() or result.has(i) }
+
   indexes_where(@choices, places => not places.is_empty())
 }
 
@@ -131,7 +158,13 @@ pub fn Draft.blocker_of(self, position: Size) -> Size? {
 
 pub fn Draft.is_free(self, position: Size) -> Bool { @blocker_counts[position] == 0 }
 
-pub fn Draft.free_count(self) -> Size { @blocker_counts.count(count => count == 0) }
+pub fn Draft.free_count(self) -> Size {
+  claim result == loading.free_count(@trip, @places)
+
+  prove @blocker_counts
+    == @trip.positions.map(position => total(@trip, @places, :blockers_of(position)))
+  @blocker_counts.count(count => count == 0)
+}
 
 // The position has to be one of the container's choices.
 pub fn Draft.put(edit self, container: Size, position: Size) {
@@ -225,6 +258,12 @@ fn use_up(edit spare_kg: [Int], stretches: [Size], kg: Int) -> Int {
 
 // See `Windows.slack`.
 pub fn Draft.slack(edit self) -> Int? {
+  claim if is_safe_loading(@trip, @places) { result is some(slack) and slack >= 0 }
+
+  proof {
+    if is_safe_loading(@trip, @places) { loading.safe_totals(@trip, @places) }
+  }
+
   empty = @trip.empty
   @windows.slack(Load {
     kg: empty.weight_kg + @cargo_kg,
@@ -234,6 +273,14 @@ pub fn Draft.slack(edit self) -> Int? {
 
 // Makes this loading the best one if it's safe and better. Returns whether it did.
 pub fn Draft.offer(edit self, edit best: Proposal?) -> Bool {
+  claim is_progress(@trip, old best, best)
+  claim if is_safe_loading(@trip, @places) { @cargo_kg <= best_kg(best) }
+
+  proof {
+    if is_safe_loading(@trip, @places) { @admits(@places, []) }
+  }
+
+  proof loading.totals_only_grow(@trip, @places, @places, :kg)
   if @overload_kg > 0 or @cargo_kg < (best?.cargo_kg else 0) { return false }
   slack = @slack() else return false
   if slack < 0 { return false }

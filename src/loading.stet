@@ -89,3 +89,213 @@ pub proof fn safe_totals(trip: Trip, places: [Size?]) {
       and trip.burn.stays_in_outline(load, whole(0))
   }
 }
+
+pub proof fn safe_weight(trip: Trip, places: [Size?]) {
+  require is_safe_loading(trip, places)
+  claim trip.empty.weight_kg + total(trip, places, :kg) + trip.burn.takeoff_kg
+    <= trip.burn.envelope.heaviest_kg()
+
+  safe_totals(trip, places)
+  prove every load: Load {
+    if trip.burn.stays_in_outline(load, whole(0)) {
+      load.kg + trip.burn.takeoff_kg <= trip.burn.envelope.heaviest_kg()
+    }
+  } by {
+    balance.outline_limits_weight(trip.burn, load)
+  }
+}
+
+pub proof fn weightless_is_empty(trip: Trip, places: [Size?]) {
+  require is_loading(trip, places), total(trip, places, :kg) == 0
+  claim every place in places { place is none }
+
+  prove every i, place in places { place is none } by {
+    total_after_move(trip, places, i, none, :kg)
+    totals_only_grow(trip, places, places.with_item_at(i, none), :kg)
+  }
+}
+
+// Whether `fuller` is `places` with nothing moved, and perhaps some of these containers added.
+pub spec fn adds_to(fuller: [Size?], places: [Size?], addable: [Size]) -> Bool {
+  fuller.size == places.size
+    and every i, place in places { fuller[i] == place or (place is none and addable.has(i)) }
+}
+
+pub spec fn weight_of(trip: Trip, containers: [Size]) -> Int {
+  containers.sum(i => trip.containers.get(i)?.weight_kg else 0)
+}
+
+// Whether no safe loading has more cargo than this. With -1, it says that there's none at all.
+pub spec fn nothing_beats(trip: Trip, cargo_kg: Int) -> Bool {
+  every places: List<Size?> {
+    if is_safe_loading(trip, places) { total(trip, places, :kg) <= cargo_kg }
+  }
+}
+
+pub proof fn totals_only_grow(trip: Trip, fuller: [Size?], places: [Size?], measure: Measure) {
+  require measure is not :moment, fuller.size == places.size
+  require every i, place in places { place is none or fuller[i] == place }
+  claim 0 <= total(trip, places, measure) <= total(trip, fuller, measure)
+
+  if places.size > 0 {
+    total_of_last(trip, places, measure)
+    total_of_last(trip, fuller, measure)
+    totals_only_grow(trip, fuller[..places.size - 1], places[..places.size - 1], measure)
+  }
+}
+
+proof fn is_placed(trip: Trip, places: [Size?], container: Int) {
+  require 0 <= container < places.size
+  claim every placed in placement_of(trip, container, places[container]) {
+    placements_of(trip, places).has(placed)
+  }
+
+  if container < places.size - 1 { is_placed(trip, places[..places.size - 1], container) }
+}
+
+pub proof fn safe_place_accepts(trip: Trip, places: [Size?], container: Int) {
+  require is_safe_loading(trip, places), 0 <= container < places.size
+  claim if places[container] is some(at) {
+    trip.positions[at].sizes.has(trip.containers[container].size)
+      and trip.containers[container].weight_kg <= trip.positions[at].max_kg
+  }
+
+  is_placed(trip, places, container)
+}
+
+// In a safe loading, the only container in the way of a filled position is its own.
+pub proof fn safe_place_is_free(
+  trip: Trip,
+  fuller: [Size?],
+  places: [Size?],
+  container: Int,
+  at: Size,
+) {
+  require is_safe_loading(trip, fuller), fuller.size == places.size
+  require every i, place in places { place is none or fuller[i] == place }
+  require 0 <= container < places.size, places[container] is none, fuller[container] == at
+  claim total(trip, places, :blockers_of(trip.positions[at])) == 0
+
+  spec position = trip.positions[at]
+  spec placements = placements_of(trip, fuller)
+  is_placed(trip, fuller, container)
+  prove placements.has(Placement { container: trip.containers[container], position })
+  if placements.find_where(placed => placed.position == position) is some(own) {
+    only_one_blocks(placements, own)
+  }
+
+  total_after_move(trip, fuller, container, none, :blockers_of(position))
+  totals_only_grow(trip, fuller.with_item_at(container, none), places, :blockers_of(position))
+}
+
+proof fn only_one_blocks(placements: [Placement], own: Int) {
+  require 0 <= own < placements.size
+  require every i, placed in placements {
+    i == own or not share_floor(placed.position, placements[own].position)
+  }
+
+  claim placements.sum(placed => share(placed, :blockers_of(placements[own].position))) == 1
+
+  spec measure: Measure = :blockers_of(placements[own].position)
+  sum_without(placements, own, placed => share(placed, measure))
+  sum_bounds(placements.without(own), placed => share(placed, measure), 0, 0)
+}
+
+pub spec fn free_count(trip: Trip, places: [Size?]) -> Int {
+  trip.positions.count(position => total(trip, places, :blockers_of(position)) == 0)
+}
+
+proof fn filling_uses_a_position(trip: Trip, places: [Size?], container: Int, at: Size) {
+  require is_loading(trip, places), 0 <= container < places.size, places[container] is none
+  require at < trip.positions.size, total(trip, places, :blockers_of(trip.positions[at])) == 0
+  claim free_count(trip, places.with_item_at(container, at)) < free_count(trip, places)
+
+  spec after = places.with_item_at(container, at)
+  prove every position in trip.positions {
+    0 <= total(trip, places, :blockers_of(position)) <= total(trip, after, :blockers_of(position))
+  } by {
+    totals_only_grow(trip, after, places, :blockers_of(position))
+  }
+
+  total_after_move(trip, places, container, at, :blockers_of(trip.positions[at]))
+  fewer_zeros(
+    trip.positions.map(position => total(trip, places, :blockers_of(position))),
+    trip.positions.map(position => total(trip, after, :blockers_of(position))),
+    at,
+  )
+}
+
+proof fn fewer_zeros(before: [Int], after: [Int], at: Int) {
+  require before.size == after.size, every i, count in before { 0 <= count <= after[i] }
+  claim after.count(n => n == 0) <= before.count(n => n == 0)
+  claim if 0 <= at < before.size and before[at] == 0 and after[at] > 0 {
+    after.count(n => n == 0) < before.count(n => n == 0)
+  }
+
+  if before.size > 0 {
+    fewer_zeros(before[..before.size - 1], after[..before.size - 1], at)
+  }
+}
+
+pub proof fn adds_at_most_all(trip: Trip, fuller: [Size?], places: [Size?], addable: [Size]) {
+  require is_loading(trip, fuller), adds_to(fuller, places, addable)
+  decreases addable.size
+  claim total(trip, fuller, :kg) <= total(trip, places, :kg) + weight_of(trip, addable)
+
+  if addable.first() is some(first) {
+    if first < places.size and fuller[first] != places[first] {
+      total_after_move(trip, places, first, fuller[first], :kg)
+      adds_at_most_all(trip, fuller, places.with_item_at(first, fuller[first]), addable[1..])
+    } else {
+      adds_at_most_all(trip, fuller, places, addable[1..])
+    }
+  } else {
+    prove fuller == places
+  }
+}
+
+pub spec fn are_heaviest_first(trip: Trip, containers: [Size]) -> Bool {
+  (every i in containers { i < trip.containers.size }) and every k in 1..containers.size {
+    trip.containers[containers[k - 1]].weight_kg >= trip.containers[containers[k]].weight_kg
+  }
+}
+
+// Each container that's added takes at least one free position. So with `room` of those, no more
+// can be added than the `room` heaviest containers weigh.
+pub proof fn adds_at_most_heaviest(
+  trip: Trip,
+  fuller: [Size?],
+  places: [Size?],
+  addable: [Size],
+  room: Int,
+) {
+  require is_safe_loading(trip, fuller), is_loading(trip, places), adds_to(fuller, places, addable)
+  require are_heaviest_first(trip, addable), 0 <= room, free_count(trip, places) <= room
+  decreases addable.size
+  claim total(trip, fuller, :kg)
+    <= total(trip, places, :kg) + weight_of(trip, addable[..min(room, addable.size)])
+
+  if addable.first() is some(first) {
+    spec rest = addable[1..]
+    if places[first] is none and fuller[first] is some(at) {
+      safe_place_is_free(trip, fuller, places, first, at)
+      filling_uses_a_position(trip, places, first, at)
+      total_after_move(trip, places, first, at, :kg)
+      prove room >= 1
+      adds_at_most_heaviest(trip, fuller, places.with_item_at(first, at), rest, room - 1)
+      prove addable[..min(room, addable.size)] == [first] + rest[..min(room - 1, rest.size)]
+    } else {
+      adds_at_most_heaviest(trip, fuller, places, rest, room)
+      later_are_lighter(trip, addable, min(room, rest.size))
+    }
+  } else {
+    prove fuller == places
+  }
+}
+
+proof fn later_are_lighter(trip: Trip, containers: [Size], count: Int) {
+  require are_heaviest_first(trip, containers), 0 <= count < containers.size
+  claim weight_of(trip, containers[1..][..count]) <= weight_of(trip, containers[..count])
+
+  if count > 0 { later_are_lighter(trip, containers, count - 1) }
+}

@@ -1,0 +1,43 @@
+// Why the search loses nothing by the shortcuts that a draft gives it.
+part of draft
+
+pub proof fn loads_only_loadable(
+  trip: Trip,
+  choices: [List<Size>],
+  loadable: [Size],
+  rival: [Size?],
+  empty: [Size?],
+) {
+  require lists_choices(trip, choices), is_safe_loading(trip, rival)
+  require every i, places in choices { places.is_empty() or loadable.has(i) }
+  require empty.size == rival.size, every place in empty { place is none }
+  claim loading.adds_to(rival, empty, loadable)
+
+  prove every i, place in rival {
+    if place is some(at) { choices[i].has(at) }
+  } by {
+    loading.safe_place_accepts(trip, rival, i)
+  }
+}
+
+// What the search may take for granted about any safe loading that adds to this draft.
+pub proof fn Draft.admits(self, rival: [Size?], addable: [Size]) {
+  require is_safe_loading(@trip, rival), loading.adds_to(rival, @places, addable)
+  claim @overload_kg == 0 and @cargo_kg <= total(@trip, rival, :kg) <= @max_cargo_kg
+  claim every i, place in rival {
+    if place is some(at) and @places[i] is none { @choices[i].has(at) and @is_free(at) }
+  }
+
+  loading.safe_totals(@trip, rival)
+  loading.totals_only_grow(@trip, rival, @places, :kg)
+  prove every i, stretch in @trip.stretches { @spare_kg[i] >= 0 } by {
+    loading.totals_only_grow(@trip, rival, @places, :kg_in(stretch))
+  }
+
+  prove every i, place in rival {
+    if place is some(at) and @places[i] is none { @choices[i].has(at) and @is_free(at) }
+  } by {
+    loading.safe_place_accepts(@trip, rival, i)
+    loading.safe_place_is_free(@trip, rival, @places, i, rival[i] else 0)
+  }
+}

@@ -1,0 +1,51 @@
+// One step of the proof that the walk misses nothing.
+part of exhaustive
+
+spec fn is_ready(trip: Trip, order: [Size], kg_before: [Int]) -> Bool {
+  loading.are_heaviest_first(trip, order)
+    and kg_before.size == order.size + 1
+    and every n in 0..=order.size { kg_before[n] == weight_of(trip, order[..n]) }
+}
+
+// Whether the rival does without this container, or else has it in one of these positions.
+spec fn goes_on(
+  rival: [Size?],
+  places: [Size?],
+  container: Size,
+  positions: [Size],
+  later: [Size],
+) -> Bool {
+  adds_to(rival, places, later)
+    or (container < places.size and places[container] is none and any at in positions {
+      rival.get(container) == some(some(at))
+        and adds_to(rival, places.with_item_at(container, at), later)
+    })
+}
+
+proof fn next_container(
+  draft: Draft,
+  rival: [Size?],
+  order: [Size],
+  kg_before: [Int],
+  i: Int,
+  room: Int,
+) {
+  require 0 <= i < order.size,
+    is_ready(draft.trip, order, kg_before),
+    room == loading.free_count(draft.trip, draft.places)
+  require is_safe_loading(draft.trip, rival), adds_to(rival, draft.places, order[i..])
+  claim total(draft.trip, rival, :kg) <= draft.max_cargo_kg
+  claim total(draft.trip, rival, :kg)
+    <= draft.cargo_kg + kg_before[min(i + room, order.size)] - kg_before[i]
+  claim goes_on(rival, draft.places, order[i], draft.choices[order[i]], order[i + 1..])
+
+  draft.admits(rival, order[i..])
+  loading.adds_at_most_heaviest(draft.trip, rival, draft.places, order[i..], room)
+  prove order[..min(i + room, order.size)] == order[..i] + order[i..][..min(room, order.size - i)]
+  prove order[i..] == [order[i]] + order[i + 1..]
+  if draft.places[order[i]] is none and rival[order[i]] is some(at) {
+    prove adds_to(rival, draft.places.with_item_at(order[i], at), order[i + 1..])
+  } else {
+    prove adds_to(rival, draft.places, order[i + 1..])
+  }
+}
