@@ -2,7 +2,7 @@
 // those that help, and keeps fewer and fewer of those that don't. Floats only steer the search
 // here. Whether a loading is safe is decided exactly.
 import random
-import ./draft { Draft, Proposal }
+import ./draft { Draft, Proposal, is_progress }
 
 type Round {
   rng: random.Rng,
@@ -28,6 +28,7 @@ const unflyable_cost = 1e12
 // Runs one round from an empty draft, and leaves it empty. The same number gives the same round.
 pub fn search(edit draft: Draft, edit best: Proposal?, round_number: Size, steps: Int) {
   require draft.cargo_kg == 0
+  claim draft.trip == old draft.trip and is_progress(draft.trip, old best, best)
 
   if draft.max_cargo_kg <= 0 or best?.cargo_kg == draft.max_cargo_kg { return }
   movable = draft.loadable()

@@ -1,10 +1,11 @@
 // Improves a safe loading by one move or exchange at a time, until none helps. That takes the
 // balance toward the middle of its window, and leaves nothing behind that could simply be added.
-import ./draft { Draft, Proposal }
+import ./draft { Draft, Proposal, is_progress }
 
 // The draft has to be empty, and ends up as the best loading.
 pub fn improve(edit draft: Draft, edit best: Proposal?) {
   require draft.cargo_kg == 0
+  claim draft.trip == old draft.trip and is_progress(draft.trip, old best, best)
 
   for container, place in (best else return).places {
     if place is some(position) { draft.put(container, position) }
@@ -25,6 +26,8 @@ pub fn improve(edit draft: Draft, edit best: Proposal?) {
 // Keeps the move only if it gives a better loading, and returns whether it did. A container that's
 // in the way takes this one's old place if it can, and is otherwise left behind.
 fn try_move(edit draft: Draft, edit best: Proposal?, container: Size, position: Size) -> Bool {
+  claim draft.trip == old draft.trip and is_progress(draft.trip, old best, best)
+
   old_place = draft.places[container]
   var moved: List<(Size, Size?)> = [(container, old_place)]
   draft.lift(container)

@@ -1,13 +1,24 @@
 // Finds the safe plan that carries the most weight.
 import ./anneal
-import ./draft { Draft, Proposal }
+import ./draft { Draft, Proposal, is_progress }
 import ./exhaustive
+import ./loading { nothing_beats }
 import ./plan { Plan }
 import ./polish
 import ./trip { Trip }
 
 // `is_final` says that no safe plan is heavier, or if there's no plan, that none exists.
-pub data Outcome { plan: Plan?, is_final: Bool }
+pub type Outcome { pub readonly trip: Trip, pub readonly plan: Plan?, pub readonly is_final: Bool }
+  claim if @plan is some(plan) { plan.trip == @trip }
+  claim if @is_final { is_best(@trip, @plan) }
+
+// Whether no safe loading has more cargo than the plan, or if there's no plan, none is safe.
+pub spec fn is_best(trip: Trip, plan: Plan?) -> Bool {
+  match plan {
+    some(found) => nothing_beats(trip, found.placements.sum(placed => placed.container.weight_kg))
+    none => every places: List<Size?> { not loading.is_safe_loading(trip, places) }
+  }
+}
 
 // How much work the search may do. It's counted in steps and not in time, so that the same files
 // always give the same plan.
@@ -18,7 +29,7 @@ pub fn Budget.for_effort(effort: Int) -> Budget {
 }
 
 pub fn find_plan(trip: Trip, budget: Budget) -> Outcome {
-  claim if result.plan is some(plan) { plan.trip == trip }
+  claim result.trip == trip
 
   var draft = Draft.new(trip), best: Proposal? = none
 
@@ -27,6 +38,8 @@ pub fn find_plan(trip: Trip, budget: Budget) -> Outcome {
   var is_final = exhaustive.search(edit draft, edit best, budget.exhaustive_steps / 100)
   if not is_final {
     for round in 0..budget.rounds {
+      invariant draft.trip == trip and is_progress(trip, none, best)
+
       anneal.search(edit draft, edit best, round, budget.steps_per_round)
     }
 
@@ -34,7 +47,9 @@ pub fn find_plan(trip: Trip, budget: Budget) -> Outcome {
   }
 
   polish.improve(edit draft, edit best)
-  proposal = best else return Outcome { plan: none, is_final }
+  proposal = best else return Outcome { trip, plan: none, is_final }
   plan = Plan.checked(trip, proposal.places) else panic("the search proposed an unsafe loading")
-  Outcome { plan, is_final: is_final or proposal.cargo_kg == draft.max_cargo_kg }
+  prove proposal.cargo_kg == loading.total(trip, proposal.places, :kg)
+  prove proposal.cargo_kg == plan.placements.sum(placed => placed.container.weight_kg)
+  Outcome { trip, plan, is_final: is_final or proposal.cargo_kg == draft.max_cargo_kg }
 }
