@@ -55,6 +55,11 @@ fn main() -> u8 {
     }
   }
 
+  // The sheet that's printed is the one for that search's outcome.
+  claim before print_sheet(_, text) {
+    any search.find_plan(_, _) returned found { sheet.for_outcome(found) returned text }
+  }
+
   options = cli.read<Options>("loadplan") catch e { return cli.report(e) }
   trip = read_files(options) catch e {
     return match e {
@@ -72,7 +77,10 @@ fn main() -> u8 {
   }
 
   outcome = search.find_plan(trip, Budget.for_effort(options.effort))
-  plan = outcome.plan else return print_sheet(:no_plan, sheet.for_no_plan(trip, outcome.is_final))
-  exit: Exit = if plan.left_behind.is_empty() { :all_loaded } else { :some_left }
-  print_sheet(exit, sheet.for_plan(plan, outcome.is_final))
+  exit: Exit = match outcome.plan {
+    some(plan) => if plan.left_behind.is_empty() { :all_loaded } else { :some_left }
+    none => :no_plan
+  }
+
+  print_sheet(exit, sheet.for_outcome(outcome))
 }

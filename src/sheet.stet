@@ -4,13 +4,43 @@ import ./balance { Burn, Load }
 import ./margins { Direction, margin_mm, tightest_fuel_kg }
 import ./plan { Plan, cargo_kg, cargo_kg_in, load_of }
 import ./reasons
+import ./search { Outcome }
 import ./trip { Container, Trip }
 import ./units { Kg }
 
-// `is_final` says that no safe plan is heavier.
-pub fn for_plan(plan: Plan, is_final: Bool) -> Text {
+pub fn for_outcome(outcome: Outcome) -> Text {
+  if outcome.plan is some(plan) {
+    for_plan(plan, verdict(outcome))
+  } else {
+    for_no_plan(outcome.trip, verdict(outcome))
+  }
+}
+
+// Says whether a better plan might exist.
+fn verdict(outcome: Outcome) -> Str {
+  // Only these sentences may be printed while one does.
+  claim search.is_best(outcome.trip, outcome.plan)
+    or (result == "Nothing is left behind."
+      and outcome.plan is some(plan)
+      and plan.left_behind.is_empty())
+    or result == "More --effort might find a plan that carries more weight."
+    or result
+      == "The search found no loading that keeps the aircraft inside its envelope. More --effort might."
+
+  claim if result == "No loading keeps the aircraft inside its envelope." { outcome.plan is none }
+
+  match outcome.plan {
+    some(plan) if plan.left_behind.is_empty() => "Nothing is left behind."
+    some(_) if outcome.is_final => "No safe plan carries more weight."
+    some(_) => "More --effort might find a plan that carries more weight."
+    none if outcome.is_final => "No loading keeps the aircraft inside its envelope."
+    none => "The search found no loading that keeps the aircraft inside its envelope. More --effort might."
+  }
+}
+
+fn for_plan(plan: Plan, conclusion: Str) -> Text {
   sections: List<Text> = [
-    summary(plan, is_final),
+    summary(plan, conclusion),
     placements(plan),
     left_behind(plan.left_behind, container => reasons.why_left(plan, container)),
     stretches(plan),
@@ -20,17 +50,10 @@ pub fn for_plan(plan: Plan, is_final: Bool) -> Text {
   join_sections(sections)
 }
 
-// `is_final` says that no safe plan exists.
-pub fn for_no_plan(trip: Trip, is_final: Bool) -> Text {
-  verdict = if is_final {
-    "No loading keeps the aircraft inside its envelope."
-  } else {
-    "The search found no loading that keeps the aircraft inside its envelope. More --effort might."
-  }
-
+fn for_no_plan(trip: Trip, conclusion: Str) -> Text {
   cause = reasons.why_not_empty(trip) else panic("carrying nothing would be a plan")
   join_sections([
-    "NO SAFE PLAN for {trip.flight} on {trip.aircraft}\n{cause}\n{verdict}\n",
+    "NO SAFE PLAN for {trip.flight} on {trip.aircraft}\n{cause}\n{conclusion}\n",
     left_behind(trip.containers, _ => "there is no plan"),
   ])
 }
@@ -39,18 +62,10 @@ fn join_sections(sections: [Text]) -> Text {
   sections.filter(section => not section.is_empty()).join("\n")
 }
 
-fn summary(plan: Plan, is_final: Bool) -> Text {
+fn summary(plan: Plan, conclusion: Str) -> Text {
   total = plan.trip.containers.size.with_noun("container", "containers")
-  verdict = if plan.left_behind.is_empty() {
-    "Nothing is left behind."
-  } else if is_final {
-    "No safe plan carries more weight."
-  } else {
-    "More --effort might find a plan that carries more weight."
-  }
-
   "Load plan for {plan.trip.flight} on {plan.trip.aircraft}\n"
-    + "Loaded {plan.placements.size} of {total}, {cargo_kg(plan.placements).with_commas()} kg. {verdict}\n"
+    + "Loaded {plan.placements.size} of {total}, {cargo_kg(plan.placements).with_commas()} kg. {conclusion}\n"
 }
 
 fn placements(plan: Plan) -> Text {

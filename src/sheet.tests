@@ -25,13 +25,13 @@ test "every sheet names each container once, in its position or as left behind" 
     budget = Budget { rounds: 1, steps_per_round: rng.below(9), exhaustive_steps: rng.below(400) }
     outcome = search.find_plan(trip, budget)
     plan = outcome.plan else {
-      expect first_words(for_no_plan(trip, outcome.is_final), "Left behind", 1)
+      expect first_words(for_outcome(outcome), "Left behind", 1)
         == trip.containers.map(container => "{container.id}")
-      expect for_no_plan(trip, outcome.is_final).contains("No loading keeps") == outcome.is_final
+      expect for_outcome(outcome).contains("No loading keeps") == outcome.is_final
       continue
     }
 
-    sheet = for_plan(plan, outcome.is_final)
+    sheet = for_outcome(outcome)
     expect first_words(sheet, "Position", 2).sorted()
       == plan.placements.map(placed => "{placed.position.name} {placed.container.id}").sorted()
     expect first_words(sheet, "Left behind", 1)
@@ -47,7 +47,8 @@ test "every figure on the sheet is right" (seed: u32) {
     (made, trip) = drawn_flight(edit rng)
     budget = Budget { rounds: 1, steps_per_round: rng.below(9), exhaustive_steps: rng.below(400) }
     outcome = search.find_plan(trip, budget)
-    printed = Audit.new(made, trip, for_plan(outcome.plan else continue, outcome.is_final))
+    if outcome.plan is none { continue }
+    printed = Audit.new(made, trip, for_outcome(outcome))
     printed.check_weights()
     printed.check_balance()
   }
@@ -59,11 +60,11 @@ test "every reason on the sheet is true" {
     (made, trip) = drawn_flight(edit rng)
     budget = Budget { rounds: 1, steps_per_round: rng.below(9), exhaustive_steps: rng.below(400) }
     outcome = search.find_plan(trip, budget)
-    if outcome.plan is some(plan) {
-      printed = Audit.new(made, trip, for_plan(plan, outcome.is_final))
+    if outcome.plan is not none {
+      printed = Audit.new(made, trip, for_outcome(outcome))
       for kind in check_reasons(printed) { reasons.increment(kind) }
     } else {
-      causes.increment(check_no_plan(Audit.new(made, trip, for_no_plan(trip, outcome.is_final))))
+      causes.increment(check_no_plan(Audit.new(made, trip, for_outcome(outcome))))
     }
   }
 
