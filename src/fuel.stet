@@ -13,18 +13,20 @@ pub type Table { pub readonly legs: List<Segment> } where not legs.is_empty()
     }
   }
 
+pub spec fn Table.joins(self, entries: [Entry]) -> Bool {
+  @legs.size == entries.size - 1 and every i, leg in @legs {
+    leg.low_kg == entries[i].fuel_kg
+      and leg.low_mm == entries[i].arm_mm
+      and leg.high_kg == entries[i + 1].fuel_kg
+      and leg.high_mm == entries[i + 1].arm_mm
+  }
+}
+
 pub type TableError = too_few_entries | out_of_order(Entry)
 
 // The entries aren't sorted here, since one that's out of order is more likely a typing mistake.
 pub fn Table.new(entries: [Entry]) -> Table {
-  claim if succeeds {
-    result.legs.size == entries.size - 1 and every i, leg in result.legs {
-      leg.low_kg == entries[i].fuel_kg
-        and leg.low_mm == entries[i].arm_mm
-        and leg.high_kg == entries[i + 1].fuel_kg
-        and leg.high_mm == entries[i + 1].arm_mm
-    }
-  }
+  claim if succeeds { result.joins(entries) }
 
   if entries.size < 2 { fail TableError.too_few_entries }
   var legs = List<Segment>()

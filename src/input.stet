@@ -30,6 +30,19 @@ pub type Source = aircraft | flight
 pub data Mistake { source: Source, message: Text }
 
 pub fn read_trip(aircraft_json: Str, flight_json: Str) -> Trip {
+  // The trip has the figures that were decoded, with nothing dropped or exchanged.
+  claim if succeeds {
+    any decode<AircraftFile>(_, text) returned file {
+      text == aircraft_json and is_aircraft_of(file, result)
+    }
+  }
+
+  claim if succeeds {
+    any decode<FlightFile>(_, text) returned file {
+      text == flight_json and is_flight_of(file, result)
+    }
+  }
+
   aircraft = decode<AircraftFile>(:aircraft, aircraft_json)
   check_distinct(:aircraft, "position", aircraft.positions.map(position => position.name))
   check_distinct(:aircraft, "stretch", aircraft.stretches.map(stretch => stretch.name))
@@ -55,6 +68,20 @@ pub fn read_trip(aircraft_json: Str, flight_json: Str) -> Trip {
     },
     containers: flight.containers,
   }
+}
+
+spec fn is_aircraft_of(file: AircraftFile, trip: Trip) -> Bool {
+  trip.empty == file.empty
+    and trip.positions == file.positions
+    and trip.stretches == file.stretches
+    and trip.burn.envelope.outline == file.envelope
+    and trip.burn.fuel.joins(file.fuel_table)
+}
+
+spec fn is_flight_of(file: FlightFile, trip: Trip) -> Bool {
+  trip.containers == file.containers
+    and trip.burn.takeoff_kg == file.takeoff_fuel_kg
+    and trip.burn.landing_kg == file.landing_fuel_kg
 }
 
 // Unknown fields are refused, since a misspelled "overlaps" would otherwise remove a rule.
