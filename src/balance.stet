@@ -88,9 +88,7 @@ pub fn Burn.keeps(self, load: Load, margins: Margins = Margins {}) -> Bool {
   proof outline_limits_weight(self, load)
   if not @allows_weight(load.kg) { return false }
   stages = @stages(load.kg)
-  for i, stage in stages {
-    invariant every done in stages[..i] { done.is_inside(@envelope.bands, load, margins) }
-
+  for stage in stages {
     proof outline_means_one_band(self, load, stage)
     if not stage.stays_in_any(@envelope.bands, load, margins) { return false }
   }

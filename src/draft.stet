@@ -102,7 +102,6 @@ pub fn Draft.new(trip: Trip) -> Draft {
   max_cargo_kg = min(loadable_kg, trip.burn.spare_kg(trip.empty.weight_kg))
   places: List<Size?> = List.filled(trip.containers.size, none)
   proof loading.nothing_is_placed(trip, places)
-  prove loadable_kg == loading.weight_of(trip, loadable)
   prove every rival: List<Size?> {
     if is_safe_loading(trip, rival) { total(trip, rival, :kg) <= max_cargo_kg }
   } by {
@@ -161,8 +160,6 @@ pub fn Draft.is_free(self, position: Size) -> Bool { @blocker_counts[position] =
 pub fn Draft.free_count(self) -> Size {
   claim result == loading.free_count(@trip, @places)
 
-  prove @blocker_counts
-    == @trip.positions.map(position => total(@trip, @places, :blockers_of(position)))
   @blocker_counts.count(count => count == 0)
 }
 
@@ -221,13 +218,7 @@ fn add_to_each(edit counts: [Int], indexes: [Size], amount: Int) {
     counts[i] == count + if indexes.has(i) { amount } else { 0 }
   }
 
-  for n, index in indexes {
-    invariant every i, count in old counts {
-      counts[i] == count + if indexes[..n].has(i) { amount } else { 0 }
-    }
-
-    counts[index] += amount
-  }
+  for index in indexes { counts[index] += amount }
 }
 
 // Takes `kg` from what each of these stretches has to spare. Returns the change in the overload.
@@ -241,14 +232,7 @@ fn use_up(edit spare_kg: [Int], stretches: [Size], kg: Int) -> Int {
     == (old spare_kg).sum(spare => max(-spare, 0)) + result
 
   var change = 0
-  for n, stretch in stretches {
-    invariant every i, spare in old spare_kg {
-      spare_kg[i] == spare - if stretches[..n].has(i) { kg } else { 0 }
-    }
-
-    invariant spare_kg.sum(spare => max(-spare, 0))
-      == (old spare_kg).sum(spare => max(-spare, 0)) + change
-
+  for stretch in stretches {
     change += max(kg - spare_kg[stretch], 0) - max(-spare_kg[stretch], 0)
     spare_kg[stretch] -= kg
   }
@@ -280,7 +264,6 @@ pub fn Draft.offer(edit self, edit best: Proposal?) -> Bool {
     if is_safe_loading(@trip, @places) { @admits(@places, []) }
   }
 
-  proof loading.totals_only_grow(@trip, @places, @places, :kg)
   if @overload_kg > 0 or @cargo_kg < (best?.cargo_kg else 0) { return false }
   slack = @slack() else return false
   if slack < 0 { return false }

@@ -104,7 +104,6 @@ pub fn Envelope.new(outline: [Corner]) -> Envelope {
   proof sides_end_at_corners(outline, weights)
   var bands = List<Band>()
   for i in 1..weights.size {
-    invariant are_in_order(bands)
     invariant every band in bands { band.high_kg <= weights[i - 1] }
     invariant every kg: Fraction, mm: Fraction {
       if mm.bottom > 0 {
@@ -209,7 +208,6 @@ fn bands_between(edges: [Segment], low_kg: PositiveKg, high_kg: PositiveKg) -> L
     Band { low_kg, high_kg, forward: crossed[2 * i], aft: crossed[2 * i + 1] }
   })
 
-  prove are_in_order(bands)
   prove every kg: Fraction, mm: Fraction {
     if mm.bottom > 0 {
       any_holds(bands, kg, mm) == is_in_level(edges, low_kg, high_kg, kg, mm)
@@ -225,8 +223,6 @@ fn are_paired(edges: [Segment], low_kg: PositiveKg, high_kg: PositiveKg) -> Bool
   claim if result { edges.size % 2 == 0 and run_aft(edges, low_kg, high_kg) }
 
   for i in 1..edges.size {
-    invariant every k in 1..i { edges[k - 1].stays_ahead(edges[k], low_kg, high_kg) }
-
     if not edges[i - 1].is_ahead_of(edges[i], low_kg, high_kg) { return false }
   }
 

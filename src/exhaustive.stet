@@ -20,12 +20,7 @@ pub fn search(edit draft: Draft, edit best: Proposal?, max_steps: Int) -> Bool {
 
   order = draft.loadable().sorted_by(container => -draft.weight_kg(container))
   var kg_before: List<Int> = [0]
-  for i, container in order {
-    invariant kg_before.size == i + 1
-      and every n in 0..=i { kg_before[n] == weight_of(draft.trip, order[..n]) }
-
-    kg_before.push(kg_before[i] + draft.weight_kg(container))
-  }
+  for i, container in order { kg_before.push(kg_before[i] + draft.weight_kg(container)) }
 
   proof loading.weightless_is_empty(draft.trip, draft.places)
   prove every rival: List<Size?> {

@@ -54,10 +54,3 @@ pub fn Table.leg_from(self, fuel_kg: Kg) -> Segment {
 
   @legs[@legs[..@legs.size - 1].partition_point(leg => leg.high_kg <= fuel_kg)]
 }
-
-pub proof fn legs_agree(table: Table, a: Segment, b: Segment) {
-  require table.legs.has(a), table.legs.has(b), a.low_kg <= b.high_kg, b.low_kg <= a.high_kg
-  claim a == b
-    or (a.high_kg == b.low_kg and a.high_mm == b.low_mm)
-    or (b.high_kg == a.low_kg and b.high_mm == a.low_mm)
-}

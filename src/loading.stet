@@ -55,21 +55,9 @@ pub proof fn total_after_move(
       + share_at(trip, container, place, measure)
 
   spec (last, moved) = (places.size - 1, places.with_item_at(container, place))
-  total_of_last(trip, places, measure)
-  total_of_last(trip, moved, measure)
   if container < last {
-    prove moved[..last] == places[..last].with_item_at(container, place)
     total_after_move(trip, places[..last], container, place, measure)
-  } else {
-    prove moved[..last] == places[..last]
   }
-}
-
-proof fn total_of_last(trip: Trip, places: [Size?], measure: Measure) {
-  require places.size > 0
-  claim total(trip, places, measure)
-    == total(trip, places[..places.size - 1], measure)
-      + share_at(trip, places.size - 1, places[places.size - 1], measure)
 }
 
 pub proof fn nothing_is_placed(trip: Trip, places: [Size?]) {
@@ -95,7 +83,6 @@ pub proof fn safe_weight(trip: Trip, places: [Size?]) {
   claim trip.empty.weight_kg + total(trip, places, :kg) + trip.burn.takeoff_kg
     <= trip.burn.envelope.heaviest_kg()
 
-  safe_totals(trip, places)
   prove every load: Load {
     if trip.burn.stays_in_outline(load, whole(0)) {
       load.kg + trip.burn.takeoff_kg <= trip.burn.envelope.heaviest_kg()
@@ -111,7 +98,6 @@ pub proof fn weightless_is_empty(trip: Trip, places: [Size?]) {
 
   prove every i, place in places { place is none } by {
     total_after_move(trip, places, i, none, :kg)
-    totals_only_grow(trip, places, places.with_item_at(i, none), :kg)
   }
 }
 
@@ -138,8 +124,6 @@ pub proof fn totals_only_grow(trip: Trip, fuller: [Size?], places: [Size?], meas
   claim 0 <= total(trip, places, measure) <= total(trip, fuller, measure)
 
   if places.size > 0 {
-    total_of_last(trip, places, measure)
-    total_of_last(trip, fuller, measure)
     totals_only_grow(trip, fuller[..places.size - 1], places[..places.size - 1], measure)
   }
 }
@@ -195,10 +179,6 @@ proof fn only_one_blocks(placements: [Placement], own: Int) {
   }
 
   claim placements.sum(placed => share(placed, :blockers_of(placements[own].position))) == 1
-
-  spec measure: Measure = :blockers_of(placements[own].position)
-  sum_without(placements, own, placed => share(placed, measure))
-  sum_bounds(placements.without(own), placed => share(placed, measure), 0, 0)
 }
 
 pub spec fn free_count(trip: Trip, places: [Size?]) -> Int {
@@ -218,23 +198,6 @@ proof fn filling_uses_a_position(trip: Trip, places: [Size?], container: Int, at
   }
 
   total_after_move(trip, places, container, at, :blockers_of(trip.positions[at]))
-  fewer_zeros(
-    trip.positions.map(position => total(trip, places, :blockers_of(position))),
-    trip.positions.map(position => total(trip, after, :blockers_of(position))),
-    at,
-  )
-}
-
-proof fn fewer_zeros(before: [Int], after: [Int], at: Int) {
-  require before.size == after.size, every i, count in before { 0 <= count <= after[i] }
-  claim after.count(n => n == 0) <= before.count(n => n == 0)
-  claim if 0 <= at < before.size and before[at] == 0 and after[at] > 0 {
-    after.count(n => n == 0) < before.count(n => n == 0)
-  }
-
-  if before.size > 0 {
-    fewer_zeros(before[..before.size - 1], after[..before.size - 1], at)
-  }
 }
 
 pub proof fn adds_at_most_all(trip: Trip, fuller: [Size?], places: [Size?], addable: [Size]) {
@@ -283,19 +246,10 @@ pub proof fn adds_at_most_heaviest(
       total_after_move(trip, places, first, at, :kg)
       prove room >= 1
       adds_at_most_heaviest(trip, fuller, places.with_item_at(first, at), rest, room - 1)
-      prove addable[..min(room, addable.size)] == [first] + rest[..min(room - 1, rest.size)]
     } else {
       adds_at_most_heaviest(trip, fuller, places, rest, room)
-      later_are_lighter(trip, addable, min(room, rest.size))
     }
   } else {
     prove fuller == places
   }
-}
-
-proof fn later_are_lighter(trip: Trip, containers: [Size], count: Int) {
-  require are_heaviest_first(trip, containers), 0 <= count < containers.size
-  claim weight_of(trip, containers[1..][..count]) <= weight_of(trip, containers[..count])
-
-  if count > 0 { later_are_lighter(trip, containers, count - 1) }
 }

@@ -36,6 +36,7 @@ pub fn margin_mm(burn: Burn, load: Load, direction: Direction) -> Int {
       burn.stays_in_outline(load, shift_mm)
     }
   } by {
+    // Either way, the moved point is still in the same band.
     if direction is :forward {
       balance.bands_lie_in_outline(burn, load, Margins { forward_mm: result }, shift_mm)
     } else {

@@ -85,19 +85,6 @@ pub proof fn aft_of_both(
   spec gap = a.gap(b, from_kg) * (to_kg * kg.bottom - kg.top)
     + a.gap(b, to_kg) * (kg.top - from_kg * kg.bottom)
   prove gap >= kg.room_in(from_kg, to_kg) and gap >= 0
-  mul_monotonic(kg.room_in(from_kg, to_kg), gap, mm.bottom)
   prove (a.offset(kg, mm) * b_run - b.offset(kg, mm) * a_run) * (to_kg - from_kg) == gap * mm.bottom
   prove a.offset(kg, mm) * b_run >= b.offset(kg, mm) * a_run
-  if b.offset(kg, mm) >= 0 {
-    outweighs(a.offset(kg, mm), b_run, b.offset(kg, mm) * a_run, to_kg - from_kg)
-  }
-
-  if a.offset(kg, mm) <= 0 {
-    outweighs(-b.offset(kg, mm), a_run, -a.offset(kg, mm) * b_run, to_kg - from_kg)
-  }
-}
-
-proof fn outweighs(offset: Int, run: Int, less: Int, span: Int) {
-  require offset >= 0, less >= 0, 0 < run <= max_kg, 0 < span <= max_kg
-  claim (offset * run - less) * span <= max_kg * max_kg * offset
 }

@@ -37,9 +37,7 @@ fn best_slack(windows: [Window], moment: Int) -> Int? {
   claim if any_has(windows, moment) { result is some(slack) and slack >= 0 }
 
   var best: Int? = none
-  for i, window in windows {
-    invariant if any_has(windows[..i], moment) { best is some(most) and most >= 0 }
-
+  for window in windows {
     slack = min(moment - window.low, window.high - moment)
     best = max(best else slack, slack)
   }

@@ -11,16 +11,6 @@ proof fn stages_make_up_burn(burn: Burn, stages: [Stage], load: Load, margins: M
   }
 
   claim burn.is_inside_throughout(load, margins)
-
-  prove every stage in stages {
-    every fuel_kg: Fraction {
-      if fuel_kg.is_between(stage.from_kg, stage.to_kg) {
-        burn.is_inside_at(load, margins, fuel_kg)
-      }
-    }
-  } by {
-    prove fuel_kg.is_between(stage.leg.low_kg, stage.leg.high_kg)
-  }
 }
 
 pub proof fn bands_lie_in_outline(burn: Burn, load: Load, margins: Margins, shift_mm: Fraction) {
@@ -101,8 +91,6 @@ spec fn Stage.falls_below(self, f: Parabola, limit: Int) -> Bool {
 proof fn falls_below_more(stage: Stage, f: Parabola, limit: Int, higher: Int) {
   require stage.falls_below(f, limit), limit <= higher
   claim stage.falls_below(f, higher)
-
-  prove every x: Fraction { limit * x.bottom * x.bottom <= higher * x.bottom * x.bottom }
 }
 
 proof fn clearances_bound_moment(

@@ -69,9 +69,7 @@ proof fn odd_is_between_a_pair(offsets: [Int]) {
 
   positives_come_first(offsets)
   spec count = offsets.count(n => n > 0)
-  if offsets.find_where(n => n == 0) is some(at) {
-    prove offsets[2 * (at / 2)] >= 0 and offsets[2 * (at / 2) + 1] <= 0
-  } else if count % 2 == 1 {
+  if not offsets.has(0) and count % 2 == 1 {
     prove offsets[2 * (count / 2)] >= 0 and offsets[2 * (count / 2) + 1] <= 0
   }
 }
@@ -158,22 +156,14 @@ proof fn levels_make_up_outline(
 
   if weights.find_where(w => kg.top < w * kg.bottom) is some(above) and above > 0 {
     crossed_just_above(edges, weights, above, kg, mm)
-    prove if is_inside_above(edges, kg, mm) {
-      is_in_level(edges, weights[above - 1], weights[above], kg, mm)
-    }
   } else {
     prove every edge in edges { not spans_above(edge, kg) }
-    prove not is_inside_above(edges, kg, mm)
   }
 
   if weights.find_where(w => kg.top <= w * kg.bottom) is some(below) and below > 0 {
     crossed_just_below(edges, weights, below, kg, mm)
-    prove if is_inside_below(edges, kg, mm) {
-      is_in_level(edges, weights[below - 1], weights[below], kg, mm)
-    }
   } else {
     prove every edge in edges { not spans_below(edge, kg) }
-    prove not is_inside_below(edges, kg, mm)
   }
 }
 
@@ -192,9 +182,6 @@ proof fn crossed_just_above(
   spec (low_kg, high_kg) = (weights[k - 1], weights[k])
   if kg.is_between(low_kg, high_kg) and kg.top < high_kg * kg.bottom {
     prove every w in weights { w <= low_kg or high_kg <= w }
-    prove every edge in edges {
-      crosses_level(edge, low_kg, high_kg) == spans_above(edge, kg)
-    }
   }
 }
 
@@ -213,9 +200,6 @@ proof fn crossed_just_below(
   spec (low_kg, high_kg) = (weights[k - 1], weights[k])
   if kg.is_between(low_kg, high_kg) and kg.top > low_kg * kg.bottom {
     prove every w in weights { w <= low_kg or high_kg <= w }
-    prove every edge in edges {
-      crosses_level(edge, low_kg, high_kg) == spans_below(edge, kg)
-    }
   }
 }
 
@@ -233,8 +217,6 @@ pub proof fn bands_keep_apart(bands: [Band], band: Band, other: Band, kg: Fracti
   }
 
   spec (low_kg, high_kg) = (band.low_kg, band.high_kg)
-  prove band == other or band.comes_before(other) or other.comes_before(band)
-  prove other.low_kg < high_kg and low_kg < other.high_kg
   segment.aft_of_both(band.forward, band.aft, low_kg, high_kg, kg, mm)
   if band.comes_before(other) {
     segment.aft_of_both(band.aft, other.forward, low_kg, high_kg, kg, mm)

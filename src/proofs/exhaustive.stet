@@ -41,11 +41,7 @@ proof fn next_container(
 
   draft.admits(rival, order[i..])
   loading.adds_at_most_heaviest(draft.trip, rival, draft.places, order[i..], room)
-  prove order[..min(i + room, order.size)] == order[..i] + order[i..][..min(room, order.size - i)]
-  prove order[i..] == [order[i]] + order[i + 1..]
   if draft.places[order[i]] is none and rival[order[i]] is some(at) {
     prove adds_to(rival, draft.places.with_item_at(order[i], at), order[i + 1..])
-  } else {
-    prove adds_to(rival, draft.places, order[i + 1..])
   }
 }

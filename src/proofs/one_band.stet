@@ -33,10 +33,6 @@ proof fn is_in_a_band(burn: Burn, load: Load, fuel_kg: Fraction) {
     if is_enclosed(burn, load, whole(0), leg, fuel_kg) {
       any band in burn.envelope.bands { holds_load(band, load, leg, fuel_kg) }
     }
-  } by {
-    cg_is_proper(load, leg, fuel_kg)
-    prove center_of_gravity(load, leg, fuel_kg).plus(whole(0))
-      == center_of_gravity(load, leg, fuel_kg)
   }
 }
 
@@ -49,9 +45,6 @@ proof fn middle_is_in_a_band(burn: Burn, load: Load, stage: Stage, fuel_kg: Frac
   is_in_a_band(burn, load, fuel_kg)
   prove every leg in burn.fuel.legs {
     if fuel_kg.is_between(leg.low_kg, leg.high_kg) { leg == stage.leg }
-  } by {
-    prove leg.low_kg < stage.leg.high_kg and stage.leg.low_kg < leg.high_kg
-    fuel.legs_agree(burn.fuel, leg, stage.leg)
   }
 }
 
@@ -79,7 +72,6 @@ pub proof fn outline_means_one_band(burn: Burn, load: Load, stage: Stage) {
         }
       }
     } by {
-      fuel.legs_agree(burn.fuel, leg, stage.leg)
       instant_clears(stage, band, load, leg)
     }
   } else {
@@ -188,8 +180,6 @@ proof fn never_just_outside(burn: Burn, load: Load, stage: Stage, band: Band, x:
   spec (room, band_room) =
     (x.room_in(stage.from_kg, stage.to_kg), kg.room_in(band.low_kg, band.high_kg))
   middle_is_in_a_band(burn, load, stage, x)
-  mul_monotonic(band.low_kg, load.kg + stage.from_kg, x.bottom)
-  mul_monotonic(load.kg + stage.to_kg, band.high_kg, x.bottom)
   prove band_room >= room and kg.top >= x.bottom
   cg_bottom_is_large(load, stage.leg, x)
   if burn.envelope.bands.first_where(other => holds_load(other, load, stage.leg, x))

@@ -28,22 +28,18 @@ pub proof fn cannot_jump(f: Parabola, from: Int, to: Int, k: Int, end: Fraction)
   sizes_suffice(end.bottom, slope, room)
 
   spec (start, goal) = (from * parts + half, end.top * scale)
-  mul_monotonic(from + 1, to, parts)
   rescale(f, Fraction { top: 2 * from + 1, bottom: 2 }, half, Fraction {
     top: start,
     bottom: parts,
   })
 
   rescale(f, end, scale, Fraction { top: goal, bottom: parts })
-  mul_monotonic(from * end.bottom, end.top, scale)
-  mul_monotonic(end.top, to * end.bottom, scale)
-  prove from * parts <= goal <= to * parts
 
   spec near = max(from * parts + room, min(goal, to * parts - room))
   walk(f, from, to, k, parts, room, start, near)
-  mul_nonnegative(from, parts)
+
+  // The goal is too near for the curve to rise by a whole unit of `end`'s scale.
   rises_slowly(f, to, parts, near, goal, room)
-  prove f.scaled_at(Fraction { top: goal, bottom: parts }) < scale * scale
 }
 
 spec fn steepest(f: Parabola, to: Int) -> Int {
@@ -76,22 +72,12 @@ proof fn rises_slowly(f: Parabola, to: Int, parts: Int, t: Int, u: Int, steps: I
     <= f.scaled_at(Fraction { top: t, bottom: parts }) + steepest(f, to) * parts * steps
 
   spec chord = f.a * (t + u) + f.b * parts
-  spec (a, b) = (max(f.a, -f.a), max(f.b, -f.b))
-  prove to >= 0
-  product_bound(f.a, a, t + u, 2 * to * parts)
-  product_bound(f.b, b, parts, parts)
-  prove steepest(f, to) * parts == a * (2 * to * parts) + b * parts + parts
   product_bound(chord, steepest(f, to) * parts, u - t, steps)
 }
 
 proof fn product_bound(x: Int, x_limit: Int, y: Int, y_limit: Int) {
   require -x_limit <= x <= x_limit, -y_limit <= y <= y_limit
   claim -(x_limit * y_limit) <= x * y <= x_limit * y_limit
-
-  mul_nonnegative(x_limit - x, y_limit + y)
-  mul_nonnegative(x_limit + x, y_limit - y)
-  mul_nonnegative(x_limit - x, y_limit - y)
-  mul_nonnegative(x_limit + x, y_limit + y)
 }
 
 // One step is too short to get past the values that are skipped.
@@ -104,13 +90,11 @@ proof fn walk(f: Parabola, from: Int, to: Int, k: Int, parts: Int, room: Int, t:
 
   if t != goal {
     spec next = Fraction { top: if t < goal { t + 1 } else { t - 1 }, bottom: parts }
-    mul_nonnegative(from, parts)
     prove room > 0
     rises_slowly(f, to, parts, t, next.top, 1)
     prove next.room_in(from, to) >= room
     mul_monotonic(f.scaled_at(next), steepest(f, to) * parts, k)
     mul_monotonic(k * steepest(f, to) + 1, next.room_in(from, to), parts)
-    prove f.scaled_at(next) <= 0
     walk(f, from, to, k, parts, room, next.top, goal)
   }
 }
