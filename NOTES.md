@@ -23,5 +23,6 @@
 - An outline may have steps and notches, and may repeat its first corner at the end, but it may not cross or touch itself.
 - A reason for leaving a container says why it can't be added to the plan as printed. Another plan might carry it in place of something else.
 - The sheet's CG is rounded to the nearest millimeter, and its balance margins are rounded down. So a CG and a margin may add up to 1 mm less than the edge.
+- Where a burn crosses a notch in the outline, it's called too far forward or aft of the part on either side of the notch, and the fuel that's named is within a kilogram of a moment when it's outside.
 - At exactly the weight of a step in the outline, a margin is measured to the edge just above the step or just below it, so it can be smaller than the distance along the step.
 - The takeoff weight is compared with the envelope's highest point. Where the top slopes, less weight than that can be added at the same center of gravity.

@@ -64,17 +64,28 @@ Both are JSON, as in examples/. Weights are whole kilograms, up to 1,000,000. Di
 A small flight is searched exhaustively. A large one is searched by simulated annealing, which takes up to about 4 seconds for a wide-body and may miss the heaviest plan. The sheet says whether a heavier plan is ruled out, and `--effort 10` searches ten times as long. Containers are then moved and exchanged to bring the balance toward the middle of its safe range. The same files and effort give the same plan.
 
 ## What's proved, and what's tested
-The search isn't proved. Its answer is **checked on every run** before it's printed, and that check is **proved** to pass only a plan in which:
-- The CG is inside one of the envelope's bands at every quantity of fuel from takeoff to landing, including fractions of a kilogram. The bands are the outline, cut at the weight of each corner.
+The proofs start from the figures that were decoded from the two files. They stop at the plan, its balance margins, and the sentence that says whether a better plan exists. They say nothing of a run that panics or never ends.
+
+**The plan is safe.** The search's answer is **checked on every run** before it's printed, and that check is **proved** to pass a plan if and only if:
+- The CG is on or inside the envelope's outline, as the aircraft file gives it, at every quantity of fuel from takeoff to landing, including fractions of a kilogram.
 - No position holds two containers, and no two overlapping positions are filled.
 - Each container is in a position of the aircraft that accepts its size and its weight.
 - No stretch carries more than its limit.
-- Each of the flight's containers is either loaded once or on the left-behind list.
 
-It's also proved that the forward and aft margins, as worked out, are never more than the distance to the band's edge anywhere in the burn.
+These are **proved** too:
+- Each of the flight's containers is either loaded once or on the plan's left-behind list.
+- The verdict is "No safe plan carries more weight" only if no loading that keeps those four rules is heavier, and "No loading keeps the aircraft inside its envelope" only if no loading keeps them all. That holds for a flight of any size, at any effort.
+- The CG could be moved forward or aft by the margin that's worked out, or by any part of it, and stay inside the outline for the whole burn.
+- The search is given the flight that was read, and the budget for the `--effort` that was asked for.
+
+The program cuts the outline into bands, at the weight of each corner. That each band's edges are in order is **checked on every run**, and given that, the bands are proved to hold just the points that are inside the outline.
 
 These are **only tested**:
-- Reading the files, cutting the outline into bands, and printing the sheet, including its weight margins and its reasons.
-- That the check refuses no safe plan, and that a balance margin is less than 1 mm too small.
-- That the sheet is right when it says that no plan, or no heavier plan, exists. The search is compared with trying every loading, on thousands of small flights.
+- Decoding the JSON, and refusing a file that has a mistake, such as an outline that crosses itself.
+- The exit code, and the text of the sheet: its tables, weight margins, takeoff and landing rows, and reasons for leaving a container. On thousands of drawn flights, the printed sheet is read back and compared with models that share no code with the program. Their figures run from a few kilograms, through a feeder's and a wide-body's, to the ends of the ranges.
+- That a balance margin is less than 1 mm too small, and where in the burn it's least. At exactly the weight of a step in the outline it can be smaller than that (NOTES.md).
+- That the checks at run time pass, so that a valid flight gets a sheet.
+- That a small flight is settled, and not left at "More --effort might". The search is compared with trying every loading, on flights of up to ten containers. test/effort.py shows more effort settling larger ones.
 - That large flights get good plans. test/large.py checks their printed sheets again in exact fractions.
+
+The rules are written out as claims in src/plan.stet, src/search.stet and src/envelope.stet. The longer arguments are in src/proofs/ and src/loading.stet.
