@@ -19,7 +19,7 @@ def interpolate(points, x):
     return y0 + Fraction((y1 - y0) * (x - x0), x1 - x0)
 
 
-def aircraft(rows, fuel_entries, empty_cg_mm):
+def aircraft(rows, fuel_entries, empty_cg_mm, forward=FORWARD, aft=AFT):
     """Each row has two pallets on the main deck and two containers below. A long pallet covers two rows."""
     positions = []
     for row in range(rows):
@@ -39,7 +39,7 @@ def aircraft(rows, fuel_entries, empty_cg_mm):
         "positions": positions,
         "stretches": [{"name": f"Z{i}", "from_mm": a, "to_mm": b, "max_kg": kg} for i, (a, b, kg) in enumerate(STRETCHES)],
         "fuel_table": [{"fuel_kg": kg, "arm_mm": round(interpolate(FUEL, kg))} for kg in quantities],
-        "envelope": [{"weight_kg": kg, "cg_mm": mm} for kg, mm in FORWARD + AFT[::-1]],
+        "envelope": [{"weight_kg": kg, "cg_mm": mm} for kg, mm in forward + aft[::-1]],
     }
 
 
@@ -87,12 +87,15 @@ def check_balance(plane, trip, weights, sheet):
     dry_kg, dry_moment = sum(kg for kg, _ in weights), sum(kg * arm for kg, arm in weights)
     fuel_table = [(entry["fuel_kg"], entry["arm_mm"]) for entry in plane["fuel_table"]]
     landing, takeoff = trip["landing_fuel_kg"], trip["takeoff_fuel_kg"]
-    assert dry_kg + takeoff <= FORWARD[-1][0]
+    outline = [(corner["weight_kg"], corner["cg_mm"]) for corner in plane["envelope"]]
+    top = outline.index(max(outline))
+    forward, aft = outline[:top], outline[top:][::-1]
+    assert dry_kg + takeoff <= forward[-1][0]
 
-    corners = [kg for kg, _ in fuel_table] + [kg - dry_kg for kg, _ in FORWARD + AFT]
+    corners = [kg for kg, _ in fuel_table] + [kg - dry_kg for kg, _ in outline]
     samples = [*range(landing, takeoff, 20), takeoff, *(kg for kg in corners if landing < kg < takeoff)]
     cgs = {dry_kg + kg: (dry_moment + kg * interpolate(fuel_table, kg)) / (dry_kg + kg) for kg in samples}
-    for direction, edge, sign in ("forward", FORWARD, 1), ("aft", AFT, -1):
+    for direction, edge, sign in ("forward", forward, 1), ("aft", aft, -1):
         margin = min(sign * (cg - interpolate(edge, kg)) for kg, cg in cgs.items())
         assert margin >= 0 and f"The least {direction} margin is {int(margin):,} mm" in sheet, (direction, float(margin))
 
@@ -103,6 +106,11 @@ check(aircraft(15, 17, 35_500), everything, sum(container["weight_kg"] for conta
 
 # The stretches allow about 137 tonnes, and there's more than that to choose from.
 check(aircraft(15, 200, 34_000), flight(120), 130_000)
+
+# The envelope narrows with weight, until it has no room for the fuel's travel. About 29 tonnes can
+# go, and some must, since the aircraft is too nose-heavy to fly empty.
+narrowing = [(150_000, 34_200), (200_000, 34_200), (397_000, 34_699)], [(150_000, 34_700), (397_000, 34_700)]
+check(aircraft(15, 17, 34_000, *narrowing), {**flight(60), "takeoff_fuel_kg": 110_000}, 28_000)
 
 # This is far larger than any real aircraft or flight.
 check(aircraft(100, 200, 34_000), flight(3000), 130_000)
