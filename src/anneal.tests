@@ -1,3 +1,4 @@
+import ./geometry
 import ./model
 import ./samples { burn_of, chart, random_chart, random_trip }
 import ./trip { Container, EmptyAircraft, Name, Position, Stretch, Trip }
@@ -76,4 +77,60 @@ fn tight_trip(seed: Int) -> Trip {
 test "a large load that only just fits is found" {
   trip = tight_trip(each(0..8))
   expect best_cargo_kg(trip, 12, 200_000) == trip.containers.sum(container => container.weight_kg)
+}
+
+// Builds an aircraft around a safe part load, and gives it far more cargo than that. The envelope
+// hugs that load's burn. Above it, it goes on for 200 tonnes, but tapers, steps in or forks, so
+// that heavier loadings come near to being safe. Also returns the part load's weight.
+fn crowded_trip(edit rng: random.Rng) -> (Trip, Int) {
+  positions = List.filled_by(20, i => {
+    Position { name: "P{i}", arm_mm: 2000 * i - 19_000, max_kg: 5000, sizes: ["PMC"] }
+  })
+
+  containers = List.filled_by(30, i => {
+    Container { id: "C{i}", size: "PMC", weight_kg: rng.between(1000, 4500) }
+  })
+
+  var arms = positions.map(position => position.arm_mm)
+  rng.shuffle(edit arms)
+  aboard = rng.between(4, 9)
+  cargo_kg = containers[..aboard].sum(container => container.weight_kg)
+  cargo_moment = List.filled_by(aboard, i => containers[i].weight_kg * arms[i]).sum()
+
+  // The load balances at about 0 mm, and the fuel takes that up to `travel_mm` either way.
+  empty = EmptyAircraft { weight_kg: 60_000, cg_mm: -cargo_moment / 60_000 }
+  (kg, moment) = (60_000 + cargo_kg, 60_000 * empty.cg_mm + cargo_moment)
+  travel_mm = rng.between(100, 500)
+  entries = [
+    (0, 0),
+    (15_000, travel_mm * (kg + 15_000) / 15_000),
+    (30_000, -travel_mm * (kg + 30_000) / 30_000),
+  ]
+
+  (edge_mm, takeoff_kg, top_kg) = (travel_mm + rng.between(5, 30), kg + 30_000, kg + 230_000)
+  inner_mm = rng.between(-travel_mm / 2, 0)
+  above: List<(Int, Int)> = match rng.below(3) {
+    0 => [(top_kg, edge_mm - 1)]
+    1 => [(takeoff_kg, inner_mm), (top_kg, inner_mm)]
+    else => [
+      (top_kg, -edge_mm),
+      (top_kg, inner_mm - 20),
+      (takeoff_kg, inner_mm - 20),
+      (takeoff_kg, inner_mm),
+      (top_kg, inner_mm),
+    ]
+  }
+
+  outline = [(top_kg, edge_mm), (59_000, edge_mm), (59_000, -edge_mm), (takeoff_kg, -edge_mm)]
+  made = chart(outline + above, entries, 30_000, 0)
+  expect geometry.stays_inside(made, kg, moment)
+
+  burn = burn_of(made)
+  (Trip { aircraft: "A", flight: "F", empty, positions, stretches: [], burn, containers }, cargo_kg)
+}
+
+test "where balance limits the load, nearly as much is carried as is known to be safe" {
+  var rng = random.new(each(0..40))
+  (trip, safe_kg) = crowded_trip(edit rng)
+  expect (best_cargo_kg(trip, 12, 100_000) else 0) >= safe_kg * 95 / 100
 }
