@@ -19,6 +19,15 @@ const penalties = [1.5, 4.0, 12.0]
 // Likewise for the first temperature, as a share of the average container's weight.
 const first_temperatures = [0.3, 0.12]
 
+// How heavy a loading a round may try. Where balance limits the load, a much heavier one that's
+// only just unsafe can cost less than any safe one, and a round that can reach it never comes back.
+type Reach =
+  | unlimited
+  | rising     // from the best loading's weight at the first step, to any weight at the last
+  | near_best  // an average container more than the best loading, or `rising` until there is one
+
+const rounds_per_reach = 4
+
 // How many other containers a step offers the room that's left.
 const refill_tries = [0, 0, 0, 0, 1, 1, 4, 16]
 
@@ -39,15 +48,23 @@ pub fn search(edit draft: Draft, edit best: Proposal?, round_number: Size, steps
     movable,
   }
 
-  average_kg = F64(movable.sum(container => draft.weight_kg(container))) / F64(movable.size)
-  var temperature = average_kg * first_temperatures[round_number % first_temperatures.size]
+  reach = Reach.all[round_number / rounds_per_reach % Reach.all.size]
+  average_kg = movable.sum(container => draft.weight_kg(container)) / movable.size
+  var temperature = F64(average_kg) * first_temperatures[round_number % first_temperatures.size]
   cooling = 0.015.pow(1.0 / F64(steps))
   var cost = round.cost(edit draft)
-  for _ in 0..steps {
+  for step in 0..steps {
+    best_kg = best?.cargo_kg else 0
+    max_kg = match reach {
+      :unlimited => draft.max_cargo_kg
+      :near_best if best is not none => min(best_kg + average_kg, draft.max_cargo_kg)
+      :near_best | :rising => best_kg + (draft.max_cargo_kg - best_kg) * step / steps
+    }
+
     temperature *= cooling
     max_cost = cost - temperature * (1.0 - round.rng.float()).ln()
     round.change(edit draft)
-    if round.cost_within(edit draft, max_cost) is some(new_cost) {
+    if draft.cargo_kg <= max_kg and round.cost_within(edit draft, max_cost) is some(new_cost) {
       cost = new_cost
       if draft.offer(edit best) and draft.cargo_kg == draft.max_cargo_kg { break }
     } else {
@@ -79,7 +96,7 @@ fn Round.weight_cost(self, draft: Draft) -> F64 {
 
 // Most changes are refused on weight alone, which saves working out their balance.
 fn Round.cost_within(self, edit draft: Draft, max_cost: F64) -> F64? {
-  if draft.cargo_kg > draft.max_cargo_kg or @weight_cost(draft) > max_cost { return none }
+  if @weight_cost(draft) > max_cost { return none }
   cost = @cost(edit draft)
   if cost <= max_cost { cost } else { none }
 }
