@@ -59,6 +59,12 @@ test "a name can't be blank, padded or able to forge a line of the sheet" {
     == `flight: line 8: "containers[2].id": must be visible text on one line, with no space at either end`
 }
 
+test "a name can't be invisible, or hide a difference from another" {
+  hidden = each(`\u200b`, `AKE2001\u200b`, `AKE\u00ad2001`, `AKE\u00a02001`)
+  expect flight_with("AKE2002", hidden).starts_with(`flight: line 8: "containers[2].id": `)
+  expect flight_with(`"PAG"`, `"PAG\ufeff"`).starts_with(`flight: line 6: "containers[0].size": `)
+}
+
 test "a stretch can't run backward" {
   expect aircraft_with("19000", "1900")
     == `aircraft: line 15: "stretches[1]": has a from_mm that's aft of its to_mm`
