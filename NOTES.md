@@ -19,6 +19,7 @@
 - A limit may be met exactly: a weight may equal its limit, and the center of gravity may be on the outline.
 - Overlap isn't passed on. If A overlaps B and B overlaps C, then A and C may both be filled.
 - Names and sizes are compared exactly, including their case. A container whose size no position accepts is left behind, and isn't a mistake in the input.
+- A name or a size may be in any script, but is refused if it has an invisible character, such as a zero-width space or joiner, or any space but the plain one.
 - A fuel table that's out of order is refused, and not sorted. So is fuel beyond either end of the table.
 - An outline may have steps and notches, and may repeat its first corner at the end, but it may not cross or touch itself.
 - A reason for leaving a container says why it can't be added to the plan as printed. Another plan might carry it in place of something else.

@@ -5,12 +5,20 @@ import ./units { Kg, Mm, PositiveKg }
 
 // Names are compared exactly and printed on the load sheet, so they can't hide anything.
 pub type Name = Text
-  where is_name(it), "must be visible text on one line, with no space at either end"
+  where is_name(it), "must be visible text on one line, with no space at either end",
+    it.chars.all(is_seen), "has an invisible character or an unusual space, so type it again"
 
 fn is_name(text: Str) -> Bool {
   not text.is_empty()
     and unicode.trim(text) == text
     and not text.chars.any(c => c.is_unsafe_to_print())
+}
+
+const blank_braille = '\u{2800}'
+
+// The plain space counts, and no other kind does, since they all look alike.
+fn is_seen(c: Char) -> Bool {
+  unicode.is_printable(c) and not unicode.is_default_ignorable(c) and c != blank_braille
 }
 
 pub data Container { id: Name, size: Name, weight_kg: PositiveKg }
