@@ -20,14 +20,14 @@ pub fn for_outcome(outcome: Outcome) -> Text {
 fn verdict(outcome: Outcome) -> Str {
   // Only these sentences may be printed while one does.
   claim search.is_best(outcome.trip, outcome.plan)
-    or (result == "Nothing is left behind."
-      and outcome.plan is some(plan)
-      and plan.left_behind.is_empty())
+    or result == "Nothing is left behind."
     or result == "More --effort might find a plan that carries more weight."
     or result
       == "The search found no loading that keeps the aircraft inside its envelope. More --effort might."
 
   claim if result == "No loading keeps the aircraft inside its envelope." { outcome.plan is none }
+  claim (result == "Nothing is left behind.")
+    == (outcome.plan is some(plan) and plan.left_behind.is_empty())
 
   match outcome.plan {
     some(plan) if plan.left_behind.is_empty() => "Nothing is left behind."
