@@ -23,7 +23,7 @@ const first_temperatures = [0.3, 0.12]
 // only just unsafe can cost less than any safe one, and a round that can reach it never comes back.
 type Reach =
   | unlimited
-  | rising     // from the best loading's weight at the first step, to any weight at the last
+  | rising     // from the heaviest container more than the best loading, to any weight by the end
   | near_best  // an average container more than the best loading, or `rising` until there is one
 
 const rounds_per_reach = 4
@@ -49,18 +49,22 @@ pub fn search(edit draft: Draft, edit best: Proposal?, round_number: Size, steps
   }
 
   reach = Reach.all[round_number / rounds_per_reach % Reach.all.size]
-  average_kg = movable.sum(container => draft.weight_kg(container)) / movable.size
+  weights = movable.map(container => draft.weight_kg(container))
+  heaviest_kg = weights.max() else panic("some cargo can be loaded")
+  average_kg = weights.sum() / weights.size
   var temperature = F64(average_kg) * first_temperatures[round_number % first_temperatures.size]
   cooling = 0.015.pow(1.0 / F64(steps))
   var cost = round.cost(edit draft)
   for step in 0..steps {
     best_kg = best?.cargo_kg else 0
-    max_kg = match reach {
-      :unlimited => draft.max_cargo_kg
-      :near_best if best is not none => min(best_kg + average_kg, draft.max_cargo_kg)
-      :near_best | :rising => best_kg + (draft.max_cargo_kg - best_kg) * step / steps
+    room_kg = draft.max_cargo_kg - best_kg
+    gain_kg = match reach {
+      :unlimited => room_kg
+      :near_best if best is not none => average_kg
+      :near_best | :rising => heaviest_kg + room_kg * step / steps
     }
 
+    max_kg = best_kg + min(gain_kg, room_kg)
     temperature *= cooling
     max_cost = cost - temperature * (1.0 - round.rng.float()).ln()
     round.change(edit draft)
