@@ -61,7 +61,7 @@ Both are JSON, as in examples/. Weights are whole kilograms, up to 1,000,000. Di
 | `containers` | Each has an `id`, a `size` and a `weight_kg`. |
 
 ## The search
-A small flight is searched exhaustively. A large one is searched by simulated annealing, which takes up to about 4 seconds for a wide-body and may miss the heaviest plan. The sheet says whether a heavier plan is ruled out, and `--effort 10` searches ten times as long. Containers are then moved and exchanged to bring the balance toward the middle of its safe range. The same files and effort give the same plan.
+A flight with few containers and few positions is searched exhaustively. Seven containers can be too many on a wide-body. Any other is searched by simulated annealing, which takes about 5 seconds for a wide-body, and may miss the heaviest plan or find none. The sheet says whether a better plan is ruled out. `--effort 10` searches ten times as long, though its plan can now and then be a little lighter. Containers are then moved and exchanged to bring the balance toward the middle of its safe range. The same files and effort give the same plan.
 
 ## What's proved, and what's tested
 The proofs start from the figures that were decoded from the two files. They stop at the plan, its balance margins, and the sentence that says whether a better plan exists. They say nothing of a run that panics or never ends.
@@ -73,7 +73,7 @@ The proofs start from the figures that were decoded from the two files. They sto
 - No stretch carries more than its limit.
 
 These are **proved** too:
-- Each of the flight's containers is either loaded once or on the plan's left-behind list.
+- Each of the flight's containers is either loaded once or on the plan's left-behind list. The verdict is "Nothing is left behind" just when that list is empty.
 - The verdict is "No safe plan carries more weight" only if no loading that keeps those four rules is heavier, and "No loading keeps the aircraft inside its envelope" only if no loading keeps them all. That holds for a flight of any size, at any effort.
 - The CG could be moved forward or aft by the margin that's worked out, or by any part of it, and stay inside the outline for the whole burn.
 - The search is given the flight that was read, and the budget for the `--effort` that was asked for.
@@ -81,11 +81,11 @@ These are **proved** too:
 The program cuts the outline into bands, at the weight of each corner. That each band's edges are in order is **checked on every run**, and given that, the bands are proved to hold just the points that are inside the outline.
 
 These are **only tested**:
-- Decoding the JSON, and refusing a file that has a mistake, such as an outline that crosses itself.
+- Decoding the JSON, and refusing a file that has a mistake, such as an outline that crosses itself, a container that's listed twice or a name with an invisible character.
 - The exit code, and the text of the sheet: its tables, weight margins, takeoff and landing rows, and reasons for leaving a container. On thousands of drawn flights, the printed sheet is read back and compared with models that share no code with the program. Their figures run from a few kilograms, through a feeder's and a wide-body's, to the ends of the ranges.
 - That a balance margin is less than 1 mm too small, and where in the burn it's least. At exactly the weight of a step in the outline it can be smaller than that (NOTES.md).
 - That the checks at run time pass, so that a valid flight gets a sheet.
-- That a small flight is settled, and not left at "More --effort might". The search is compared with trying every loading, on flights of up to ten containers. test/effort.py shows more effort settling larger ones.
-- That large flights get good plans. test/large.py checks their printed sheets again in exact fractions.
+- That a small flight is settled, and not left at "More --effort might". The search is compared with trying every loading, on flights of up to ten containers and seven positions. test/effort.py shows more effort settling larger ones.
+- That large flights get a plan, and a good one. The search is tried on flights that are built around a known safe load, whether stretches or the balance limit it. test/large.py checks their printed sheets again in exact fractions.
 
 The rules are written out as claims in src/plan.stet, src/search.stet and src/envelope.stet. The longer arguments are in src/proofs/ and src/loading.stet.
