@@ -9,7 +9,7 @@ import ./fuel { Entry }
 import ./full_size { drawn_flight }
 import ./geometry
 import ./model { Chart }
-import ./samples { feeder, feeder_flight }
+import ./samples { burn_of, chart, feeder, feeder_flight }
 import ./trip { Container, EmptyAircraft, Position, Stretch }
 
 fn with_files(aircraft: Str, flight: Str, scene: fn()) {
@@ -131,4 +131,63 @@ test "a reader that goes away ends the tool with 141" with scenarios {
     process.close_output()
     expect process.wait_for_exit(1m) == 141
   })
+}
+
+// Plans one 2,000 kg pallet on a 10,000 kg aircraft, which burns from 3,000 kg of fuel to 1,000.
+fn trainer_sheet(
+  outline: [(Int, Int)],
+  fuel_table: [(Int, Int)] = [(0, 10_000), (5000, 10_000)],
+  pallet_mm: Int = 10_000,
+  empty_mm: Int = 10_000,
+) -> Text {
+  made = chart(outline, fuel_table, 3000, 1000)
+  (aircraft, flight) = files_of(made, Trip {
+    aircraft: "A",
+    flight: "F",
+    empty: EmptyAircraft { weight_kg: 10_000, cg_mm: empty_mm },
+    positions: [Position { name: "A", arm_mm: pallet_mm, max_kg: 3000, sizes: ["PAG"] }],
+    stretches: [],
+    burn: burn_of(made),
+    containers: [Container { id: "PAG1", size: "PAG", weight_kg: 2000 }],
+  })
+
+  var printed = ""
+  with_files(aircraft, flight, () => {
+    run = run_command("a.json f.json")
+    expect run.exit_code == 0 and run.stderr == ""
+    printed = run.stdout
+  })
+
+  printed
+}
+
+// An outline with this forward side, and an aft side that's upright at 10,300 mm.
+fn behind(forward: [(Int, Int)]) -> List<(Int, Int)> {
+  forward + [(forward[forward.size - 1].0, 10_300), (forward[0].0, 10_300)]
+}
+
+fn weight_line(kg: Str) -> Text {
+  "\nAt its center of gravity, takeoff is {kg} kg under the envelope's limit.\n"
+}
+
+test "the weight margin stops at a step in the envelope's top" with scenarios {
+  stepped = behind([(9000, 9700), (15_011, 9700), (15_011, 10_100), (21_800, 10_100)])
+  expect trainer_sheet(stepped).contains(weight_line("11"))
+}
+
+test "the weight margin stops at a slope, by the exact center of gravity" with scenarios {
+  // The center of gravity is at 9,867.07 mm. From 9,867 mm, the margin would be 2,340 kg.
+  sloped = behind([(9000, 9700), (14_000, 9700), (22_000, 10_100)])
+  expect trainer_sheet(sloped, pallet_mm: 9003).contains(weight_line("2,341"))
+}
+
+test "the weight margin stops at a notch, though the outline goes on above" with scenarios {
+  notch = [(16_000, 9700), (16_000, 10_100), (17_000, 10_100), (17_000, 9700)]
+  notched = behind([(9000, 9700)] + notch + [(22_000, 9700)])
+  expect trainer_sheet(notched).contains(weight_line("1,000"))
+}
+
+test "the weight margin runs on along an upright side" with scenarios {
+  stepped = behind([(9000, 9700), (16_000, 9700), (16_000, 10_000), (20_000, 10_000)])
+  expect trainer_sheet(stepped).contains(weight_line("5,000"))
 }
