@@ -32,7 +32,7 @@ It prints the load sheet. Here the aft margin is least in mid-flight, where neit
     The center of gravity stays inside the envelope from takeoff to landing.
     The least forward margin is 201 mm, with about 4,200 kg of fuel aboard.
     The least aft margin is 267 mm, with about 2,229 kg of fuel aboard.
-    Takeoff is 1,110 kg under the envelope's highest weight.
+    At its center of gravity, takeoff is 1,110 kg under the envelope's limit.
 
 | Exit code | Meaning |
 |-|-|

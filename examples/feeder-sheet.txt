@@ -22,4 +22,4 @@ Landing      800    18,490  12,053                332            347
 The center of gravity stays inside the envelope from takeoff to landing.
 The least forward margin is 201 mm, with about 4,200 kg of fuel aboard.
 The least aft margin is 267 mm, with about 2,229 kg of fuel aboard.
-Takeoff is 1,110 kg under the envelope's highest weight.
+At its center of gravity, takeoff is 1,110 kg under the envelope's limit.

@@ -1,6 +1,6 @@
 // Reads a printed load sheet as a planner would, and checks each line of it against the models. It
 // calls none of the program's code, and sees only the text.
-import ./geometry { sides_passed, stays_inside }
+import ./geometry { can_rise, sides_passed, stays_inside }
 import ./model { Chart }
 import ./trip { Trip }
 
@@ -60,7 +60,11 @@ pub fn Audit.check_weights(self) {
   summary = @words_after("Loaded ")
   expect [0, 2, 4].map(at => number(summary[at]))
     == [loaded.size, @trip.containers.size, @kg - @trip.empty.weight_kg]
-  expect number(@words_after("Takeoff is ")[0]) == @highest_kg() - @kg - @chart.takeoff_kg
+
+  margin_kg = number(@words_after("At its center of gravity, takeoff is ")[0])
+  takeoff = model.point_at(@chart, @kg, @moment, @chart.takeoff_kg, 1)
+  expect margin_kg >= 0 and can_rise(@chart.outline, takeoff, margin_kg)
+  expect not can_rise(@chart.outline, takeoff, margin_kg + 1)
 }
 
 pub fn Audit.check_balance(self) {

@@ -80,6 +80,25 @@ pub fn point_at(chart: Chart, kg: Int, moment: Int, fuel: Int) -> Point {
   model.point_at(chart, kg, moment, fuel, parts_per_kg)
 }
 
+// Whether a point at a whole weight stays inside the outline while its weight rises by `by_kg`.
+// Between two corners' weights, it has to be inside halfway, and cross no side.
+pub fn can_rise(outline: [Corner], start: Point, by_kg: Int) -> Bool {
+  (from_kg, to_kg) = (Int(start.kg), Int(start.kg) + by_kg)
+  corners = outline.map(corner => Int(corner.weight_kg)).filter(kg => from_kg < kg < to_kg)
+  stops = [from_kg] + corners.sorted() + [to_kg]
+  for i in 1..stops.size {
+    (low, high) = (Point { ..start, kg: stops[i - 1] }, Point { ..start, kg: stops[i] })
+    if not Point { ..start, kg: low.kg + high.kg, kg_scale: 2 }.is_in(outline) { return false }
+    for (a, b) in sides(outline) {
+      is_beside =
+        min(a.weight_kg, b.weight_kg) <= low.kg and high.kg <= max(a.weight_kg, b.weight_kg)
+      if is_beside and turn(a, b, low).sign() * turn(a, b, high).sign() < 0 { return false }
+    }
+  }
+
+  true
+}
+
 // Its sign says which hand of the line from `a` to `b` the point is on.
 fn turn(a: Corner, b: Corner, point: Point) -> i128 {
   (point.mm - a.cg_mm * point.mm_scale) * point.kg_scale * (b.weight_kg - a.weight_kg)

@@ -1,7 +1,7 @@
 // Measures how near a load comes to the envelope's edges, and finds where an unsafe one leaves it.
-import ./balance { Burn, Clearance, Load, Margins, Stage }
-import ./envelope { Band }
-import ./fraction { Fraction }
+import ./balance { Burn, Clearance, Load, Margins, Stage, center_of_gravity }
+import ./envelope { Band, encloses }
+import ./fraction { Fraction, whole }
 import ./units { max_mm }
 
 pub type Direction = forward | aft
@@ -60,6 +60,25 @@ pub fn tightest_fuel_kg(burn: Burn, load: Load, direction: Direction) -> Int {
   some(:off_balance(_, fuel_kg)) =
     breach(burn, load, too_wide) else panic("the margin is the widest")
   fuel_kg
+}
+
+// Returns how much heavier takeoff could be at the same center of gravity, rounded down.
+pub fn weight_margin_kg(burn: Burn, load: Load) -> Int {
+  require burn.keeps(load)
+  claim result >= 0
+
+  // Takeoff could be heavier by any part of the margin, and stay inside the outline.
+  claim any leg in burn.fuel.legs {
+    takeoff_kg = load.kg + burn.takeoff_kg
+    cg_mm = center_of_gravity(load, leg, whole(burn.takeoff_kg))
+    leg.low_kg <= burn.takeoff_kg <= leg.high_kg and every kg: Fraction {
+      if kg.is_between(takeoff_kg, takeoff_kg + result) {
+        encloses(burn.envelope.outline, kg, cg_mm)
+      }
+    }
+  }
+
+  burn.spare_kg(load.kg)
 }
 
 // Returns the worst way in which the load fails to keep these margins, or none if it keeps them.

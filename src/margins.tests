@@ -1,6 +1,6 @@
 import random
 import ./envelope { Corner }
-import ./model { Chart }
+import ./model { Chart, Point }
 import ./samples { box, burn_of, chart, load_at, random_chart }
 
 test "a margin is measured where it's least, between the table's entries" {
@@ -104,6 +104,33 @@ test "the outline can be moved by a margin, and no further" {
   }
 
   expect measured > 200
+}
+
+test "takeoff can be heavier by any part of the weight margin, and no more" {
+  var rng = random.new(3), measured = 0, under_the_top = 0, at_the_limit = 0
+  for _ in 0..40_000 {
+    drawn = random_chart(edit rng) else continue
+
+    // With no fuel, the center of gravity is often right on an upright side or under a corner.
+    fuel_kg = if rng.chance(0.5) { 0 } else { drawn.takeoff_kg }
+    made = Chart { ..drawn, takeoff_kg: fuel_kg, landing_kg: fuel_kg }
+    (burn, load) = (burn_of(made), load_at(2 + rng.below(14), 5 * rng.below(13) - 30))
+    if not burn.keeps(load) { continue }
+
+    takeoff = model.point_at(made, load.kg, load.moment, fuel_kg, 1)
+    var parts = 0
+    while Point { ..takeoff, kg: takeoff.kg * 128 + parts + 1, kg_scale: 128 }.is_in(made.outline) {
+      parts += 1
+    }
+
+    margin_kg = weight_margin_kg(burn, load)
+    expect margin_kg == parts / 128
+    measured += 1
+    if margin_kg < burn.spare_kg(load.kg) { under_the_top += 1 }
+    if margin_kg == 0 { at_the_limit += 1 }
+  }
+
+  expect measured > 1000 and under_the_top > 500 and at_the_limit > 100
 }
 
 fn has_notch(burn: Burn) -> Bool {

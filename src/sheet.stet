@@ -1,7 +1,7 @@
 // The load sheet that the command prints.
 import unicode { Align }
 import ./balance { Burn, Load }
-import ./margins { Direction, margin_mm, tightest_fuel_kg }
+import ./margins { Direction, margin_mm, tightest_fuel_kg, weight_margin_kg }
 import ./plan { Plan, cargo_kg, cargo_kg_in, load_of }
 import ./reasons
 import ./search { Outcome }
@@ -123,8 +123,8 @@ fn balance(burn: Burn, load: Load) -> Text {
     text.add("The least {direction} margin is {mm} mm, with about {fuel_kg} kg of fuel aboard.\n")
   }
 
-  text
-    + "Takeoff is {burn.spare_kg(load.kg).with_commas()} kg under the envelope's highest weight.\n"
+  margin_kg = weight_margin_kg(burn, load).with_commas()
+  text + "At its center of gravity, takeoff is {margin_kg} kg under the envelope's limit.\n"
 }
 
 fn balance_row(name: Str, burn: Burn, load: Load, fuel_kg: Kg) -> List<Text> {
