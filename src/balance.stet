@@ -9,7 +9,7 @@ import ./envelope { Band, Envelope, encloses }
 import ./fraction { Fraction, whole }
 import ./fuel
 import ./quadratic { Parabola, Quadratic }
-import ./segment { Segment }
+import ./segment { ExactMm, Segment }
 import ./units { Kg, max_kg }
 
 pub data Burn { envelope: Envelope, fuel: fuel.Table, takeoff_kg: Kg, landing_kg: Kg }
@@ -102,15 +102,31 @@ pub fn Burn.at(self, fuel_kg: Kg) -> Burn {
   Burn { ..self, takeoff_kg: fuel_kg, landing_kg: fuel_kg }
 }
 
-// The center of gravity to the nearest millimeter. It's for display, and nothing is decided by it.
-pub fn Burn.rounded_cg_mm(self, load: Load, fuel_kg: Kg) -> Int {
+pub fn Burn.exact_cg_mm(self, load: Load, fuel_kg: Kg) -> ExactMm {
+  require @landing_kg <= fuel_kg <= @takeoff_kg
+  claim any leg in @fuel.legs {
+    leg.low_kg <= fuel_kg <= leg.high_kg
+      and result.fraction() == center_of_gravity(load, leg, whole(fuel_kg))
+  }
+
   leg = @fuel.leg_from(fuel_kg)
-  scaled_moment = i128(load.moment) * leg.run() + leg.scaled_mm_at(fuel_kg) * fuel_kg
-  scaled_kg = i128(load.kg + fuel_kg) * leg.run()
-  Int((2 * scaled_moment + scaled_kg).floor_div(2 * scaled_kg))
+  cg_mm = ExactMm {
+    top: i128(load.moment) * leg.run() + leg.scaled_mm_at(fuel_kg) * fuel_kg,
+    bottom: i128(load.kg + fuel_kg) * leg.run(),
+  }
+
+  prove cg_mm.fraction() == center_of_gravity(load, leg, whole(fuel_kg))
+  cg_mm
 }
 
-// How far under the top of the envelope the aircraft is at takeoff.
+// The center of gravity to the nearest millimeter. It's for display, and nothing is decided by it.
+pub fn Burn.rounded_cg_mm(self, load: Load, fuel_kg: Kg) -> Int {
+  cg_mm = @exact_cg_mm(load, fuel_kg)
+  Int((2 * cg_mm.top + cg_mm.bottom).floor_div(2 * cg_mm.bottom))
+}
+
+// How far under the envelope's highest corner the aircraft is at takeoff. No load can be heavier by
+// more, but this isn't a margin, since the outline may end far lower at this center of gravity.
 pub fn Burn.spare_kg(self, load_kg: Int) -> Int { @envelope.heaviest_kg() - load_kg - @takeoff_kg }
 
 // How far under the bottom of the envelope the aircraft is at landing.

@@ -2,8 +2,8 @@
 // may have steps and notches. It's cut at the weight of each corner into bands with straight sides.
 part proofs/envelope
 
-import ./fraction { Fraction }
-import ./segment { Segment }
+import ./fraction { Fraction, whole }
+import ./segment { ExactMm, Segment }
 import ./units { Mm, PositiveKg, max_kg }
 
 pub data Corner { weight_kg: PositiveKg, cg_mm: Mm }
@@ -135,6 +135,56 @@ pub fn Envelope.next_corner_kg(self, kg: Int) -> PositiveKg? {
   }
 
   @bands.first_where(band => band.high_kg > kg)?.high_kg
+}
+
+// Returns the last whole weight before a point that rises from `from_kg` first leaves the envelope.
+pub fn Envelope.ceiling_kg(self, from_kg: Int, mm: ExactMm) -> Int {
+  require @bands.any(band => band.has(from_kg, mm))
+  claim result >= from_kg
+  claim every kg: Fraction {
+    if kg.is_between(from_kg, result) { encloses(@outline, kg, mm.fraction()) }
+  }
+
+  // The bands are in order of weight, so each takes over where a lighter one left off.
+  var reached_kg = from_kg
+  prove every band in @bands {
+    if band.holds(whole(from_kg), mm.fraction()) {
+      band.holds_rise(from_kg, from_kg, mm.fraction())
+    }
+  } by {
+    band_is_convex(band, from_kg, from_kg, mm.fraction())
+  }
+
+  for band in @bands {
+    invariant reached_kg >= from_kg and every kg: Fraction {
+      if kg.is_between(from_kg, reached_kg) { any_holds(@bands, kg, mm.fraction()) }
+    }
+
+    if band.has(reached_kg, mm) { reached_kg = band.ceiling_kg(reached_kg, mm) }
+  }
+
+  reached_kg
+}
+
+// A band's sides are straight, so a rising point that has left it never comes back.
+fn Band.ceiling_kg(self, from_kg: Int, mm: ExactMm) -> Int {
+  proved require @holds(whole(from_kg), mm.fraction())
+  claim result >= from_kg and @holds_rise(from_kg, result, mm.fraction())
+
+  var held_kg = from_kg, too_heavy_kg = @high_kg + 1
+  while too_heavy_kg - held_kg > 1 {
+    middle_kg = (held_kg + too_heavy_kg) / 2
+    if @has(middle_kg, mm) { held_kg = middle_kg } else { too_heavy_kg = middle_kg }
+  }
+
+  proof band_is_convex(self, from_kg, held_kg, mm.fraction())
+  held_kg
+}
+
+fn Band.has(self, kg: Int, mm: ExactMm) -> Bool {
+  claim result == @holds(whole(kg), mm.fraction())
+
+  @spans(kg, kg) and @forward.offset_at(kg, mm) >= 0 and @aft.offset_at(kg, mm) <= 0
 }
 
 pub fn Band.spans(self, from_kg: Int, to_kg: Int) -> Bool {

@@ -13,6 +13,9 @@ pub type Table { pub readonly legs: List<Segment> } where not legs.is_empty()
     }
   }
 
+  // There's no gap between two legs.
+  claim every i in 1..@legs.size { @legs[i - 1].high_kg == @legs[i].low_kg }
+
 pub spec fn Table.joins(self, entries: [Entry]) -> Bool {
   @legs.size == entries.size - 1 and every i, leg in @legs {
     leg.low_kg == entries[i].fuel_kg
@@ -51,6 +54,7 @@ pub fn Table.most_kg(self) -> Kg { @legs[@legs.size - 1].high_kg }
 // Returns the leg that continues above this quantity, or the last leg for a full tank.
 pub fn Table.leg_from(self, fuel_kg: Kg) -> Segment {
   claim @legs.has(result)
+  claim if @least_kg() <= fuel_kg <= @most_kg() { result.low_kg <= fuel_kg <= result.high_kg }
 
   @legs[@legs[..@legs.size - 1].partition_point(leg => leg.high_kg <= fuel_kg)]
 }

@@ -78,7 +78,8 @@ pub fn weight_margin_kg(burn: Burn, load: Load) -> Int {
     }
   }
 
-  burn.spare_kg(load.kg)
+  from_kg = load.kg + burn.takeoff_kg
+  burn.envelope.ceiling_kg(from_kg, burn.exact_cg_mm(load, burn.takeoff_kg)) - from_kg
 }
 
 // Returns the worst way in which the load fails to keep these margins, or none if it keeps them.

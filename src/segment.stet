@@ -5,6 +5,11 @@ import ./units { Kg, Mm, max_kg }
 
 pub data Segment { low_kg: Kg, low_mm: Mm, high_kg: Kg, high_mm: Mm } where low_kg < high_kg
 
+// A distance that needn't be a whole number of millimeters.
+pub data ExactMm { top: i128, bottom: i128 } where bottom > 0
+
+pub spec fn ExactMm.fraction(self) -> Fraction { Fraction { top: @top, bottom: @bottom } }
+
 // The distance at a weight, by linear interpolation.
 pub spec fn Segment.mm_at(self, kg: Fraction) -> Fraction {
   share = kg.plus(whole(-@low_kg)).over(whole(@high_kg - @low_kg))
@@ -44,6 +49,13 @@ pub fn Segment.rise(self) -> Int { @high_mm - @low_mm }
 // The distance at a weight, multiplied by `run` to make it whole.
 pub fn Segment.scaled_mm_at(self, kg: Int) -> i128 {
   i128(@low_mm) * @run() + i128(@rise()) * (kg - @low_kg)
+}
+
+// How far a distance is aft of this segment at a whole weight. Like `offset`, it's scaled.
+pub fn Segment.offset_at(self, kg: Int, mm: ExactMm) -> i128 {
+  claim result == @offset(whole(kg), mm.fraction())
+
+  mm.top * @run() - @scaled_mm_at(kg) * mm.bottom
 }
 
 pub fn Segment.spans(self, from_kg: Int, to_kg: Int) -> Bool {
@@ -87,4 +99,22 @@ pub proof fn aft_of_both(
   prove gap >= kg.room_in(from_kg, to_kg) and gap >= 0
   prove (a.offset(kg, mm) * b_run - b.offset(kg, mm) * a_run) * (to_kg - from_kg) == gap * mm.bottom
   prove a.offset(kg, mm) * b_run >= b.offset(kg, mm) * a_run
+}
+
+// A distance that's on one hand of a segment at two weights is on that hand between them too.
+pub proof fn keeps_hand(edge: Segment, from_kg: Int, to_kg: Int, kg: Fraction, mm: Fraction) {
+  require kg.is_between(from_kg, to_kg)
+  claim if edge.offset(whole(from_kg), mm) >= 0 and edge.offset(whole(to_kg), mm) >= 0 {
+    edge.offset(kg, mm) >= 0
+  }
+
+  claim if edge.offset(whole(from_kg), mm) <= 0 and edge.offset(whole(to_kg), mm) <= 0 {
+    edge.offset(kg, mm) <= 0
+  }
+
+  spec slope = (edge.high_mm - edge.low_mm) * mm.bottom
+  prove edge.offset(kg, mm)
+    == edge.offset(whole(from_kg), mm) * kg.bottom - slope * (kg.top - from_kg * kg.bottom)
+  prove edge.offset(kg, mm)
+    == edge.offset(whole(to_kg), mm) * kg.bottom + slope * (to_kg * kg.bottom - kg.top)
 }

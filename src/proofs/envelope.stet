@@ -224,3 +224,21 @@ pub proof fn bands_keep_apart(bands: [Band], band: Band, other: Band, kg: Fracti
     segment.aft_of_both(other.aft, band.forward, low_kg, high_kg, kg, mm)
   }
 }
+
+spec fn Band.holds_rise(self, from_kg: Int, to_kg: Int, mm: Fraction) -> Bool {
+  every kg: Fraction {
+    if kg.is_between(from_kg, to_kg) { @holds(kg, mm) }
+  }
+}
+
+proof fn band_is_convex(band: Band, from_kg: Int, to_kg: Int, mm: Fraction) {
+  require band.holds(whole(from_kg), mm), band.holds(whole(to_kg), mm)
+  claim band.holds_rise(from_kg, to_kg, mm)
+
+  prove every kg: Fraction {
+    if kg.is_between(from_kg, to_kg) { band.holds(kg, mm) }
+  } by {
+    segment.keeps_hand(band.forward, from_kg, to_kg, kg, mm)
+    segment.keeps_hand(band.aft, from_kg, to_kg, kg, mm)
+  }
+}
