@@ -33,6 +33,7 @@ It prints the load sheet. Here the aft margin is least in mid-flight, where neit
     The least forward margin is 201 mm, with about 4,200 kg of fuel aboard.
     The least aft margin is 267 mm, with about 2,229 kg of fuel aboard.
     At its center of gravity, takeoff is 1,110 kg under the envelope's limit.
+    The aircraft stays inside the envelope down to 0 kg of fuel, where the fuel table ends.
 
 | Exit code | Meaning |
 |-|-|

@@ -23,3 +23,4 @@ The center of gravity stays inside the envelope from takeoff to landing.
 The least forward margin is 201 mm, with about 4,200 kg of fuel aboard.
 The least aft margin is 267 mm, with about 2,229 kg of fuel aboard.
 At its center of gravity, takeoff is 1,110 kg under the envelope's limit.
+The aircraft stays inside the envelope down to 0 kg of fuel, where the fuel table ends.

@@ -87,6 +87,26 @@ pub fn Audit.check_balance(self) {
     words = @words_after("The least {direction} margin is ")
     @check_margin(@chart, sign, number(words[0]), number(words[4]))
   }
+
+  @check_reserve()
+}
+
+// The burn can go on down to the fuel that the last line names, and no further.
+fn Audit.check_reserve(self) {
+  line = @sheet.lines().last() else panic("a sheet has lines")
+  fuel_kg = number(line.words().first_where(word => word[0].is_digit()) else panic("no figure"))
+  expect stays_inside(Chart { ..@chart, landing_kg: fuel_kg }, @kg, @moment)
+
+  figure = fuel_kg.with_commas()
+  if fuel_kg == @chart.table[0].fuel_kg {
+    expect line
+      == "The aircraft stays inside the envelope down to {figure} kg of fuel, where the fuel table ends."
+  } else {
+    expect line
+      == "WARNING: the aircraft stays inside the envelope only down to {figure} kg of fuel."
+    expect @chart.table[0].fuel_kg < fuel_kg <= @chart.landing_kg
+    expect not stays_inside(Chart { ..@chart, landing_kg: fuel_kg - 1 }, @kg, @moment)
+  }
 }
 
 // The center of gravity can move by the margin, and at about `tightest_kg` of fuel, no further.

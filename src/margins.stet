@@ -2,7 +2,7 @@
 import ./balance { Burn, Clearance, Load, Margins, Stage, center_of_gravity }
 import ./envelope { Band, encloses }
 import ./fraction { Fraction, whole }
-import ./units { max_mm }
+import ./units { Kg, max_mm }
 
 pub type Direction = forward | aft
 
@@ -80,6 +80,28 @@ pub fn weight_margin_kg(burn: Burn, load: Load) -> Int {
 
   from_kg = load.kg + burn.takeoff_kg
   burn.envelope.ceiling_kg(from_kg, burn.exact_cg_mm(load, burn.takeoff_kg)) - from_kg
+}
+
+// Returns the least fuel that the aircraft could burn down to without ever leaving the envelope.
+pub fn least_safe_fuel_kg(burn: Burn, load: Load) -> Kg {
+  require burn.keeps(load)
+  claim burn.fuel.least_kg() <= result <= burn.landing_kg
+  claim Burn { ..burn, landing_kg: result }.stays_in_outline(load, whole(0))
+
+  // With any less, it would be outside the outline at some moment.
+  claim every less_kg in burn.fuel.least_kg()..result {
+    not Burn { ..burn, landing_kg: less_kg }.stays_in_outline(load, whole(0))
+  }
+
+  // Each try is of a whole part of the burn, so it can't jump an unsafe middle.
+  var kept_kg = burn.landing_kg, too_little_kg = burn.fuel.least_kg() - 1
+  while kept_kg - too_little_kg > 1 {
+    middle_kg = (kept_kg + too_little_kg) / 2
+    further = Burn { ..burn, takeoff_kg: kept_kg, landing_kg: middle_kg }
+    if further.keeps(load) { kept_kg = middle_kg } else { too_little_kg = middle_kg }
+  }
+
+  kept_kg
 }
 
 // Returns the worst way in which the load fails to keep these margins, or none if it keeps them.

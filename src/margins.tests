@@ -133,6 +133,32 @@ test "takeoff can be heavier by any part of the weight margin, and no more" {
   expect measured > 1000 and under_the_top > 500 and at_the_limit > 100
 }
 
+test "the least safe fuel is where a burn that goes on first leaves the outline" {
+  var rng = random.new(4), to_the_end = 0, cut_short = 0, safe_again = 0
+  for _ in 0..80_000 {
+    made = random_chart(edit rng) else continue
+    (burn, load) = (burn_of(made), load_at(2 + rng.below(14), rng.below(61) - 30))
+    if not burn.keeps(load) { continue }
+
+    var fuel_kg = made.landing_kg
+    while fuel_kg > 0
+        and model.is_balanced(
+          Chart { ..made, landing_kg: fuel_kg - 1 },
+          load.kg,
+          load.moment,
+          128,
+        ) {
+      fuel_kg -= 1
+    }
+
+    expect least_safe_fuel_kg(burn, load) == fuel_kg
+    if fuel_kg == 0 { to_the_end += 1 } else { cut_short += 1 }
+    if fuel_kg > 0 and burn.at(0).keeps(load) { safe_again += 1 }
+  }
+
+  expect to_the_end > 300 and cut_short > 300 and safe_again > 50
+}
+
 fn has_notch(burn: Burn) -> Bool {
   burn.envelope.bands.chunks_by(band => band.low_kg).any(level => level.size > 1)
 }

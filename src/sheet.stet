@@ -1,7 +1,7 @@
 // The load sheet that the command prints.
 import unicode { Align }
 import ./balance { Burn, Load }
-import ./margins { Direction, margin_mm, tightest_fuel_kg, weight_margin_kg }
+import ./margins { Direction, least_safe_fuel_kg, margin_mm, tightest_fuel_kg, weight_margin_kg }
 import ./plan { Plan, cargo_kg, cargo_kg_in, load_of }
 import ./reasons
 import ./search { Outcome }
@@ -124,7 +124,19 @@ fn balance(burn: Burn, load: Load) -> Text {
   }
 
   margin_kg = weight_margin_kg(burn, load).with_commas()
-  text + "At its center of gravity, takeoff is {margin_kg} kg under the envelope's limit.\n"
+  text.add("At its center of gravity, takeoff is {margin_kg} kg under the envelope's limit.\n")
+  text + reserve(burn, load)
+}
+
+// Says how far a flight that holds or diverts could burn into its reserve.
+fn reserve(burn: Burn, load: Load) -> Text {
+  fuel_kg = least_safe_fuel_kg(burn, load)
+  extent = "down to {fuel_kg.with_commas()} kg of fuel"
+  if fuel_kg == burn.fuel.least_kg() {
+    "The aircraft stays inside the envelope {extent}, where the fuel table ends.\n"
+  } else {
+    "WARNING: the aircraft stays inside the envelope only {extent}.\n"
+  }
 }
 
 fn balance_row(name: Str, burn: Burn, load: Load, fuel_kg: Kg) -> List<Text> {

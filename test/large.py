@@ -4,6 +4,7 @@ input files in exact fractions, sharing no code with the program."""
 import json
 import os
 import random
+import re
 import subprocess
 from fractions import Fraction
 
@@ -98,6 +99,19 @@ def check_balance(plane, trip, weights, sheet):
     for direction, edge, sign in ("forward", forward, 1), ("aft", aft, -1):
         margin = min(sign * (cg - interpolate(edge, kg)) for kg, cg in cgs.items())
         assert margin >= 0 and f"The least {direction} margin is {int(margin):,} mm" in sheet, (direction, float(margin))
+
+    def is_inside(total_kg, cg):
+        return forward[0][0] <= total_kg <= forward[-1][0] and interpolate(forward, total_kg) <= cg <= interpolate(aft, total_kg)
+
+    def is_safe_with(kg):
+        return kg >= 0 and is_inside(dry_kg + kg, (dry_moment + kg * interpolate(fuel_table, kg)) / (dry_kg + kg))
+
+    # These outlines are convex, so the weight margin's two ends settle it.
+    margin_kg, least_kg = (int(re.search(r"([\d,]+) kg", line)[1].replace(",", "")) for line in sheet.splitlines()[-2:])
+    takeoff_kg = dry_kg + takeoff
+    assert is_inside(takeoff_kg + margin_kg, cgs[takeoff_kg]) and not is_inside(takeoff_kg + margin_kg + 1, cgs[takeoff_kg])
+    assert all(map(is_safe_with, range(least_kg, landing))) and not is_safe_with(least_kg - 1)
+    assert ("WARNING" in sheet) == (least_kg > 0)
 
 
 # Everything fits, though the aircraft is too tail-heavy to fly empty.
