@@ -35,6 +35,10 @@ It prints the load sheet. Here the aft margin is least in mid-flight, where neit
     At its center of gravity, takeoff is 1,110 kg under the envelope's limit.
     The aircraft stays inside the envelope down to 0 kg of fuel, where the fuel table ends.
 
+The last line is for a flight that holds or diverts, and burns more than was planned. If that would take it outside the envelope before the fuel table ends, the line is a warning, which changes neither the plan nor the exit code:
+
+    WARNING: the aircraft stays inside the envelope only down to 462 kg of fuel.
+
 | Exit code | Meaning |
 |-|-|
 | 0 | Everything is loaded. |
@@ -58,14 +62,20 @@ Both are JSON, as in examples/. Weights are whole kilograms, up to 1,000,000. Di
 | Flight field | What it holds |
 |-|-|
 | `name` | A name for the sheet. |
-| `takeoff_fuel_kg`, `landing_fuel_kg` | The two ends of the burn. Nothing outside them is checked, so give the least fuel that you might land with, after any diversion. |
+| `takeoff_fuel_kg`, `landing_fuel_kg` | The two ends of the burn. The plan has to be safe between them and no further, so give the least fuel that you might land with, after any diversion. |
 | `containers` | Each has an `id`, a `size` and a `weight_kg`. |
+
+## Limits, and what to do
+- **The weight margin isn't room for a late container.** It holds the CG where it is at takeoff, and leaves out the rest of the burn and the structural limits. Add the container to the flight file, and plan again.
+- **A plan may be unsafe below its landing fuel.** To be rid of the warning, plan with less landing fuel. At the fuel table's first entry, no plan has one, though less cargo may go, or there may be no safe plan.
+- **The fuel's balance point moves in a straight line between entries, and its moment doesn't.** If your manual interpolates moments, give closer entries. With the example's three, the two ways put the CG up to 63 mm apart.
+- **A container counts in a stretch in full or not at all,** by its position's `arm_mm`. For a pallet that straddles a stretch's end, widen the stretch to take in its position.
 
 ## The search
 A flight with few containers and few positions is searched exhaustively. Seven containers can be too many on a wide-body. Any other is searched by simulated annealing, which takes about 5 seconds for a wide-body, and may miss the heaviest plan or find none. The sheet says whether a better plan is ruled out. `--effort 10` searches ten times as long, though its plan can now and then be a little lighter. Containers are then moved and exchanged to bring the balance toward the middle of its safe range. The same files and effort give the same plan.
 
 ## What's proved, and what's tested
-The proofs start from the figures that were decoded from the two files. They stop at the plan, its balance margins, and the sentence that says whether a better plan exists. They say nothing of a run that panics or never ends.
+The proofs start from the figures that were decoded from the two files. They stop at the plan, its balance margins, takeoff's weight margin, the last line's fuel, and the sentence that says whether a better plan exists. They say nothing of a run that panics or never ends.
 
 **The plan is safe.** The search's answer is **checked on every run** before it's printed, and that check is **proved** to pass a plan if and only if:
 - The CG is on or inside the envelope's outline, as the aircraft file gives it, at every quantity of fuel from takeoff to landing, including fractions of a kilogram.
@@ -77,16 +87,19 @@ These are **proved** too:
 - Each of the flight's containers is either loaded once or on the plan's left-behind list. The verdict is "Nothing is left behind" just when that list is empty.
 - The verdict is "No safe plan carries more weight" only if no loading that keeps those four rules is heavier, and "No loading keeps the aircraft inside its envelope" only if no loading keeps them all. That holds for a flight of any size, at any effort.
 - The CG could be moved forward or aft by the margin that's worked out, or by any part of it, and stay inside the outline for the whole burn.
+- Takeoff could be heavier by the weight margin that's worked out, or by any part of it, and stay inside the outline at the same exact CG.
+- The aircraft is inside the outline at every moment from takeoff down to the fuel that's worked out for the last line. No smaller whole number of kilograms that the fuel table covers would do.
 - The search is given the flight that was read, and the budget for the `--effort` that was asked for.
 
 The program cuts the outline into bands, at the weight of each corner. That each band's edges are in order is **checked on every run**, and given that, the bands are proved to hold just the points that are inside the outline.
 
 These are **only tested**:
 - Decoding the JSON, and refusing a file that has a mistake, such as an outline that crosses itself, a container that's listed twice or a name with an invisible character.
-- The exit code, and the text of the sheet: its tables, weight margins, takeoff and landing rows, and reasons for leaving a container. On thousands of drawn flights, the printed sheet is read back and compared with models that share no code with the program. Their figures run from a few kilograms, through a feeder's and a wide-body's, to the ends of the ranges.
+- The exit code, and the text of the sheet: its tables, the positions' and stretches' margins, the takeoff and landing rows, the reasons for leaving a container, that the proved figures are the ones printed, and whether the last line is a warning. On thousands of drawn flights, the printed sheet is read back and compared with models that share no code with the program. Their figures run from a few kilograms, through a feeder's and a wide-body's, to the ends of the ranges.
 - That a balance margin is less than 1 mm too small, and where in the burn it's least. At exactly the weight of a step in the outline it can be smaller than that (NOTES.md).
+- That takeoff's weight margin is less than 1 kg too small.
 - That the checks at run time pass, so that a valid flight gets a sheet.
 - That a small flight is settled, and not left at "More --effort might". The search is compared with trying every loading, on flights of up to ten containers and seven positions. test/effort.py shows more effort settling larger ones.
 - That large flights get a plan, and a good one. The search is tried on flights that are built around a known safe load, whether stretches or the balance limit it. test/large.py checks their printed sheets again in exact fractions.
 
-The rules are written out as claims in src/plan.stet, src/search.stet and src/envelope.stet. The longer arguments are in src/proofs/ and src/loading.stet.
+The rules are written out as claims in src/plan.stet, src/search.stet, src/margins.stet and src/envelope.stet. The longer arguments are in src/proofs/ and src/loading.stet.
