@@ -145,8 +145,6 @@ pub fn Envelope.ceiling_kg(self, from_kg: Int, mm: ExactMm) -> Int {
     if kg.is_between(from_kg, result) { encloses(@outline, kg, mm.fraction()) }
   }
 
-  // The bands are in order of weight, so each takes over where a lighter one left off.
-  var reached_kg = from_kg
   prove every band in @bands {
     if band.holds(whole(from_kg), mm.fraction()) {
       band.holds_rise(from_kg, from_kg, mm.fraction())
@@ -155,7 +153,10 @@ pub fn Envelope.ceiling_kg(self, from_kg: Int, mm: ExactMm) -> Int {
     band_is_convex(band, from_kg, from_kg, mm.fraction())
   }
 
+  // The bands are in order of weight, so each takes over where a lighter one left off.
+  var reached_kg = from_kg
   for band in @bands {
+    // The rise so far has no gap.
     invariant reached_kg >= from_kg and every kg: Fraction {
       if kg.is_between(from_kg, reached_kg) { any_holds(@bands, kg, mm.fraction()) }
     }
