@@ -10,15 +10,22 @@ None.
 4. No stretch of the fuselage carries more than its limit.
 5. Every container is either in exactly one position or named as left behind.
 6. A margin is never reported as larger than it is. Takeoff could be heavier by the weight margin, or by any part of it, at the same center of gravity.
-7. The planner is never told that no plan, or no heavier plan, exists when one does.
+7. The planner is never told that no plan, or no better one, follows the instructions when one does. With no instructions, better means heavier.
 8. The aircraft is inside the envelope at every moment from takeoff down to the fuel that a plan's last line names.
+9. A plan follows every instruction, and no instruction overrides a safety rule.
+10. At any size and effort, no container is left behind that could safely take the position of a less urgent one that may be left.
 
 ## Other rules that a user would notice
 - A plan has to be safe from the takeoff fuel to the landing fuel, and no further.
 - A plan's sheet ends with the least whole kilograms of fuel, no lower than the fuel table's first entry, down to which the entire burn from takeoff stays inside the envelope. Any way of leaving counts, including falling under the lowest weight, and so does an unsafe part that's safe again further down. Above the first entry, the line is a WARNING, which changes neither the plan nor the exit code.
 - The fuel's balance point, and not its moment, moves in a straight line between the table's entries.
 - A stretch counts cargo only. A container counts in full if its position's distance is in the stretch, ends included, and otherwise not at all.
-- The aim is the most weight. Containers have no priorities.
+- The best plan has the most weight of priority 1, then the most of priority 2, and so on. A container that's fixed or must fly counts toward no priority, though one that's out of range is still refused.
+- A flight has instructions only if something is fixed, must fly, is closed or has a priority other than 5. Only then does its sheet speak of them.
+- A fixed container must fly, even with `"must_fly": false`. A `"position"` of null fixes nothing.
+- An unknown position, or one that's closed twice, is a mistake in the input. Instructions that can't be followed, such as two containers fixed in one position, aren't: they give NO SAFE PLAN.
+- A closed position stays empty and isn't free, but positions that overlap it stay open. It still counts toward "no position accepts this size" and "positions for this size take at most".
+- With instructions, NO SAFE PLAN gives every cause that applies, which may be none: each fixed container that can't go in its position, each stretch that the fixed containers overload, each unfixed container that must fly and that no open position accepts, and then the envelope with only the fixed containers. These count every fixed container, even one that can't go in its position.
 - A limit may be met exactly: a weight may equal its limit, and the center of gravity may be on the outline.
 - Overlap isn't passed on. If A overlaps B and B overlaps C, then A and C may both be filled.
 - Names and sizes are compared exactly, so AKE1 and ake1 differ, as do a Cyrillic А and a Latin A, or two ways of typing an accent. A container whose size no position accepts is left behind, and isn't a mistake in the input.
