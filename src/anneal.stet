@@ -39,7 +39,7 @@ pub fn search(edit draft: Draft, edit best: Proposal?, round_number: Size, steps
   require draft.cargo_kg == 0
   claim draft.trip == old draft.trip and is_progress(draft.trip, old best, best)
 
-  if draft.max_cargo_kg <= 0 or best?.cargo_kg == draft.max_cargo_kg { return }
+  if draft.max_cargo_kg <= 0 or best?.score == draft.top_score { return }
   movable = draft.loadable()
   var round = Round {
     rng: random.new(round_number),
@@ -56,7 +56,7 @@ pub fn search(edit draft: Draft, edit best: Proposal?, round_number: Size, steps
   cooling = 0.015.pow(1.0 / F64(steps))
   var cost = round.cost(edit draft)
   for step in 0..steps {
-    best_kg = best?.cargo_kg else 0
+    best_kg = best?.score.kg_by_rank.sum() else 0
     room_kg = draft.max_cargo_kg - best_kg
     gain_kg = match reach {
       :unlimited => room_kg
@@ -70,7 +70,7 @@ pub fn search(edit draft: Draft, edit best: Proposal?, round_number: Size, steps
     round.change(edit draft)
     if draft.cargo_kg <= max_kg and round.cost_within(edit draft, max_cost) is some(new_cost) {
       cost = new_cost
-      if draft.offer(edit best) and draft.cargo_kg == draft.max_cargo_kg { break }
+      if draft.offer(edit best) and draft.score == draft.top_score { break }
     } else {
       draft.restore(round.moved)
     }

@@ -11,7 +11,7 @@ fn best_cargo_kg(trip: Trip, rounds: Size, steps: Int) -> Int? {
   expect draft.cargo_kg == 0
     and draft.overload_kg == 0
     and draft.free_count() == trip.positions.size
-  best?.cargo_kg
+  best?.score.kg_by_rank.sum()
 }
 
 test "annealing alone finds the heaviest plan of a small flight" {

@@ -4,6 +4,7 @@ part proofs/draft
 
 import ./balance { Load }
 import ./loading { is_loading, is_safe_loading, total }
+import ./score { Score }
 import ./trip { Trip }
 import ./windows { Windows }
 
@@ -12,12 +13,14 @@ pub type Draft {
   pub readonly trip: Trip,
   pub readonly choices: List<List<Size>>,  // for each container, the positions that accept it
   pub readonly max_cargo_kg: Int,          // no plan can carry more
+  pub readonly top_score: Score,           // nor score more
   blocked_by: List<List<Size>>,            // for each position, itself and those that overlap it
   stretches_over: List<List<Size>>,        // for each position
   windows: Windows,
 
   pub readonly places: List<Size?>,  // for each container
   pub readonly cargo_kg: Int = 0,
+  pub readonly score: Score = Score {},
   pub readonly overload_kg: Int = 0,  // summed over the stretches
   cargo_moment: Int = 0,
   holders: List<Size?>,       // for each position
@@ -26,11 +29,13 @@ pub type Draft {
 }
   claim @windows.burn == @trip.burn
   claim lists_choices(@trip, @choices) and lists_neighbors(@trip, @blocked_by, @stretches_over)
-  claim loading.nothing_beats(@trip, @max_cargo_kg)
+  claim loading.nothing_beats(@trip, :kg, @max_cargo_kg)
+  claim loading.nothing_beats(@trip, :worth, @top_score.worth())
 
   // The running totals are right.
   claim is_loading(@trip, @places)
   claim @cargo_kg == total(@trip, @places, :kg) and @cargo_moment == total(@trip, @places, :moment)
+  claim @score.worth() == total(@trip, @places, :worth)
   claim @blocker_counts.size == @trip.positions.size and every i, position in @trip.positions {
     @blocker_counts[i] == total(@trip, @places, :blockers_of(position))
   }
@@ -75,18 +80,18 @@ spec fn are_rising(indexes: [Size]) -> Bool {
   }
 }
 
-// A safe loading. More cargo is better, and then more slack in the balance.
-pub data Proposal { cargo_kg: Int, slack: Int, places: List<Size?> }
+// A safe loading. A higher score is better, and then more slack in the balance.
+pub data Proposal { score: Score, slack: Int, places: List<Size?> }
 
-// The most cargo that's been found so far, or -1 if there's no safe loading yet.
-pub spec fn best_kg(best: Proposal?) -> Int { best?.cargo_kg else -1 }
+// The worth of the best loading so far, or -1 if there's none yet.
+pub spec fn best_worth(best: Proposal?) -> Int { best?.score.worth() else -1 }
 
-// Whether the best loading is the same as before, or else is no lighter and weighs what it says.
+// Whether the best loading is the same as before, or else is no worse and scores what it says.
 pub spec fn is_progress(trip: Trip, before: Proposal?, after: Proposal?) -> Bool {
   after == before
     or (after is some(found)
-      and found.cargo_kg >= best_kg(before)
-      and found.cargo_kg == total(trip, found.places, :kg))
+      and found.score.worth() >= best_worth(before)
+      and found.score.worth() == total(trip, found.places, :worth))
 }
 
 // Returns a draft with nothing loaded.
@@ -100,6 +105,9 @@ pub fn Draft.new(trip: Trip) -> Draft {
   loadable = indexes_where(choices, places => not places.is_empty())
   loadable_kg = loadable.sum(i => trip.containers[i].weight_kg)
   max_cargo_kg = min(loadable_kg, trip.burn.spare_kg(trip.empty.weight_kg))
+  var loadable_score = Score {}
+  for i in loadable { loadable_score.count(trip.containers[i]) }
+
   places: List<Size?> = List.filled(trip.containers.size, none)
   proof loading.nothing_is_placed(trip, places)
   prove every rival: List<Size?> {
@@ -114,6 +122,7 @@ pub fn Draft.new(trip: Trip) -> Draft {
     trip,
     choices,
     max_cargo_kg,
+    top_score: loadable_score.capped(max(max_cargo_kg, 0)),
     blocked_by: positions.map(
       position => indexes_where(positions, other => other.blocks(position))
     ),
@@ -207,6 +216,7 @@ fn Draft.tally(edit self, container: Size, position: Size, sign: Int) {
   @places[container] = place
   @holders[position] = if sign > 0 { container } else { none }
   @cargo_kg += kg
+  @score.count(@trip.containers[container], sign)
   @cargo_moment += kg * @trip.positions[position].arm_mm
   add_to_each(edit @blocker_counts, @blocked_by[position], sign)
   @overload_kg += use_up(edit @spare_kg, @stretches_over[position], kg)
@@ -258,16 +268,16 @@ pub fn Draft.slack(edit self) -> Int? {
 // Makes this loading the best one if it's safe and better. Returns whether it did.
 pub fn Draft.offer(edit self, edit best: Proposal?) -> Bool {
   claim is_progress(@trip, old best, best)
-  claim if is_safe_loading(@trip, @places) { @cargo_kg <= best_kg(best) }
+  claim if is_safe_loading(@trip, @places) { @score.worth() <= best_worth(best) }
 
   proof {
     if is_safe_loading(@trip, @places) { @admits(@places, []) }
   }
 
-  if @overload_kg > 0 or @cargo_kg < (best?.cargo_kg else 0) { return false }
+  if @overload_kg > 0 or (best is some(rival) and rival.score.beats(@score)) { return false }
   slack = @slack() else return false
   if slack < 0 { return false }
-  if best is some(rival) and rival.cargo_kg == @cargo_kg and rival.slack >= slack { return false }
-  best = Proposal { cargo_kg: @cargo_kg, slack, places: @places }
+  if best is some(rival) and rival.score == @score and rival.slack >= slack { return false }
+  best = Proposal { score: @score, slack, places: @places }
   true
 }

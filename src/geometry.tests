@@ -15,6 +15,21 @@ pub fn most_cargo_kg(chart: Chart, trip: Trip) -> Int? {
   heaviest.0 - trip.empty.weight_kg
 }
 
+// Likewise, but returns the best loading's `model.merit`.
+pub fn best_merit(chart: Chart, trip: Trip) -> List<Int>? {
+  loadings = model.every_loading(trip).map(places => (model.merit(trip, places), places))
+  best = try loadings
+    .sorted_by(loading => loading.0[..])
+    .last_where(((_, places)) => allows(chart, trip, places))
+  best.0
+}
+
+// Whether this loading may fly.
+pub fn allows(chart: Chart, trip: Trip, places: [Int?]) -> Bool {
+  (kg, moment) = model.weigh(trip, places) else return false
+  stays_inside(chart, kg, moment)
+}
+
 // Whether the aircraft stays inside the outline for the whole burn.
 pub fn stays_inside(chart: Chart, kg: Int, moment: Int) -> Bool {
   passages(chart, kg, moment).all(passage => passage.is_inside)

@@ -69,3 +69,13 @@ test "a stretch can't run backward" {
   expect aircraft_with("19000", "1900")
     == `aircraft: line 15: "stretches[1]": has a from_mm that's aft of its to_mm`
 }
+
+test "a priority is a whole number from 1 to 9, and is 5 if absent" {
+  trip = read_trip(
+    feeder,
+    feeder_flight.replace("980", `980, "priority": 1`).replace("760", `760, "priority": 9`),
+  )
+  expect trip.containers.map(container => container.priority) == [5, 5, 1, 9, 5, 5]
+  expect flight_with("980", `980, "priority": ` + each("0", "10", "-1", "2.5", "null", `"1"`))
+    .starts_with(`flight: line 8: "containers[2].priority": `)
+}

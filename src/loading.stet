@@ -3,6 +3,7 @@
 import ./balance { Load }
 import ./fraction { whole }
 import ./plan { Placement, is_safe, placement_of, placements_of }
+import ./score { worth_of }
 import ./trip { Position, Stretch, Trip }
 
 pub spec fn is_loading(trip: Trip, places: [Size?]) -> Bool {
@@ -17,7 +18,7 @@ pub spec fn is_safe_loading(trip: Trip, places: [Size?]) -> Bool {
 }
 
 // Something that's added up over the containers aboard.
-pub spec type Measure = kg | moment | kg_in(Stretch) | blockers_of(Position)
+pub spec type Measure = kg | worth | moment | kg_in(Stretch) | blockers_of(Position)
 
 pub spec fn total(trip: Trip, places: [Size?], measure: Measure) -> Int {
   placements_of(trip, places).sum(placed => share(placed, measure))
@@ -27,6 +28,7 @@ pub spec fn share(placed: Placement, measure: Measure) -> Int {
   (kg, arm_mm) = (placed.container.weight_kg, placed.position.arm_mm)
   match measure {
     :kg => kg
+    :worth => worth_of(placed.container)
     :moment => kg * arm_mm
     :kg_in(stretch) => if stretch.from_mm <= arm_mm <= stretch.to_mm { kg } else { 0 }
     :blockers_of(position) => if share_floor(placed.position, position) { 1 } else { 0 }
@@ -111,10 +113,19 @@ pub spec fn weight_of(trip: Trip, containers: [Size]) -> Int {
   containers.sum(i => trip.containers.get(i)?.weight_kg else 0)
 }
 
-// Whether no safe loading has more cargo than this. With -1, it says that there's none at all.
-pub spec fn nothing_beats(trip: Trip, cargo_kg: Int) -> Bool {
+pub spec fn worth_at(trip: Trip, index: Size) -> Int {
+  container = trip.containers.get(index) else return 0
+  worth_of(container)
+}
+
+pub spec fn worth_of_all(trip: Trip, containers: [Size]) -> Int {
+  containers.sum(i => worth_at(trip, i))
+}
+
+// Whether no safe loading has more than this. With -1, it says that there's none at all.
+pub spec fn nothing_beats(trip: Trip, measure: Measure, most: Int) -> Bool {
   every places: List<Size?> {
-    if is_safe_loading(trip, places) { total(trip, places, :kg) <= cargo_kg }
+    if is_safe_loading(trip, places) { total(trip, places, measure) <= most }
   }
 }
 
@@ -217,15 +228,15 @@ pub proof fn adds_at_most_all(trip: Trip, fuller: [Size?], places: [Size?], adda
   }
 }
 
-pub spec fn are_heaviest_first(trip: Trip, containers: [Size]) -> Bool {
+pub spec fn are_worthiest_first(trip: Trip, containers: [Size]) -> Bool {
   (every i in containers { i < trip.containers.size }) and every k in 1..containers.size {
-    trip.containers[containers[k - 1]].weight_kg >= trip.containers[containers[k]].weight_kg
+    worth_at(trip, containers[k - 1]) >= worth_at(trip, containers[k])
   }
 }
 
 // Each container that's added takes at least one free position. So with `room` of those, no more
-// can be added than the `room` heaviest containers weigh.
-pub proof fn adds_at_most_heaviest(
+// can be added than the `room` worthiest containers are worth.
+pub proof fn adds_at_most_worthiest(
   trip: Trip,
   fuller: [Size?],
   places: [Size?],
@@ -233,21 +244,21 @@ pub proof fn adds_at_most_heaviest(
   room: Int,
 ) {
   require is_safe_loading(trip, fuller), is_loading(trip, places), adds_to(fuller, places, addable)
-  require are_heaviest_first(trip, addable), 0 <= room, free_count(trip, places) <= room
+  require are_worthiest_first(trip, addable), 0 <= room, free_count(trip, places) <= room
   decreases addable.size
-  claim total(trip, fuller, :kg)
-    <= total(trip, places, :kg) + weight_of(trip, addable[..min(room, addable.size)])
+  claim total(trip, fuller, :worth)
+    <= total(trip, places, :worth) + worth_of_all(trip, addable[..min(room, addable.size)])
 
   if addable.first() is some(first) {
     spec rest = addable[1..]
     if places[first] is none and fuller[first] is some(at) {
       safe_place_is_free(trip, fuller, places, first, at)
       filling_uses_a_position(trip, places, first, at)
-      total_after_move(trip, places, first, at, :kg)
+      total_after_move(trip, places, first, at, :worth)
       prove room >= 1
-      adds_at_most_heaviest(trip, fuller, places.with_item_at(first, at), rest, room - 1)
+      adds_at_most_worthiest(trip, fuller, places.with_item_at(first, at), rest, room - 1)
     } else {
-      adds_at_most_heaviest(trip, fuller, places, rest, room)
+      adds_at_most_worthiest(trip, fuller, places, rest, room)
     }
   } else {
     prove fuller == places

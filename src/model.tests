@@ -128,6 +128,10 @@ pub fn most_cargo_kg(chart: Chart, trip: Trip) -> Int? {
 
 // Returns each weight and moment that some loading within the structural limits has.
 pub fn every_load(trip: Trip) -> Set<(Int, Int)> {
+  Set.of(every_loading(trip).filter_map(places => weigh(trip, places)))
+}
+
+pub fn every_loading(trip: Trip) -> List<List<Int?>> {
   var loadings: List<List<Int?>> = [List.filled(trip.containers.size, none)]
   for container in 0..trip.containers.size {
     for earlier in 0..loadings.size {
@@ -139,5 +143,17 @@ pub fn every_load(trip: Trip) -> Set<(Int, Int)> {
     }
   }
 
-  Set.of(loadings.filter_map(places => weigh(trip, places)))
+  loadings
+}
+
+// The weight aboard of each priority, from the most urgent. A greater list is a better loading.
+pub fn merit(trip: Trip, places: [Int?]) -> List<Int> {
+  var kg_by_priority = List.filled(9, 0)
+  for i, container in trip.containers {
+    if places[i] is not none {
+      kg_by_priority[container.priority - 1] += container.weight_kg
+    }
+  }
+
+  kg_by_priority
 }

@@ -20,9 +20,10 @@ test "of equally heavy loadings, the better balanced one is chosen" {
   }
 
   var draft = Draft.new(trip)
-  var best: Proposal? = Proposal { cargo_kg: 50, slack: 15_000, places: [0, 1] }
+  score = draft.top_score
+  var best: Proposal? = Proposal { score, slack: 15_000, places: [0, 1] }
   improve(edit draft, edit best)
-  expect best == Proposal { cargo_kg: 50, slack: 20_000, places: [1, 0] }
+  expect best == Proposal { score, slack: 20_000, places: [1, 0] }
 }
 
 test "the result is safe, and nothing that's left could simply be added" {

@@ -72,3 +72,14 @@ pub fn random_trip(edit rng: random.Rng, made: Chart) -> Trip {
   empty = EmptyAircraft { weight_kg: 2 + rng.below(8), cg_mm: rng.below(41) - 20 }
   Trip { aircraft: "A", flight: "F", empty, positions, stretches, burn: burn_of(made), containers }
 }
+
+// The same trip, with instructions of any kind. A few priorities are common, so that some are
+// shared.
+pub fn instructed(edit rng: random.Rng, take trip: Trip) -> Trip {
+  priorities = List.filled_by(1 + rng.below(5), _ => rng.between(1, 9))
+  for edit container in trip.containers {
+    container.priority = priorities[rng.below(priorities.size)]
+  }
+
+  trip
+}

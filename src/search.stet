@@ -1,23 +1,40 @@
-// Finds the safe plan that carries the most weight.
+// Finds the safe plan that carries the most weight of each priority in turn.
 import ./anneal
 import ./draft { Draft, Proposal, is_progress }
 import ./exhaustive
-import ./loading { nothing_beats }
-import ./plan { Plan }
+import ./loading { is_safe_loading }
+import ./plan { Placement, Plan, placements_of }
 import ./polish
 import ./trip { Trip }
 
-// `is_final` says that no safe plan is heavier, or if there's no plan, that none exists.
+// `is_final` says that no safe plan is better, or if there's no plan, that none exists.
 pub type Outcome { pub readonly trip: Trip, pub readonly plan: Plan?, pub readonly is_final: Bool }
   claim if @plan is some(plan) { plan.trip == @trip }
   claim if @is_final { is_best(@trip, @plan) }
 
-// Whether no safe loading has more cargo than the plan, or if there's no plan, none is safe.
+// Whether no safe loading is better than the plan, or if there's no plan, none is safe.
 pub spec fn is_best(trip: Trip, plan: Plan?) -> Bool {
-  match plan {
-    some(found) => nothing_beats(trip, found.placements.sum(placed => placed.container.weight_kg))
-    none => every places: List<Size?> { not loading.is_safe_loading(trip, places) }
+  every places: List<Size?> {
+    if is_safe_loading(trip, places) {
+      plan is some(found) and not is_better(placements_of(trip, places), found.placements)
+    }
   }
+}
+
+// Whether `one` has more weight of some priority, and as much of each that's more urgent.
+spec fn is_better(one: [Placement], other: [Placement]) -> Bool {
+  any priority in 1..=9 {
+    priority_kg(one, priority) > priority_kg(other, priority)
+      and every urgent in 1..priority { priority_kg(one, urgent) == priority_kg(other, urgent) }
+  }
+}
+
+spec fn priority_kg(placements: [Placement], priority: Int) -> Int {
+  placements.sum(placed => if placed.container.priority == priority {
+    placed.container.weight_kg
+  } else {
+    0
+  })
 }
 
 // How much work the search may do. It's counted in steps and not in time, so that the same files
@@ -49,7 +66,5 @@ pub fn find_plan(trip: Trip, budget: Budget) -> Outcome {
   polish.improve(edit draft, edit best)
   proposal = best else return Outcome { trip, plan: none, is_final }
   plan = Plan.checked(trip, proposal.places) else panic("the search proposed an unsafe loading")
-  prove proposal.cargo_kg == loading.total(trip, proposal.places, :kg)
-  prove proposal.cargo_kg == plan.placements.sum(placed => placed.container.weight_kg)
-  Outcome { trip, plan, is_final: is_final or proposal.cargo_kg == draft.max_cargo_kg }
+  Outcome { trip, plan, is_final: is_final or proposal.score == draft.top_score }
 }

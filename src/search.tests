@@ -1,10 +1,10 @@
 import random
-import ./full_size { Scale }
+import ./full_size { Scale, drawn_flight }
 import ./geometry
 import ./input
 import ./model
 import ./plan { cargo_kg }
-import ./samples { feeder, feeder_flight, random_chart, random_trip }
+import ./samples { feeder, feeder_flight, instructed, random_chart, random_trip }
 
 fn Outcome.cargo_kg(self) -> Int? { @plan.map(plan => cargo_kg(plan.placements)) }
 
@@ -98,4 +98,74 @@ test "with six to ten containers at full size, an answer is final only if it's t
   }
 
   expect settled_late > 10 and too_light > 10 and most_loaded >= 6
+}
+
+fn Outcome.merit(self) -> List<Int>? { @plan.map(plan => model.merit(@trip, places_of(plan))) }
+
+test "with instructions, a small flight gets the best plan, or there's none" {
+  var rng = random.new(11), lighter = 0, impossible = 0
+  for _ in 0..4000 {
+    (made, plain) = drawn_flight(edit rng)
+    trip = instructed(edit rng, plain)
+    outcome = find_plan(trip, Budget.for_effort(1))
+    expect outcome.is_final and outcome.merit() == geometry.best_merit(made, trip)
+
+    if outcome.plan is some(plan) {
+      expect geometry.allows(made, trip, places_of(plan))
+      if outcome.cargo_kg() != geometry.most_cargo_kg(made, plain) { lighter += 1 }
+    } else {
+      impossible += 1
+    }
+  }
+
+  expect lighter > 100 and impossible > 100
+}
+
+test "with instructions, a search that's cut short is final only if it's right" {
+  var rng = random.new(12), wrong_plans = 0
+  for _ in 0..4000 {
+    (made, plain) = drawn_flight(edit rng)
+    trip = instructed(edit rng, plain)
+    best_merit = geometry.best_merit(made, trip)
+    for exhaustive_steps in [0, 1, 2, 3, 5, 8, 13, 30, 100, 300] {
+      budget = Budget { rounds: rng.below(2), steps_per_round: rng.below(4), exhaustive_steps }
+      outcome = find_plan(trip, budget)
+      if outcome.merit() == best_merit { continue }
+
+      expect not outcome.is_final
+      if outcome.plan is not none { wrong_plans += 1 }
+    }
+  }
+
+  expect wrong_plans > 100
+}
+
+test "however short the search, nothing is left that could take a less urgent container's place" {
+  var rng = random.new(13), pairs = 0
+  for _ in 0..3000 {
+    scale = Scale.all[rng.below(Scale.all.size)]
+    made = scale.chart(edit rng, rng.below(3))
+    trip = instructed(edit rng, scale.trip(edit rng, made, rng.below(12), rng.below(20)))
+    budget = Budget {
+      rounds: rng.below(2),
+      steps_per_round: rng.below(9),
+      exhaustive_steps: rng.below(9),
+    }
+
+    places = places_of(find_plan(trip, budget).plan else continue)
+    for i, left in trip.containers {
+      for j, aboard in trip.containers {
+        if places[i] is not none or places[j] is none or left.priority >= aboard.priority {
+          continue
+        }
+
+        var exchanged = copy places
+        exchanged.swap(i, j)
+        expect not geometry.allows(made, trip, exchanged)
+        pairs += 1
+      }
+    }
+  }
+
+  expect pairs > 1000
 }

@@ -21,7 +21,17 @@ fn is_seen(c: Char) -> Bool {
   unicode.is_printable(c) and not unicode.is_default_ignorable(c) and c != blank_braille
 }
 
-pub data Container { id: Name, size: Name, weight_kg: PositiveKg }
+// 1 is the most urgent.
+pub type Priority = Int where 1 <= it <= 9
+
+const usual_priority = 5
+
+pub data Container {
+  id: Name,
+  size: Name,
+  weight_kg: PositiveKg,
+  priority: Priority = usual_priority,
+}
 
 pub data Position {
   name: Name,

@@ -1,10 +1,10 @@
 // One step of the proof that the walk misses nothing.
 part of exhaustive
 
-spec fn is_ready(trip: Trip, order: [Size], kg_before: [Int]) -> Bool {
-  loading.are_heaviest_first(trip, order)
-    and kg_before.size == order.size + 1
-    and every n in 0..=order.size { kg_before[n] == weight_of(trip, order[..n]) }
+spec fn is_ready(trip: Trip, order: [Size], score_before: [Score]) -> Bool {
+  loading.are_worthiest_first(trip, order)
+    and score_before.size == order.size + 1
+    and every n in 0..=order.size { score_before[n].worth() == worth_of_all(trip, order[..n]) }
 }
 
 // Whether the rival does without this container, or else has it in one of these positions.
@@ -26,21 +26,23 @@ proof fn next_container(
   draft: Draft,
   rival: [Size?],
   order: [Size],
-  kg_before: [Int],
+  score_before: [Score],
   i: Int,
   room: Int,
 ) {
   require 0 <= i < order.size,
-    is_ready(draft.trip, order, kg_before),
+    is_ready(draft.trip, order, score_before),
     room == loading.free_count(draft.trip, draft.places)
   require is_safe_loading(draft.trip, rival), adds_to(rival, draft.places, order[i..])
-  claim total(draft.trip, rival, :kg) <= draft.max_cargo_kg
-  claim total(draft.trip, rival, :kg)
-    <= draft.cargo_kg + kg_before[min(i + room, order.size)] - kg_before[i]
+  claim total(draft.trip, rival, :worth) <= draft.top_score.worth()
+  claim total(draft.trip, rival, :worth)
+    <= draft.score.worth()
+      + score_before[min(i + room, order.size)].worth()
+      - score_before[i].worth()
   claim goes_on(rival, draft.places, order[i], draft.choices[order[i]], order[i + 1..])
 
   draft.admits(rival, order[i..])
-  loading.adds_at_most_heaviest(draft.trip, rival, draft.places, order[i..], room)
+  loading.adds_at_most_worthiest(draft.trip, rival, draft.places, order[i..], room)
   if draft.places[order[i]] is none and rival[order[i]] is some(at) {
     prove adds_to(rival, draft.places.with_item_at(order[i], at), order[i + 1..])
   }
