@@ -2,7 +2,7 @@
 // calls none of the program's code, and sees only the text.
 import ./geometry { can_rise, sides_passed, stays_inside }
 import ./model { Chart }
-import ./trip { Trip }
+import ./trip { Container, Trip }
 
 // A sheet, and the loading that its table of positions gives.
 pub data Audit { chart: Chart, trip: Trip, sheet: Text, places: List<Int?>, kg: Int, moment: Int }
@@ -36,6 +36,12 @@ pub fn Audit.words_after(self, start: Str) -> List<Text> {
   line[start.size..].words().map(word => "{word}")
 }
 
+// A container's cells in either table.
+pub fn Audit.words_for(self, container: Container) -> List<Text> {
+  if not model.has_instructions(@trip) { return [container.id, container.size] }
+  [container.id, container.size, "priority {container.priority}"]
+}
+
 pub fn Audit.check_weights(self) {
   var loaded = List<List<Text>>(), left = List<List<Text>>(), cargo = List<(Int, Int)>()
   for i, container in @trip.containers {
@@ -43,15 +49,16 @@ pub fn Audit.check_weights(self) {
     if @places[i] is some(at) {
       position = @trip.positions[at]
       figures = [position.arm_mm, kg, position.max_kg, position.max_kg - kg]
-      loaded.push(cells([position.name, container.id, container.size], figures))
+      loaded.push(cells([position.name] + @words_for(container), figures))
       cargo.push((kg, position.arm_mm))
     } else {
-      left.push(cells([container.id, container.size], [kg]))
+      left.push(cells(@words_for(container), [kg]))
     }
   }
 
-  expect rows(@sheet, "Position") == loaded.sorted_by(row => (number(row[3]), row[0][..]))
-  expect rows(@sheet, "Left behind").map(row => copy row[..3]) == left
+  expect rows(@sheet, "Position")
+    == loaded.sorted_by(row => (number(row[row.size - 4]), row[0][..]))
+  expect rows(@sheet, "Left behind").map(row => copy row[..row.size - 1]) == left
   expect rows(@sheet, "Stretch") == @trip.stretches.map(stretch => {
     kg = cargo.sum(((kg, mm)) => if stretch.from_mm <= mm <= stretch.to_mm { kg } else { 0 })
     cells([stretch.name], [stretch.from_mm, stretch.to_mm, kg, stretch.max_kg, stretch.max_kg - kg])

@@ -8,8 +8,9 @@ pub fn check_reasons(printed: Audit) -> List<Text> {
   rows(printed.sheet, "Left behind").map(row => {
     container =
       printed.trip.containers.first_where(left => left.id == row[0]) else panic("no such id")
-    check_reason(printed, container, row[3])
-    row[3].split(' ').map(word => "{word}").last() else panic("there's a reason")
+    reason = row[row.size - 1]
+    check_reason(printed, container, reason)
+    reason.split(' ').map(word => "{word}").last() else panic("there's a reason")
   })
 }
 
@@ -89,13 +90,7 @@ fn is_true(printed: Audit, container: Container, position: Position, obstacle: S
 // Checks a sheet with no plan. Returns a word that says which kind of cause it gives.
 pub fn check_no_plan(printed: Audit) -> Text {
   expect rows(printed.sheet, "Left behind") == printed.trip.containers.map(container => {
-    row: List<Text> = [
-      container.id,
-      container.size,
-      container.weight_kg.with_commas(),
-      "there is no plan",
-    ]
-    row
+    printed.words_for(container) + [container.weight_kg.with_commas(), "there is no plan"]
   })
 
   (chart, kg) = (printed.chart, printed.kg)

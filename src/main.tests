@@ -232,3 +232,53 @@ test "a fuel table that ends at the landing fuel has no warning" with scenarios 
   expect trainer_sheet(behind(upright), [(1000, 10_000), (5000, 10_000)])
     .ends_with(ending("7,000", safe_until_dry.replace(" 0 kg", " 1,000 kg")))
 }
+
+// Plans a flight of the example feeder, given the JSON of each container.
+fn on_feeder(name: Str, containers: [Str]) -> CommandResult {
+  fuel = `"takeoff_fuel_kg": 4200, "landing_fuel_kg": 800`
+  flight = "\{\"name\": \"{name}\", {fuel}, \"containers\": [{containers.join(", ")}]}"
+  var run = CommandResult { exit_code: 0 }
+  with_files(feeder, flight, () => run = run_command("a.json f.json"))
+  run
+}
+
+test "a light urgent pallet flies in place of a heavy one" with scenarios {
+  run = on_feeder("FX 201", [
+    `{"id": "PAG1", "size": "PAG", "weight_kg": 2900, "priority": 2}`,
+    `{"id": "PAG2", "size": "PAG", "weight_kg": 600, "priority": 1}`,
+    `{"id": "AKE1", "size": "AKE", "weight_kg": 1350}`,
+    `{"id": "AKE2", "size": "AKE", "weight_kg": 1100}`,
+    `{"id": "AKE3", "size": "AKE", "weight_kg": 200}`,
+    `{"id": "AKE4", "size": "AKE", "weight_kg": 1450, "priority": 9}`,
+  ])
+
+  expect run.exit_code == 1 and run.stdout == """
+    Load plan for FX 201 on Example feeder
+    Loaded 4 of 6 containers, 3,250 kg. No safe plan follows the instructions better.
+
+    Position  Container  Size  Instruction  Arm mm  Weight kg  Limit kg  Margin kg
+    A         AKE2       AKE   priority 5    7,000      1,100     1,200        100
+    BC        PAG2       PAG   priority 1   10,750        600     3,000      2,400
+    D         AKE1       AKE   priority 5   14,500      1,350     1,500        150
+    E         AKE3       AKE   priority 5   17,000        200     1,000        800
+
+    Left behind  Size  Instruction  Weight kg  Why
+    PAG1         PAG   priority 2       2,900  every position that could take it is filled or overlapped
+    AKE4         AKE   priority 9       1,450  every position that could take it is filled or overlapped
+
+    Stretch  From mm   To mm  Cargo kg  Limit kg  Margin kg
+    Forward    5,000  11,000     1,700     3,600      1,900
+    Aft       13,000  19,000     1,550     3,500      1,950
+
+    Balance  Fuel kg  Total kg   CG mm  Forward margin mm  Aft margin mm
+    Takeoff    4,200    19,450  12,018                259            382
+    Landing      800    16,050  12,004                304            395
+
+    The center of gravity stays inside the envelope from takeoff to landing.
+    The least forward margin is 259 mm, with about 4,200 kg of fuel aboard.
+    The least aft margin is 299 mm, with about 2,267 kg of fuel aboard.
+    At its center of gravity, takeoff is 3,550 kg under the envelope's limit.
+    The aircraft stays inside the envelope down to 0 kg of fuel, where the fuel table ends.
+
+    """
+}

@@ -157,3 +157,7 @@ pub fn merit(trip: Trip, places: [Int?]) -> List<Int> {
 
   kg_by_priority
 }
+
+pub fn has_instructions(trip: Trip) -> Bool {
+  not trip.containers.all(container => container.priority == 5)
+}

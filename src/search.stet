@@ -12,6 +12,11 @@ pub type Outcome { pub readonly trip: Trip, pub readonly plan: Plan?, pub readon
   claim if @plan is some(plan) { plan.trip == @trip }
   claim if @is_final { is_best(@trip, @plan) }
 
+  // With no instructions, the best plan is the heaviest.
+  claim if @is_final and not @trip.has_instructions() and @plan is some(plan) {
+    loading.nothing_beats(@trip, :kg, plan.placements.sum(placed => placed.container.weight_kg))
+  }
+
 // Whether no safe loading is better than the plan, or if there's no plan, none is safe.
 pub spec fn is_best(trip: Trip, plan: Plan?) -> Bool {
   every places: List<Size?> {

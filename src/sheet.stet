@@ -1,6 +1,7 @@
 // The load sheet that the command prints.
 import unicode { Align }
 import ./balance { Burn, Load }
+import ./loading { nothing_beats }
 import ./margins { Direction, least_safe_fuel_kg, margin_mm, tightest_fuel_kg, weight_margin_kg }
 import ./plan { Plan, cargo_kg, cargo_kg_in, load_of }
 import ./reasons
@@ -22,27 +23,48 @@ fn verdict(outcome: Outcome) -> Str {
   claim search.is_best(outcome.trip, outcome.plan)
     or result == "Nothing is left behind."
     or result == "More --effort might find a plan that carries more weight."
+    or result == "More --effort might find a better plan."
     or result
       == "The search found no loading that keeps the aircraft inside its envelope. More --effort might."
+    or result == "The search found no safe plan that follows the instructions. More --effort might."
 
-  claim if result == "No loading keeps the aircraft inside its envelope." { outcome.plan is none }
+  claim if result == "No safe plan carries more weight." {
+    outcome.plan is some(plan)
+      and nothing_beats(
+        outcome.trip,
+        :kg,
+        plan.placements.sum(placed => placed.container.weight_kg),
+      )
+  }
+
+  claim if result == "No loading keeps the aircraft inside its envelope." {
+    every places: List<Size?> { not loading.is_safe_loading(outcome.trip, places) }
+  }
+
+  claim if result == "No safe plan follows the instructions." { outcome.plan is none }
   claim (result == "Nothing is left behind.")
     == (outcome.plan is some(plan) and plan.left_behind.is_empty())
 
-  match outcome.plan {
-    some(plan) if plan.left_behind.is_empty() => "Nothing is left behind."
-    some(_) if outcome.is_final => "No safe plan carries more weight."
-    some(_) => "More --effort might find a plan that carries more weight."
-    none if outcome.is_final => "No loading keeps the aircraft inside its envelope."
-    none => "The search found no loading that keeps the aircraft inside its envelope. More --effort might."
-  }
+  if outcome.plan is some(plan) and plan.left_behind.is_empty() { return "Nothing is left behind." }
+  shortfall(outcome.trip.has_instructions(), outcome.plan is not none, outcome.is_final)
+}
+
+table shortfall(has_instructions: Bool, has_plan: Bool, is_final: Bool) -> Str {
+  false | true  | true  => "No safe plan carries more weight."
+  false | true  | false => "More --effort might find a plan that carries more weight."
+  false | false | true  => "No loading keeps the aircraft inside its envelope."
+  false | false | false => "The search found no loading that keeps the aircraft inside its envelope. More --effort might."
+  true  | true  | true  => "No safe plan follows the instructions better."
+  true  | true  | false => "More --effort might find a better plan."
+  true  | false | true  => "No safe plan follows the instructions."
+  true  | false | false => "The search found no safe plan that follows the instructions. More --effort might."
 }
 
 fn for_plan(plan: Plan, conclusion: Str) -> Text {
   sections: List<Text> = [
     summary(plan, conclusion),
     placements(plan),
-    left_behind(plan.left_behind, container => reasons.why_left(plan, container)),
+    left_behind(plan.trip, plan.left_behind, container => reasons.why_left(plan, container)),
     stretches(plan),
     balance(plan.trip.burn, load_of(plan.trip, plan.placements)),
   ]
@@ -54,7 +76,7 @@ fn for_no_plan(trip: Trip, conclusion: Str) -> Text {
   cause = reasons.why_not_empty(trip) else panic("carrying nothing would be a plan")
   join_sections([
     "NO SAFE PLAN for {trip.flight} on {trip.aircraft}\n{cause}\n{conclusion}\n",
-    left_behind(trip.containers, _ => "there is no plan"),
+    left_behind(trip, trip.containers, _ => "there is no plan"),
   ])
 }
 
@@ -69,33 +91,49 @@ fn summary(plan: Plan, conclusion: Str) -> Text {
 }
 
 fn placements(plan: Plan) -> Text {
+  has_instructions = plan.trip.has_instructions()
   rows = plan.placements
     .sorted_by(placed => (placed.position.arm_mm, placed.position.name[..]))
     .map(placed => {
       (position, container) = (placed.position, placed.container)
-      row(
-        [position.name, container.id, container.size],
-        [
-          position.arm_mm,
-          container.weight_kg,
-          position.max_kg,
-          position.max_kg - container.weight_kg,
-        ],
-      )
+      row([position.name, container.id] + details(container, has_instructions), [
+        position.arm_mm,
+        container.weight_kg,
+        position.max_kg,
+        position.max_kg - container.weight_kg,
+      ])
     })
 
-  columns(["Position", "Container", "Size"], ["Arm mm", "Weight kg", "Limit kg", "Margin kg"], rows)
+  columns(
+    ["Position", "Container"] + detail_titles(has_instructions),
+    ["Arm mm", "Weight kg", "Limit kg", "Margin kg"],
+    rows,
+  )
 }
 
-fn left_behind(containers: [Container], why: fn(Container) -> Text) -> Text {
+fn left_behind(trip: Trip, containers: [Container], why: fn(Container) -> Text) -> Text {
   if containers.is_empty() { return "" }
-  var rows: List<List<Text>> = [["Left behind", "Size", "Weight kg", "Why"]]
+  has_instructions = trip.has_instructions()
+  word_titles = ["Left behind"] + detail_titles(has_instructions)
+  var rows: List<List<Text>> = [word_titles + ["Weight kg", "Why"]]
   for container in containers {
-    rows.push([container.id, container.size, container.weight_kg.with_commas(), why(container)])
+    words = [container.id] + details(container, has_instructions)
+    rows.push(words + [container.weight_kg.with_commas(), why(container)])
   }
 
-  unicode.format_table(rows, [:left, :left, :right, :left])
+  unicode.format_table(rows, word_titles.map(_ => Align.left) + [Align.right, Align.left])
 }
+
+// The columns that follow a container's id, in both tables.
+fn detail_titles(has_instructions: Bool) -> List<Text> {
+  if has_instructions { ["Size", "Instruction"] } else { ["Size"] }
+}
+
+fn details(container: Container, has_instructions: Bool) -> List<Text> {
+  if has_instructions { [container.size, instruction(container)] } else { [container.size] }
+}
+
+fn instruction(container: Container) -> Text { "priority {container.priority}" }
 
 fn stretches(plan: Plan) -> Text {
   rows = plan.trip.stretches.map(stretch => {

@@ -2,7 +2,8 @@ import random
 import ./audit { Audit }
 import ./audit_reasons { check_no_plan, check_reasons }
 import ./full_size { drawn_flight }
-import ./samples { random_chart, random_trip }
+import ./model
+import ./samples { instructed, random_chart, random_trip }
 import ./search { Budget }
 
 // Returns the first words of each line in the table whose heading starts with `title`.
@@ -73,4 +74,38 @@ test "every reason on the sheet is true" {
   }
 
   for kind in ["takeoff", "landing", "forward", "aft"] { expect (causes.get(kind) else 0) > 50 }
+}
+
+test "with instructions, every line of the sheet is true" {
+  var rng = random.new(14), seen = Map<Text, Int>()
+  for _ in 0..6000 {
+    (made, plain) = drawn_flight(edit rng)
+    trip = instructed(edit rng, plain)
+    if not model.has_instructions(trip) { continue }
+
+    budget = Budget { rounds: 1, steps_per_round: rng.below(9), exhaustive_steps: rng.below(20) }
+    outcome = search.find_plan(trip, budget)
+    printed = Audit.new(made, trip, for_outcome(outcome))
+    if outcome.plan is not none {
+      printed.check_weights()
+      printed.check_balance()
+      for kind in check_reasons(printed) { seen.increment(kind) }
+    } else {
+      seen.increment(check_no_plan(printed))
+    }
+
+    said = match outcome.plan {
+      some(plan) if plan.left_behind.is_empty() => "Nothing is left behind."
+      some(_) if outcome.is_final => "No safe plan follows the instructions better."
+      some(_) => "More --effort might find a better plan."
+      none if outcome.is_final => "No safe plan follows the instructions."
+      none => "The search found no safe plan that follows the instructions. More --effort might."
+    }
+
+    expect printed.sheet.contains("{said}\n")
+    seen.increment(said)
+  }
+
+  // There are five verdicts, nine kinds of reason and four causes, of which two words are shared.
+  expect seen.size == 16 and seen.all((_, count) => count > 10)
 }

@@ -57,6 +57,10 @@ pub data Trip {
   containers: List<Container>,
 }
 
+pub fn Trip.has_instructions(self) -> Bool {
+  @containers.any(container => container.priority != usual_priority)
+}
+
 pub fn Position.accepts(self, container: Container) -> Bool {
   @sizes.has(container.size) and container.weight_kg <= @max_kg
 }
