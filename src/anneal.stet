@@ -8,7 +8,7 @@ type Round {
   rng: random.Rng,
   penalty: F64,  // what a kilogram over a limit costs, in kilograms of cargo
   lever_mm: F64,  // turns a moment that's out of balance into kilograms over a limit
-  movable: List<Size>,  // the containers that some position accepts
+  movable: List<Size>,  // the loadable containers
   moved: List<(Size, Size?)> = [],  // each container that this step has lifted, and where it was
 }
 

@@ -64,6 +64,11 @@ pub fn Audit.check_weights(self) {
     cells([stretch.name], [stretch.from_mm, stretch.to_mm, kg, stretch.max_kg, stretch.max_kg - kg])
   })
 
+  expect model.follows_instructions(@trip, @places)
+  closed = @trip.closed_positions
+  expect @sheet.lines()[2]
+    == if closed.is_empty() { "" } else { "Closed positions: {closed.join(", ")}." }
+
   summary = @words_after("Loaded ")
   expect [0, 2, 4].map(at => number(summary[at]))
     == [loaded.size, @trip.containers.size, @kg - @trip.empty.weight_kg]

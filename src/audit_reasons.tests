@@ -17,12 +17,15 @@ pub fn check_reasons(printed: Audit) -> List<Text> {
 fn check_reason(printed: Audit, container: Container, reason: Str) {
   sized = printed.trip.positions.filter(position => position.sizes.has(container.size))
   strong = sized.filter(position => position.max_kg >= container.weight_kg)
-  free = strong.filter(position => is_free(printed, position))
+  open = strong.filter(position => not printed.trip.closed_positions.has(position.name))
+  free = open.filter(position => is_free(printed, position))
   if sized.is_empty() {
     expect reason == "no position accepts this size"
   } else if strong.is_empty() {
     most_kg = sized.map(position => position.max_kg).max() else panic("there's a position")
     expect reason == "positions for this size take at most {most_kg.with_commas()} kg"
+  } else if free.is_empty() and open != strong {
+    expect reason == "every position that could take it is closed, filled or overlapped"
   } else if free.is_empty() {
     expect reason == "every position that could take it is filled or overlapped"
   } else {

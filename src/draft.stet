@@ -1,9 +1,11 @@
 // A loading that the search is working on. It always respects each position's sizes, weight limit
-// and overlaps, but it may overload a stretch or be out of balance on the way to something better.
+// and overlaps, and where the instructions let a container go, but it may overload a stretch or be
+// out of balance on the way to something better.
 part proofs/draft
 
 import ./balance { Load }
-import ./loading { is_loading, is_safe_loading, total }
+import ./loading { is_allowed, is_loading, is_safe_loading, total }
+import ./plan { may_go }
 import ./score { Score }
 import ./trip { Trip }
 import ./windows { Windows }
@@ -11,7 +13,7 @@ import ./windows { Windows }
 // Containers, positions and stretches are known here by their indexes in the trip.
 pub type Draft {
   pub readonly trip: Trip,
-  pub readonly choices: List<List<Size>>,  // for each container, the positions that accept it
+  pub readonly choices: List<List<Size>>,  // for each container, where it fits and may go
   pub readonly max_cargo_kg: Int,          // no plan can carry more
   pub readonly top_score: Score,           // nor score more
   blocked_by: List<List<Size>>,            // for each position, itself and those that overlap it
@@ -50,7 +52,9 @@ spec fn lists_choices(trip: Trip, choices: [List<Size>]) -> Bool {
   choices.size == trip.containers.size and every i, container in trip.containers {
     every at, position in trip.positions {
       choices[i].has(at)
-        == (position.sizes.has(container.size) and container.weight_kg <= position.max_kg)
+        == (position.sizes.has(container.size)
+          and container.weight_kg <= position.max_kg
+          and may_go(trip, container, position))
     }
   }
 }
@@ -100,7 +104,10 @@ pub fn Draft.new(trip: Trip) -> Draft {
 
   positions = trip.positions
   choices = trip.containers.map(
-    container => indexes_where(positions, position => position.accepts(container))
+    container => indexes_where(
+      positions,
+      position => position.accepts(container) and not trip.is_closed(position),
+    )
   )
   loadable = indexes_where(choices, places => not places.is_empty())
   loadable_kg = loadable.sum(i => trip.containers[i].weight_kg)
@@ -111,7 +118,7 @@ pub fn Draft.new(trip: Trip) -> Draft {
   places: List<Size?> = List.filled(trip.containers.size, none)
   proof loading.nothing_is_placed(trip, places)
   prove every rival: List<Size?> {
-    if is_safe_loading(trip, rival) { total(trip, rival, :kg) <= max_cargo_kg }
+    if is_allowed(trip, rival) { total(trip, rival, :kg) <= max_cargo_kg }
   } by {
     loads_only_loadable(trip, choices, loadable, rival, places)
     loading.adds_at_most_all(trip, rival, places, loadable)
@@ -151,7 +158,7 @@ fn indexes_where<T>(items: [T], is_wanted: fn(T) -> Bool) -> List<Size> {
 
 pub fn Draft.weight_kg(self, container: Size) -> Int { @trip.containers[container].weight_kg }
 
-// The containers that some position accepts.
+// The containers that have somewhere to go.
 pub fn Draft.loadable(self) -> List<Size> {
   claim every i in result { i < @choices.size }
   claim every i, places in @choices { places.is_empty() or result.has(i) }

@@ -3,12 +3,12 @@
 part proofs/exhaustive
 
 import ./draft { Draft, Proposal, best_worth, is_progress, loads_only_loadable }
-import ./loading { adds_to, is_safe_loading, total, worth_of_all }
+import ./loading { adds_to, is_allowed, total, worth_of_all }
 import ./score { Score, rank_of }
 import ./trip { Trip }
 
 type Walk {
-  order: List<Size>,  // the containers that some position accepts, by rank and then heaviest first
+  order: List<Size>,          // the loadable containers, by rank and then heaviest first
   score_before: List<Score>,  // the score of the first n of those, for each n
   steps_left: Int,
 }
@@ -28,7 +28,7 @@ pub fn search(edit draft: Draft, edit best: Proposal?, max_steps: Int) -> Bool {
 
   proof loading.weightless_is_empty(draft.trip, draft.places)
   prove every rival: List<Size?> {
-    if is_safe_loading(draft.trip, rival) { adds_to(rival, draft.places, order) }
+    if is_allowed(draft.trip, rival) { adds_to(rival, draft.places, order) }
   } by {
     loads_only_loadable(draft.trip, draft.choices, order, rival, draft.places)
   }
@@ -45,7 +45,7 @@ spec fn is_missed(
   places: [Size?],
   addable: [Size],
 ) -> Bool {
-  is_safe_loading(trip, rival)
+  is_allowed(trip, rival)
     and total(trip, rival, :worth) > best_worth(best)
     and adds_to(rival, places, addable)
 }
@@ -78,7 +78,7 @@ fn Walk.extend(edit self, edit draft: Draft, edit best: Proposal?, first: Size) 
   free_count = draft.free_count()
   for i in first..@order.size {
     invariant draft.trip == trip and draft.places == places and is_progress(trip, old best, best)
-    invariant if is_safe_loading(trip, places) { total(trip, places, :worth) <= best_worth(best) }
+    invariant if is_allowed(trip, places) { total(trip, places, :worth) <= best_worth(best) }
     invariant every rival: List<Size?> {
       if is_missed(rival, trip, best, places, @order[first..]) {
         adds_to(rival, places, @order[i..])

@@ -27,7 +27,7 @@ pub fn best_merit(chart: Chart, trip: Trip) -> List<Int>? {
 // Whether this loading may fly.
 pub fn allows(chart: Chart, trip: Trip, places: [Int?]) -> Bool {
   (kg, moment) = model.weigh(trip, places) else return false
-  stays_inside(chart, kg, moment)
+  model.follows_instructions(trip, places) and stays_inside(chart, kg, moment)
 }
 
 // Whether the aircraft stays inside the outline for the whole burn.

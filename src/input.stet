@@ -21,6 +21,7 @@ data FlightFile {
   takeoff_fuel_kg: Kg,
   landing_fuel_kg: Kg,
   containers: List<Container>,
+  closed_positions: List<Name> = [],
 }
 
 AircraftFile is Json
@@ -53,6 +54,7 @@ pub fn read_trip(aircraft_json: Str, flight_json: Str) -> Trip {
   flight = decode<FlightFile>(:flight, flight_json)
   check_distinct(:flight, "container", flight.containers.map(container => container.id))
   check_fuel(flight, fuel_table)
+  check_instructions(flight, aircraft.positions)
 
   Trip {
     aircraft: aircraft.name,
@@ -67,6 +69,7 @@ pub fn read_trip(aircraft_json: Str, flight_json: Str) -> Trip {
       landing_kg: flight.landing_fuel_kg,
     },
     containers: flight.containers,
+    closed_positions: flight.closed_positions,
   }
 }
 
@@ -80,6 +83,7 @@ spec fn is_aircraft_of(file: AircraftFile, trip: Trip) -> Bool {
 
 spec fn is_flight_of(file: FlightFile, trip: Trip) -> Bool {
   trip.containers == file.containers
+    and trip.closed_positions == file.closed_positions
     and trip.burn.takeoff_kg == file.takeoff_fuel_kg
     and trip.burn.landing_kg == file.landing_fuel_kg
 }
@@ -159,6 +163,19 @@ fn check_fuel(flight: FlightFile, fuel_table: fuel.Table) {
     fail Mistake {
       source: :flight,
       message: "the fuel burns from {takeoff_kg} to {landing_kg} kg, but the aircraft's fuel table only covers {least_kg} to {most_kg} kg",
+    }
+  }
+}
+
+fn check_instructions(flight: FlightFile, positions: [Position]) {
+  check_distinct(:flight, "closed position", flight.closed_positions)
+  known = Set.of(positions.map(position => position.name))
+  for name in flight.closed_positions {
+    if not known.has(name) {
+      fail Mistake {
+        source: :flight,
+        message: "{name} is closed, but the aircraft has no such position",
+      }
     }
   }
 }

@@ -79,3 +79,11 @@ test "a priority is a whole number from 1 to 9, and is 5 if absent" {
   expect flight_with("980", `980, "priority": ` + each("0", "10", "-1", "2.5", "null", `"1"`))
     .starts_with(`flight: line 8: "containers[2].priority": `)
 }
+
+fn closing(names: Str) -> Text { flight_with("800", `800, "closed_positions": ` + names) }
+
+test "a closed position has to be the aircraft's, and be listed once" {
+  expect closing(each("[]", `["E", "BC"]`)) == "accepted"
+  expect closing(`["E", "c"]`) == "flight: c is closed, but the aircraft has no such position"
+  expect closing(`["E", "C", "E"]`) == "flight: closed position E is listed twice"
+}

@@ -2,7 +2,7 @@
 // trip's positions, or none to leave it behind. Nothing here is built into the program.
 import ./balance { Load }
 import ./fraction { whole }
-import ./plan { Placement, is_safe, placement_of, placements_of }
+import ./plan { Placement, follows_instructions, is_safe, placement_of, placements_of }
 import ./score { worth_of }
 import ./trip { Position, Stretch, Trip }
 
@@ -12,9 +12,13 @@ pub spec fn is_loading(trip: Trip, places: [Size?]) -> Bool {
   }
 }
 
-// Whether a loading keeps every rule that a Plan claims to.
 pub spec fn is_safe_loading(trip: Trip, places: [Size?]) -> Bool {
   is_loading(trip, places) and is_safe(trip, placements_of(trip, places))
+}
+
+// Whether a loading keeps every rule that a Plan claims to.
+pub spec fn is_allowed(trip: Trip, places: [Size?]) -> Bool {
+  is_safe_loading(trip, places) and follows_instructions(trip, places)
 }
 
 // Something that's added up over the containers aboard.
@@ -122,10 +126,10 @@ pub spec fn worth_of_all(trip: Trip, containers: [Size]) -> Int {
   containers.sum(i => worth_at(trip, i))
 }
 
-// Whether no safe loading has more than this. With -1, it says that there's none at all.
+// Whether no allowed loading has more than this. With -1, it says that there's none at all.
 pub spec fn nothing_beats(trip: Trip, measure: Measure, most: Int) -> Bool {
   every places: List<Size?> {
-    if is_safe_loading(trip, places) { total(trip, places, measure) <= most }
+    if is_allowed(trip, places) { total(trip, places, measure) <= most }
   }
 }
 

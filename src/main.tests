@@ -234,9 +234,9 @@ test "a fuel table that ends at the landing fuel has no warning" with scenarios 
 }
 
 // Plans a flight of the example feeder, given the JSON of each container.
-fn on_feeder(name: Str, containers: [Str]) -> CommandResult {
-  fuel = `"takeoff_fuel_kg": 4200, "landing_fuel_kg": 800`
-  flight = "\{\"name\": \"{name}\", {fuel}, \"containers\": [{containers.join(", ")}]}"
+fn on_feeder(name: Str, containers: [Str], closed: Str = "[]") -> CommandResult {
+  fields = `"takeoff_fuel_kg": 4200, "landing_fuel_kg": 800, "closed_positions": ` + closed
+  flight = "\{\"name\": \"{name}\", {fields}, \"containers\": [{containers.join(", ")}]}"
   var run = CommandResult { exit_code: 0 }
   with_files(feeder, flight, () => run = run_command("a.json f.json"))
   run
@@ -278,6 +278,50 @@ test "a light urgent pallet flies in place of a heavy one" with scenarios {
     The least forward margin is 259 mm, with about 4,200 kg of fuel aboard.
     The least aft margin is 299 mm, with about 2,267 kg of fuel aboard.
     At its center of gravity, takeoff is 3,550 kg under the envelope's limit.
+    The aircraft stays inside the envelope down to 0 kg of fuel, where the fuel table ends.
+
+    """
+}
+
+test "closed positions stay empty, and are listed in the flight's order" with scenarios {
+  run = on_feeder(
+    "FX 202",
+    [
+      `{"id": "AKE1", "size": "AKE", "weight_kg": 1200, "priority": 1}`,
+      `{"id": "AKE2", "size": "AKE", "weight_kg": 1500, "priority": 1}`,
+      `{"id": "PAG1", "size": "PAG", "weight_kg": 2000, "priority": 3}`,
+      `{"id": "AKE3", "size": "AKE", "weight_kg": 1100, "priority": 4}`,
+      `{"id": "AKE4", "size": "AKE", "weight_kg": 900, "priority": 9}`,
+    ],
+    closed: `["D", "C", "CD"]`,
+  )
+
+  expect run.exit_code == 1 and run.stdout == """
+    Load plan for FX 202 on Example feeder
+    Loaded 3 of 5 containers, 3,600 kg. No safe plan follows the instructions better.
+    Closed positions: D, C, CD.
+
+    Position  Container  Size  Instruction  Arm mm  Weight kg  Limit kg  Margin kg
+    A         AKE1       AKE   priority 1    7,000      1,200     1,200          0
+    B         AKE2       AKE   priority 1    9,500      1,500     1,500          0
+    E         AKE4       AKE   priority 9   17,000        900     1,000        100
+
+    Left behind  Size  Instruction  Weight kg  Why
+    PAG1         PAG   priority 3       2,000  every position that could take it is closed, filled or overlapped
+    AKE3         AKE   priority 4       1,100  every position that could take it is closed, filled or overlapped
+
+    Stretch  From mm   To mm  Cargo kg  Limit kg  Margin kg
+    Forward    5,000  11,000     2,700     3,600        900
+    Aft       13,000  19,000       900     3,500      2,600
+
+    Balance  Fuel kg  Total kg   CG mm  Forward margin mm  Aft margin mm
+    Takeoff    4,200    19,800  11,847                 74            553
+    Landing      800    16,400  11,799                 98            601
+
+    The center of gravity stays inside the envelope from takeoff to landing.
+    The least forward margin is 74 mm, with about 4,200 kg of fuel aboard.
+    The least aft margin is 489 mm, with about 2,488 kg of fuel aboard.
+    At its center of gravity, takeoff is 1,874 kg under the envelope's limit.
     The aircraft stays inside the envelope down to 0 kg of fuel, where the fuel table ends.
 
     """

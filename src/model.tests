@@ -159,5 +159,13 @@ pub fn merit(trip: Trip, places: [Int?]) -> List<Int> {
 }
 
 pub fn has_instructions(trip: Trip) -> Bool {
-  not trip.containers.all(container => container.priority == 5)
+  trip.closed_positions.size > 0 or not trip.containers.all(container => container.priority == 5)
+}
+
+pub fn follows_instructions(trip: Trip, places: [Int?]) -> Bool {
+  for place in places {
+    if place is some(at) and trip.closed_positions.has(trip.positions[at].name) { return false }
+  }
+
+  true
 }

@@ -1,5 +1,5 @@
-// What makes a loading safe. The search only proposes loadings, and `Plan.checked` is the one way
-// to turn a proposal into a Plan that can be printed.
+// What makes a loading safe, and true to the flight's instructions. The search only proposes
+// loadings, and `Plan.checked` is the one way to turn a proposal into a Plan that can be printed.
 //
 // The claims spell each rule out again, on purpose, so that they don't share a slip with the code.
 import ./balance { Load }
@@ -15,6 +15,9 @@ pub type Plan {
 }
   claim is_safe(@trip, @placements)
   claim every placement in @placements { @trip.positions.has(placement.position) }
+
+  // Every instruction is followed.
+  claim every placed in @placements { may_go(@trip, placed.container, placed.position) }
 
   // No container is lost, loaded twice or made up.
   claim every container: Container {
@@ -34,6 +37,21 @@ pub spec fn placement_of(trip: Trip, index: Int, place: Size?) -> List<Placement
   at = place else return []
   position = trip.positions.get(at) else return []
   [Placement { container, position }]
+}
+
+pub spec fn follows_instructions(trip: Trip, places: [Size?]) -> Bool {
+  every i, place in places { follows_instruction(trip, i, place) }
+}
+
+pub spec fn follows_instruction(trip: Trip, index: Int, place: Size?) -> Bool {
+  container = trip.containers.get(index) else return false
+  at = place else return true
+  position = trip.positions.get(at) else return false
+  may_go(trip, container, position)
+}
+
+pub spec fn may_go(trip: Trip, _container: Container, position: Position) -> Bool {
+  not trip.closed_positions.has(position.name)
 }
 
 pub spec fn is_safe(trip: Trip, placements: [Placement]) -> Bool {
@@ -83,20 +101,22 @@ spec fn stays_in_envelope(trip: Trip, placements: [Placement]) -> Bool {
 }
 
 // `places` gives each container's index in the trip's positions, or none to leave it behind.
-// Returns none if that breaks a rule.
+// Returns none if that breaks a rule or an instruction.
 pub fn Plan.checked(trip: Trip, places: [Size?]) -> Plan? {
   require places.size == trip.containers.size
   claim if result is some(plan) {
     plan.trip == trip and plan.placements == placements_of(trip, places)
   }
 
-  claim (result is not none) == is_safe(trip, placements_of(trip, places))
+  claim (result is not none)
+    == (is_safe(trip, placements_of(trip, places)) and follows_instructions(trip, places))
 
   var placements = List<Placement>(), left_behind = List<Container>()
   for i, container in trip.containers {
     invariant placements == placements_of(trip, places[..i])
 
     if places[i] is some(place) {
+      if trip.is_closed(trip.positions[place]) { return none }
       placements.push(Placement { container, position: trip.positions[place] })
     } else {
       left_behind.push(container)

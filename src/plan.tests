@@ -2,8 +2,8 @@ import ./input
 import ./samples { feeder, feeder_flight }
 
 // Checks a loading of the example flight, given as each container's position or "-".
-fn check(names: Str, aircraft: Str = feeder) -> Plan? {
-  trip = input.read_trip(aircraft, feeder_flight)
+fn check(names: Str, aircraft: Str = feeder, flight: Str = feeder_flight) -> Plan? {
+  trip = input.read_trip(aircraft, flight)
   Plan.checked(trip, names.words().map(name => trip.positions.find_where(p => p.name == name)))
 }
 
@@ -42,4 +42,10 @@ test "a stretch may be exactly full, and includes its ends" {
 test "a loading outside the envelope is refused" {
   expect check("- B A - - -") is none
   expect check("- B A - - -", unbalanced()) is not none
+}
+
+test "a closed position stays empty, but one that overlaps it is open" {
+  flight = feeder_flight.replace("800", `800, "closed_positions": ["C"]`)
+  expect check("- C - - - -", unbalanced(), flight) is none
+  expect check("BC - - - - -", unbalanced(), flight) is not none
 }

@@ -12,15 +12,20 @@ pub fn why_left(plan: Plan, container: Container) -> Text {
     return "positions for this size take at most {max_kg.with_commas()} kg"
   }
 
+  fitting = sized.filter(position => position.accepts(container))
   var names_by_obstacle = Map<Text, List<Text>>()
-  for position in sized {
-    if position.accepts(container) and is_free(plan, position) {
+  for position in fitting {
+    if is_free(plan, position) {
       names_by_obstacle.get_or_insert(obstacle(plan, Placement { container, position }), [])
         .push(position.name)
     }
   }
 
   if names_by_obstacle.is_empty() {
+    if fitting.any(position => plan.trip.is_closed(position)) {
+      return "every position that could take it is closed, filled or overlapped"
+    }
+
     return "every position that could take it is filled or overlapped"
   }
 
@@ -28,7 +33,8 @@ pub fn why_left(plan: Plan, container: Container) -> Text {
 }
 
 fn is_free(plan: Plan, position: Position) -> Bool {
-  not plan.placements.any(placed => placed.position.blocks(position))
+  not plan.trip.is_closed(position)
+    and not plan.placements.any(placed => placed.position.blocks(position))
 }
 
 fn some_of(names: [Text]) -> Text {

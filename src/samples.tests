@@ -81,5 +81,10 @@ pub fn instructed(edit rng: random.Rng, take trip: Trip) -> Trip {
     container.priority = priorities[rng.below(priorities.size)]
   }
 
+  for position in trip.positions {
+    if rng.chance(0.15) { trip.closed_positions.push(position.name) }
+  }
+
+  rng.shuffle(edit trip.closed_positions)
   trip
 }

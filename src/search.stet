@@ -2,7 +2,7 @@
 import ./anneal
 import ./draft { Draft, Proposal, is_progress }
 import ./exhaustive
-import ./loading { is_safe_loading }
+import ./loading { is_allowed }
 import ./plan { Placement, Plan, placements_of }
 import ./polish
 import ./trip { Trip }
@@ -17,10 +17,11 @@ pub type Outcome { pub readonly trip: Trip, pub readonly plan: Plan?, pub readon
     loading.nothing_beats(@trip, :kg, plan.placements.sum(placed => placed.container.weight_kg))
   }
 
-// Whether no safe loading is better than the plan, or if there's no plan, none is safe.
+// Whether no safe loading that follows the instructions is better than the plan, or if there's no
+// plan, none exists.
 pub spec fn is_best(trip: Trip, plan: Plan?) -> Bool {
   every places: List<Size?> {
-    if is_safe_loading(trip, places) {
+    if is_allowed(trip, places) {
       plan is some(found) and not is_better(placements_of(trip, places), found.placements)
     }
   }

@@ -88,6 +88,12 @@ fn summary(plan: Plan, conclusion: Str) -> Text {
   total = plan.trip.containers.size.with_noun("container", "containers")
   "Load plan for {plan.trip.flight} on {plan.trip.aircraft}\n"
     + "Loaded {plan.placements.size} of {total}, {cargo_kg(plan.placements).with_commas()} kg. {conclusion}\n"
+    + closed_line(plan.trip)
+}
+
+fn closed_line(trip: Trip) -> Text {
+  if trip.closed_positions.is_empty() { return "" }
+  "Closed positions: {trip.closed_positions.join(", ")}.\n"
 }
 
 fn placements(plan: Plan) -> Text {

@@ -55,11 +55,15 @@ pub data Trip {
   stretches: List<Stretch>,
   burn: Burn,
   containers: List<Container>,
+  closed_positions: List<Name> = [],
 }
 
 pub fn Trip.has_instructions(self) -> Bool {
-  @containers.any(container => container.priority != usual_priority)
+  not @closed_positions.is_empty()
+    or @containers.any(container => container.priority != usual_priority)
 }
+
+pub fn Trip.is_closed(self, position: Position) -> Bool { @closed_positions.has(position.name) }
 
 pub fn Position.accepts(self, container: Container) -> Bool {
   @sizes.has(container.size) and container.weight_kg <= @max_kg

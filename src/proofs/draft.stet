@@ -8,7 +8,7 @@ pub proof fn loads_only_loadable(
   rival: [Size?],
   empty: [Size?],
 ) {
-  require lists_choices(trip, choices), is_safe_loading(trip, rival)
+  require lists_choices(trip, choices), is_allowed(trip, rival)
   require every i, places in choices { places.is_empty() or loadable.has(i) }
   require empty.size == rival.size, every place in empty { place is none }
   claim loading.adds_to(rival, empty, loadable)
@@ -22,7 +22,7 @@ pub proof fn loads_only_loadable(
 
 // What the search may take for granted about any safe loading that adds to this draft.
 pub proof fn Draft.admits(self, rival: [Size?], addable: [Size]) {
-  require is_safe_loading(@trip, rival), loading.adds_to(rival, @places, addable)
+  require is_allowed(@trip, rival), loading.adds_to(rival, @places, addable)
   claim @overload_kg == 0 and @cargo_kg <= total(@trip, rival, :kg) <= @max_cargo_kg
   claim every i, place in rival {
     if place is some(at) and @places[i] is none { @choices[i].has(at) and @is_free(at) }

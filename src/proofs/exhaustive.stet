@@ -33,7 +33,7 @@ proof fn next_container(
   require 0 <= i < order.size,
     is_ready(draft.trip, order, score_before),
     room == loading.free_count(draft.trip, draft.places)
-  require is_safe_loading(draft.trip, rival), adds_to(rival, draft.places, order[i..])
+  require is_allowed(draft.trip, rival), adds_to(rival, draft.places, order[i..])
   claim total(draft.trip, rival, :worth) <= draft.top_score.worth()
   claim total(draft.trip, rival, :worth)
     <= draft.score.worth()
