@@ -39,7 +39,13 @@ pub fn Audit.words_after(self, start: Str) -> List<Text> {
 // A container's cells in either table.
 pub fn Audit.words_for(self, container: Container) -> List<Text> {
   if not model.has_instructions(@trip) { return [container.id, container.size] }
-  [container.id, container.size, "priority {container.priority}"]
+  instruction: Text = match (container.position, container.must_fly) {
+    (some(_), _) => "fixed"
+    (none, true) => "must fly"
+    (none, false) => "priority {container.priority}"
+  }
+
+  [container.id, container.size, instruction]
 }
 
 pub fn Audit.check_weights(self) {

@@ -1,6 +1,7 @@
 // Checks that what a printed sheet says about the containers that it leaves behind is true.
 import ./audit { Audit, around, number, rows }
-import ./geometry { strays }
+import ./geometry { stays_inside, strays }
+import ./model
 import ./trip { Container, Position }
 
 // Returns each reason's last word, so that a test can tell which kinds it has seen.
@@ -90,15 +91,34 @@ fn is_true(printed: Audit, container: Container, position: Position, obstacle: S
   })
 }
 
-// Checks a sheet with no plan. Returns a word that says which kind of cause it gives.
-pub fn check_no_plan(printed: Audit) -> Text {
+// Checks a sheet with no plan. Returns a word for each kind of cause that it gives.
+pub fn check_no_plan(printed: Audit) -> List<Text> {
   expect rows(printed.sheet, "Left behind") == printed.trip.containers.map(container => {
     printed.words_for(container) + [container.weight_kg.with_commas(), "there is no plan"]
   })
 
-  (chart, kg) = (printed.chart, printed.kg)
+  fixed = printed.trip.containers.filter_map(container => {
+    position = try printed.trip.positions.first_where(known => container.position == known.name)
+    (container, position)
+  })
+
+  kg = printed.kg + fixed.sum(((container, _)) => container.weight_kg)
+  moment =
+    printed.moment + fixed.sum(((container, position)) => container.weight_kg * position.arm_mm)
+  var kinds = List<Text>()
+  if stays_inside(printed.chart, kg, moment) {
+    expect model.has_instructions(printed.trip) and not printed.sheet.contains("\nWith ")
+  } else {
+    opening = if fixed.is_empty() { "With no cargo, " } else { "With only the fixed containers, " }
+    kinds.push(check_breach(printed, printed.words_after(opening), kg, moment))
+  }
+
+  kinds
+}
+
+fn check_breach(printed: Audit, words: [Text], kg: Int, moment: Int) -> Text {
+  chart = printed.chart
   lowest_kg = chart.outline.map(corner => corner.weight_kg).min() else panic("there are corners")
-  words = printed.words_after("With no cargo, ")
   match words[0][..] {
     "takeoff" => {
       over_kg = kg + chart.takeoff_kg - printed.highest_kg()
@@ -111,7 +131,7 @@ pub fn check_no_plan(printed: Audit) -> Text {
     else => {
       expect words[7] == "forward" or words[7] == "aft"
       sign = if words[7] == "aft" { 1 } else { -1 }
-      expect strays(around(chart, number(words[10])), kg, printed.moment, sign)
+      expect strays(around(chart, number(words[10])), kg, moment, sign)
       return words[7]
     }
   }

@@ -16,6 +16,7 @@ pub type Draft {
   pub readonly choices: List<List<Size>>,  // for each container, where it fits and may go
   pub readonly max_cargo_kg: Int,          // no plan can carry more
   pub readonly top_score: Score,           // nor score more
+  pub readonly least_score: Score,         // of the containers that can't be left
   blocked_by: List<List<Size>>,            // for each position, itself and those that overlap it
   stretches_over: List<List<Size>>,        // for each position
   windows: Windows,
@@ -33,6 +34,9 @@ pub type Draft {
   claim lists_choices(@trip, @choices) and lists_neighbors(@trip, @blocked_by, @stretches_over)
   claim loading.nothing_beats(@trip, :kg, @max_cargo_kg)
   claim loading.nothing_beats(@trip, :worth, @top_score.worth())
+  claim every places: List<Size?> {
+    if is_allowed(@trip, places) { total(@trip, places, :worth) >= @least_score.worth() }
+  }
 
   // The running totals are right.
   claim is_loading(@trip, @places)
@@ -106,14 +110,17 @@ pub fn Draft.new(trip: Trip) -> Draft {
   choices = trip.containers.map(
     container => indexes_where(
       positions,
-      position => position.accepts(container) and not trip.is_closed(position),
+      position => position.accepts(container) and trip.permits(container, position),
     )
   )
   loadable = indexes_where(choices, places => not places.is_empty())
   loadable_kg = loadable.sum(i => trip.containers[i].weight_kg)
   max_cargo_kg = min(loadable_kg, trip.burn.spare_kg(trip.empty.weight_kg))
-  var loadable_score = Score {}
+  var loadable_score = Score {}, least_score = Score {}
   for i in loadable { loadable_score.count(trip.containers[i]) }
+  for container in trip.containers {
+    if not container.may_be_left() { least_score.count(container) }
+  }
 
   places: List<Size?> = List.filled(trip.containers.size, none)
   proof loading.nothing_is_placed(trip, places)
@@ -130,6 +137,7 @@ pub fn Draft.new(trip: Trip) -> Draft {
     choices,
     max_cargo_kg,
     top_score: loadable_score.capped(max(max_cargo_kg, 0)),
+    least_score,
     blocked_by: positions.map(
       position => indexes_where(positions, other => other.blocks(position))
     ),
@@ -272,16 +280,18 @@ pub fn Draft.slack(edit self) -> Int? {
   })
 }
 
-// Makes this loading the best one if it's safe and better. Returns whether it did.
+// Makes this loading the best one if it's safe, leaves nothing that must fly, and is better.
+// Returns whether it did.
 pub fn Draft.offer(edit self, edit best: Proposal?) -> Bool {
   claim is_progress(@trip, old best, best)
-  claim if is_safe_loading(@trip, @places) { @score.worth() <= best_worth(best) }
+  claim if is_allowed(@trip, @places) { @score.worth() <= best_worth(best) }
 
   proof {
-    if is_safe_loading(@trip, @places) { @admits(@places, []) }
+    if is_allowed(@trip, @places) { @admits(@places, []) }
   }
 
   if @overload_kg > 0 or (best is some(rival) and rival.score.beats(@score)) { return false }
+  if best is none and @least_score.beats(@score) { return false }
   slack = @slack() else return false
   if slack < 0 { return false }
   if best is some(rival) and rival.score == @score and rival.slack >= slack { return false }

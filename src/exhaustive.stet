@@ -99,6 +99,8 @@ fn Walk.extend(edit self, edit draft: Draft, edit best: Proposal?, first: Size) 
       next_container(draft, rival, @order, @score_before, i, free_count)
     }
 
+    if draft.least_score.beats(most) { return true }
+
     spec at_start = best
     for n, position in choices {
       invariant draft.trip == trip and draft.places == places and is_progress(trip, old best, best)

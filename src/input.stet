@@ -167,6 +167,7 @@ fn check_fuel(flight: FlightFile, fuel_table: fuel.Table) {
   }
 }
 
+// Instructions that can't be followed aren't mistakes, since the sheet explains them.
 fn check_instructions(flight: FlightFile, positions: [Position]) {
   check_distinct(:flight, "closed position", flight.closed_positions)
   known = Set.of(positions.map(position => position.name))
@@ -175,6 +176,15 @@ fn check_instructions(flight: FlightFile, positions: [Position]) {
       fail Mistake {
         source: :flight,
         message: "{name} is closed, but the aircraft has no such position",
+      }
+    }
+  }
+
+  for container in flight.containers {
+    if container.position is some(name) and not known.has(name) {
+      fail Mistake {
+        source: :flight,
+        message: "container {container.id} is fixed in {name}, but the aircraft has no such position",
       }
     }
   }

@@ -326,3 +326,154 @@ test "closed positions stay empty, and are listed in the flight's order" with sc
 
     """
 }
+
+test "fixed and must-fly containers come before any priority" with scenarios {
+  run = on_feeder(
+    "FX 203",
+    [
+      `{"id": "AKE1", "size": "AKE", "weight_kg": 700, "position": "A", "priority": 9}`,
+      `{"id": "PAG1", "size": "PAG", "weight_kg": 2950, "must_fly": true, "priority": 9}`,
+      `{"id": "PAG2", "size": "PAG", "weight_kg": 2500, "priority": 1}`,
+      `{"id": "AKE2", "size": "AKE", "weight_kg": 1400}`,
+      `{"id": "AKE3", "size": "AKE", "weight_kg": 1300, "priority": 2}`,
+      `{"id": "AKE4", "size": "AKE", "weight_kg": 400, "priority": 3}`,
+    ],
+    closed: `["E", "C"]`,
+  )
+
+  expect run.exit_code == 1 and run.stdout == """
+    Load plan for FX 203 on Example feeder
+    Loaded 3 of 6 containers, 4,950 kg. No safe plan follows the instructions better.
+    Closed positions: E, C.
+
+    Position  Container  Size  Instruction  Arm mm  Weight kg  Limit kg  Margin kg
+    A         AKE1       AKE   fixed         7,000        700     1,200        500
+    B         AKE3       AKE   priority 2    9,500      1,300     1,500        200
+    CD        PAG1       PAG   must fly     13,250      2,950     3,000         50
+
+    Left behind  Size  Instruction  Weight kg  Why
+    PAG2         PAG   priority 1       2,500  every position that could take it is filled or overlapped
+    AKE2         AKE   priority 5       1,400  every position that could take it is closed, filled or overlapped
+    AKE4         AKE   priority 3         400  every position that could take it is closed, filled or overlapped
+
+    Stretch  From mm   To mm  Cargo kg  Limit kg  Margin kg
+    Forward    5,000  11,000     2,000     3,600      1,600
+    Aft       13,000  19,000     2,950     3,500        550
+
+    Balance  Fuel kg  Total kg   CG mm  Forward margin mm  Aft margin mm
+    Takeoff    4,200    21,150  11,960                134            439
+    Landing      800    17,750  11,937                237            462
+
+    The center of gravity stays inside the envelope from takeoff to landing.
+    The least forward margin is 134 mm, with about 4,200 kg of fuel aboard.
+    The least aft margin is 370 mm, with about 2,350 kg of fuel aboard.
+    At its center of gravity, takeoff is 1,850 kg under the envelope's limit.
+    The aircraft stays inside the envelope down to 0 kg of fuel, where the fuel table ends.
+
+    """
+}
+
+test "fixing every container checks a hand-made plan" with scenarios {
+  run = on_feeder("FX 204", [
+    `{"id": "AKE1", "size": "AKE", "weight_kg": 600, "position": "A"}`,
+    `{"id": "AKE2", "size": "AKE", "weight_kg": 900, "position": "B"}`,
+    `{"id": "PAG1", "size": "PAG", "weight_kg": 2000, "position": "CD"}`,
+    `{"id": "AKE3", "size": "AKE", "weight_kg": 400, "position": "E", "must_fly": false}`,
+  ])
+
+  expect run.exit_code == 0 and run.stdout == """
+    Load plan for FX 204 on Example feeder
+    Loaded 4 of 4 containers, 3,900 kg. Nothing is left behind.
+
+    Position  Container  Size  Instruction  Arm mm  Weight kg  Limit kg  Margin kg
+    A         AKE1       AKE   fixed         7,000        600     1,200        600
+    B         AKE2       AKE   fixed         9,500        900     1,500        600
+    CD        PAG1       PAG   fixed        13,250      2,000     3,000      1,000
+    E         AKE3       AKE   fixed        17,000        400     1,000        600
+
+    Stretch  From mm   To mm  Cargo kg  Limit kg  Margin kg
+    Forward    5,000  11,000     1,500     3,600      2,100
+    Aft       13,000  19,000     2,400     3,500      1,100
+
+    Balance  Fuel kg  Total kg   CG mm  Forward margin mm  Aft margin mm
+    Takeoff    4,200    20,100  12,073                289            326
+    Landing      800    16,700  12,072                371            328
+
+    The center of gravity stays inside the envelope from takeoff to landing.
+    The least forward margin is 289 mm, with about 4,200 kg of fuel aboard.
+    The least aft margin is 241 mm, with about 2,199 kg of fuel aboard.
+    At its center of gravity, takeoff is 2,900 kg under the envelope's limit.
+    The aircraft stays inside the envelope down to 0 kg of fuel, where the fuel table ends.
+
+    """
+}
+
+test "two pallets that must fly and can't both go have no plan" with scenarios {
+  run = on_feeder("FX 206", [
+    `{"id": "PAG1", "size": "PAG", "weight_kg": 1500, "must_fly": true}`,
+    `{"id": "PAG2", "size": "PAG", "weight_kg": 1400, "must_fly": true}`,
+    `{"id": "AKE1", "size": "AKE", "weight_kg": 500, "priority": 1}`,
+  ])
+
+  expect run.exit_code == 3 and run.stdout == """
+    NO SAFE PLAN for FX 206 on Example feeder
+    No safe plan follows the instructions.
+
+    Left behind  Size  Instruction  Weight kg  Why
+    PAG1         PAG   must fly         1,500  there is no plan
+    PAG2         PAG   must fly         1,400  there is no plan
+    AKE1         AKE   priority 1         500  there is no plan
+
+    """
+}
+
+test "fields that instruct nothing give the plain sheet" with scenarios {
+  run = on_feeder(
+    "FX 207",
+    [
+      `{"id": "PAG1", "size": "PAG", "weight_kg": 2600, "priority": 5}`,
+      `{"id": "AKE1", "size": "AKE", "weight_kg": 1350, "must_fly": false}`,
+      `{"id": "AKE2", "size": "AKE", "weight_kg": 1100}`,
+      `{"id": "AKE3", "size": "AKE", "weight_kg": 760}`,
+      `{"id": "PMC1", "size": "PMC", "weight_kg": 2100}`,
+    ],
+    closed: `[]`,
+  )
+
+  expect run.exit_code == 1 and run.stdout == """
+    Load plan for FX 207 on Example feeder
+    Loaded 4 of 5 containers, 5,810 kg. No safe plan carries more weight.
+
+    Position  Container  Size  Arm mm  Weight kg  Limit kg  Margin kg
+    A         AKE2       AKE    7,000      1,100     1,200        100
+    B         AKE1       AKE    9,500      1,350     1,500        150
+    CD        PAG1       PAG   13,250      2,600     3,000        400
+    E         AKE3       AKE   17,000        760     1,000        240
+
+    Left behind  Size  Weight kg  Why
+    PMC1         PMC       2,100  no position accepts this size
+
+    Stretch  From mm   To mm  Cargo kg  Limit kg  Margin kg
+    Forward    5,000  11,000     2,450     3,600      1,150
+    Aft       13,000  19,000     3,360     3,500        140
+
+    Balance  Fuel kg  Total kg   CG mm  Forward margin mm  Aft margin mm
+    Takeoff    4,200    22,010  12,018                157            382
+    Landing      800    18,610  12,007                282            393
+
+    The center of gravity stays inside the envelope from takeoff to landing.
+    The least forward margin is 157 mm, with about 4,200 kg of fuel aboard.
+    The least aft margin is 310 mm, with about 2,280 kg of fuel aboard.
+    At its center of gravity, takeoff is 990 kg under the envelope's limit.
+    The aircraft stays inside the envelope down to 0 kg of fuel, where the fuel table ends.
+
+    """
+}
+
+test "a container that's fixed in an unknown position is refused" with scenarios {
+  expect on_feeder("FX 208", [`{"id": "AKE1", "size": "AKE", "weight_kg": 600, "position": "Z9"}`])
+    == CommandResult {
+      exit_code: 2,
+      stderr: "loadplan: f.json: container AKE1 is fixed in Z9, but the aircraft has no such position\n",
+    }
+}

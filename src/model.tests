@@ -1,7 +1,7 @@
 // A slow and obvious version of the spec's rules, which calls none of the program's code.
 import ./envelope { Corner }
 import ./fuel { Entry }
-import ./trip { Trip }
+import ./trip { Container, Trip }
 
 pub data Chart {
   outline: List<Corner>,
@@ -150,7 +150,7 @@ pub fn every_loading(trip: Trip) -> List<List<Int?>> {
 pub fn merit(trip: Trip, places: [Int?]) -> List<Int> {
   var kg_by_priority = List.filled(9, 0)
   for i, container in trip.containers {
-    if places[i] is not none {
+    if places[i] is not none and is_optional(container) {
       kg_by_priority[container.priority - 1] += container.weight_kg
     }
   }
@@ -158,13 +158,21 @@ pub fn merit(trip: Trip, places: [Int?]) -> List<Int> {
   kg_by_priority
 }
 
+pub fn is_optional(container: Container) -> Bool {
+  not container.must_fly and container.position is none
+}
+
 pub fn has_instructions(trip: Trip) -> Bool {
-  trip.closed_positions.size > 0 or not trip.containers.all(container => container.priority == 5)
+  trip.closed_positions.size > 0
+    or not trip.containers.all(container => is_optional(container) and container.priority == 5)
 }
 
 pub fn follows_instructions(trip: Trip, places: [Int?]) -> Bool {
-  for place in places {
-    if place is some(at) and trip.closed_positions.has(trip.positions[at].name) { return false }
+  for i, container in trip.containers {
+    name = places[i].map(at => trip.positions[at].name)
+    if name is some(filled) and trip.closed_positions.has(filled) { return false }
+    if container.must_fly and name is none { return false }
+    if container.position is not none and container.position != name { return false }
   }
 
   true

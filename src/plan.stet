@@ -18,6 +18,7 @@ pub type Plan {
 
   // Every instruction is followed.
   claim every placed in @placements { may_go(@trip, placed.container, placed.position) }
+  claim every container in @left_behind { may_stay_behind(container) }
 
   // No container is lost, loaded twice or made up.
   claim every container: Container {
@@ -45,13 +46,18 @@ pub spec fn follows_instructions(trip: Trip, places: [Size?]) -> Bool {
 
 pub spec fn follows_instruction(trip: Trip, index: Int, place: Size?) -> Bool {
   container = trip.containers.get(index) else return false
-  at = place else return true
+  at = place else return may_stay_behind(container)
   position = trip.positions.get(at) else return false
   may_go(trip, container, position)
 }
 
-pub spec fn may_go(trip: Trip, _container: Container, position: Position) -> Bool {
+pub spec fn may_go(trip: Trip, container: Container, position: Position) -> Bool {
   not trip.closed_positions.has(position.name)
+    and if container.position is some(fixed) { position.name == fixed }
+}
+
+pub spec fn may_stay_behind(container: Container) -> Bool {
+  container.position is none and not container.must_fly
 }
 
 pub spec fn is_safe(trip: Trip, placements: [Placement]) -> Bool {
@@ -116,9 +122,10 @@ pub fn Plan.checked(trip: Trip, places: [Size?]) -> Plan? {
     invariant placements == placements_of(trip, places[..i])
 
     if places[i] is some(place) {
-      if trip.is_closed(trip.positions[place]) { return none }
+      if not trip.permits(container, trip.positions[place]) { return none }
       placements.push(Placement { container, position: trip.positions[place] })
     } else {
+      if not container.may_be_left() { return none }
       left_behind.push(container)
     }
   }

@@ -49,3 +49,13 @@ test "a closed position stays empty, but one that overlaps it is open" {
   expect check("- C - - - -", unbalanced(), flight) is none
   expect check("BC - - - - -", unbalanced(), flight) is not none
 }
+
+test "a fixed container flies in its position, and one that must fly in any" {
+  fixed = feeder_flight.replace("980", `980, "position": "B"`)
+  expect check("- - B - - -", unbalanced(), fixed) is not none
+  expect check(each("- - C - - -", "- - - - - -"), unbalanced(), fixed) is none
+
+  flying = feeder_flight.replace("980", `980, "must_fly": true`)
+  expect check("- - C - - -", unbalanced(), flying) is not none
+  expect check("- C - - - -", unbalanced(), flying) is none
+}

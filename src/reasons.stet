@@ -1,4 +1,4 @@
-// Says why a container is left behind, and why an aircraft can't fly empty.
+// Says why a container is left behind, and why there's no plan.
 import ./margins { breach }
 import ./plan { Placement, Plan, cargo_kg_in, load_of }
 import ./trip { Container, Position, Trip }
@@ -57,12 +57,29 @@ fn obstacle(plan: Plan, added: Placement) -> Text {
   }
 }
 
-// Returns none if the aircraft can fly with no cargo.
-pub fn why_not_empty(trip: Trip) -> Text? {
-  match try breach(trip.burn, load_of(trip, [])) {
-    :too_heavy(by_kg) => "With no cargo, takeoff is already {by_kg.with_commas()} kg over the envelope's highest weight."
+// Returns a sentence for each cause that can be seen without a search. There may be none.
+pub fn why_no_plan(trip: Trip) -> List<Text> {
+  fixed = trip.containers.filter_map(container => fixed_placement(trip, container))
+  var causes = List<Text>()
+  if why_not_with_only(trip, fixed) is some(cause) { causes.push(cause) }
+  causes
+}
+
+fn fixed_placement(trip: Trip, container: Container) -> Placement? {
+  name = try container.position
+  position = trip.positions.first_where(known => known.name == name)
+    else panic("an unknown position is refused")
+  Placement { container, position }
+}
+
+// Returns none if the aircraft stays in its envelope with just the fixed containers.
+fn why_not_with_only(trip: Trip, fixed: [Placement]) -> Text? {
+  opening = if fixed.is_empty() { "With no cargo" } else { "With only the fixed containers" }
+  match try breach(trip.burn, load_of(trip, fixed)) {
+    :too_heavy(by_kg) =>
+      "{opening}, takeoff is already {by_kg.with_commas()} kg over the envelope's highest weight."
     :too_light(by_kg) =>
-      "With no cargo, landing is {by_kg.with_commas()} kg under the envelope's lowest weight."
-    :off_balance(direction, fuel_kg) => "With no cargo, the center of gravity is too far {direction} with about {fuel_kg.with_commas()} kg of fuel aboard."
+      "{opening}, landing is {by_kg.with_commas()} kg under the envelope's lowest weight."
+    :off_balance(direction, fuel_kg) => "{opening}, the center of gravity is too far {direction} with about {fuel_kg.with_commas()} kg of fuel aboard."
   }
 }

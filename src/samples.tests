@@ -77,8 +77,18 @@ pub fn random_trip(edit rng: random.Rng, made: Chart) -> Trip {
 // shared.
 pub fn instructed(edit rng: random.Rng, take trip: Trip) -> Trip {
   priorities = List.filled_by(1 + rng.below(5), _ => rng.between(1, 9))
+  (fixed_share, flying_share) = ([0.0, 0.0, 0.15, 0.5][rng.below(4)], [0.0, 0.2][rng.below(2)])
   for edit container in trip.containers {
     container.priority = priorities[rng.below(priorities.size)]
+    container.must_fly = rng.chance(flying_share)
+    if rng.chance(fixed_share) {
+      // Most are fixed where they fit.
+      is_careful = rng.chance(0.8)
+      names = trip.positions
+        .filter(position => not is_careful or position.accepts(container))
+        .map(position => position.name)
+      if not names.is_empty() { container.position = names[rng.below(names.size)] }
+    }
   }
 
   for position in trip.positions {

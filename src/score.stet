@@ -1,11 +1,19 @@
 // How good a loading is, for the search: the weight that it carries of each rank of container.
 import ./trip { Container }
 
-// Rank 0 comes first.
-pub const rank_count = 9
+// Fixed containers come first, then those that must fly, and then the nine priorities.
+pub const rank_count = 11
 pub type Rank = Int where 0 <= it < rank_count
 
-pub fn rank_of(container: Container) -> Rank { container.priority - 1 }
+pub fn rank_of(container: Container) -> Rank {
+  if container.position is not none {
+    0
+  } else if container.must_fly {
+    1
+  } else {
+    container.priority + 1
+  }
+}
 
 pub data Score { kg_by_rank: [Size; rank_count] = [0; rank_count] }
 

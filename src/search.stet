@@ -1,9 +1,10 @@
-// Finds the safe plan that carries the most weight of each priority in turn.
+// Finds the safe plan that follows the instructions, and carries the most weight of each priority
+// in turn.
 import ./anneal
 import ./draft { Draft, Proposal, is_progress }
 import ./exhaustive
 import ./loading { is_allowed }
-import ./plan { Placement, Plan, placements_of }
+import ./plan { Placement, Plan, may_stay_behind, placements_of }
 import ./polish
 import ./trip { Trip }
 
@@ -36,11 +37,13 @@ spec fn is_better(one: [Placement], other: [Placement]) -> Bool {
 }
 
 spec fn priority_kg(placements: [Placement], priority: Int) -> Int {
-  placements.sum(placed => if placed.container.priority == priority {
-    placed.container.weight_kg
-  } else {
-    0
-  })
+  placements.sum(
+    placed => if may_stay_behind(placed.container) and placed.container.priority == priority {
+      placed.container.weight_kg
+    } else {
+      0
+    }
+  )
 }
 
 // How much work the search may do. It's counted in steps and not in time, so that the same files

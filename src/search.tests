@@ -142,7 +142,7 @@ test "with instructions, a search that's cut short is final only if it's right" 
 
 test "however short the search, nothing is left that could take a less urgent container's place" {
   var rng = random.new(13), pairs = 0
-  for _ in 0..3000 {
+  for _ in 0..6000 {
     scale = Scale.all[rng.below(Scale.all.size)]
     made = scale.chart(edit rng, rng.below(3))
     trip = instructed(edit rng, scale.trip(edit rng, made, rng.below(12), rng.below(20)))
@@ -155,9 +155,8 @@ test "however short the search, nothing is left that could take a less urgent co
     places = places_of(find_plan(trip, budget).plan else continue)
     for i, left in trip.containers {
       for j, aboard in trip.containers {
-        if places[i] is not none or places[j] is none or left.priority >= aboard.priority {
-          continue
-        }
+        if places[i] is not none or places[j] is none { continue }
+        if not model.is_optional(aboard) or left.priority >= aboard.priority { continue }
 
         var exchanged = copy places
         exchanged.swap(i, j)

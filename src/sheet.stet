@@ -73,9 +73,9 @@ fn for_plan(plan: Plan, conclusion: Str) -> Text {
 }
 
 fn for_no_plan(trip: Trip, conclusion: Str) -> Text {
-  cause = reasons.why_not_empty(trip) else panic("carrying nothing would be a plan")
+  causes = reasons.why_no_plan(trip).map(cause => "{cause}\n").join("")
   join_sections([
-    "NO SAFE PLAN for {trip.flight} on {trip.aircraft}\n{cause}\n{conclusion}\n",
+    "NO SAFE PLAN for {trip.flight} on {trip.aircraft}\n{causes}{conclusion}\n",
     left_behind(trip, trip.containers, _ => "there is no plan"),
   ])
 }
@@ -139,7 +139,10 @@ fn details(container: Container, has_instructions: Bool) -> List<Text> {
   if has_instructions { [container.size, instruction(container)] } else { [container.size] }
 }
 
-fn instruction(container: Container) -> Text { "priority {container.priority}" }
+fn instruction(container: Container) -> Text {
+  if container.position is not none { return "fixed" }
+  if container.must_fly { "must fly" } else { "priority {container.priority}" }
+}
 
 fn stretches(plan: Plan) -> Text {
   rows = plan.trip.stretches.map(stretch => {

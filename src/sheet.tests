@@ -65,7 +65,9 @@ test "every reason on the sheet is true" {
       printed = Audit.new(made, trip, for_outcome(outcome))
       for kind in check_reasons(printed) { reasons.increment(kind) }
     } else {
-      causes.increment(check_no_plan(Audit.new(made, trip, for_outcome(outcome))))
+      for kind in check_no_plan(Audit.new(made, trip, for_outcome(outcome))) {
+        causes.increment(kind)
+      }
     }
   }
 
@@ -91,7 +93,7 @@ test "with instructions, every line of the sheet is true" {
       printed.check_balance()
       for kind in check_reasons(printed) { seen.increment(kind) }
     } else {
-      seen.increment(check_no_plan(printed))
+      for kind in check_no_plan(printed) { seen.increment(kind) }
     }
 
     said = match outcome.plan {

@@ -30,8 +30,12 @@ pub data Container {
   id: Name,
   size: Name,
   weight_kg: PositiveKg,
-  priority: Priority = usual_priority,
+  position: Name? = none,  // where it's fixed
+  must_fly: Bool = false,
+  priority: Priority = usual_priority,  // counts only if it may be left
 }
+
+pub fn Container.may_be_left(self) -> Bool { @position is none and not @must_fly }
 
 pub data Position {
   name: Name,
@@ -60,10 +64,17 @@ pub data Trip {
 
 pub fn Trip.has_instructions(self) -> Bool {
   not @closed_positions.is_empty()
-    or @containers.any(container => container.priority != usual_priority)
+    or @containers.any(
+      container => not container.may_be_left() or container.priority != usual_priority
+    )
 }
 
 pub fn Trip.is_closed(self, position: Position) -> Bool { @closed_positions.has(position.name) }
+
+// Whether the instructions let the container go there.
+pub fn Trip.permits(self, container: Container, position: Position) -> Bool {
+  not @is_closed(position) and (container.position is none or container.position == position.name)
+}
 
 pub fn Position.accepts(self, container: Container) -> Bool {
   @sizes.has(container.size) and container.weight_kg <= @max_kg
