@@ -2,7 +2,7 @@
 import ./audit { Audit, around, number, rows }
 import ./geometry { stays_inside, strays }
 import ./model
-import ./trip { Container, Position }
+import ./trip { Container, Position, Trip }
 
 // Returns each reason's last word, so that a test can tell which kinds it has seen.
 pub fn check_reasons(printed: Audit) -> List<Text> {
@@ -105,15 +105,62 @@ pub fn check_no_plan(printed: Audit) -> List<Text> {
   kg = printed.kg + fixed.sum(((container, _)) => container.weight_kg)
   moment =
     printed.moment + fixed.sum(((container, position)) => container.weight_kg * position.arm_mm)
-  var kinds = List<Text>()
+  conflicts = conflicts_in(printed.trip, fixed)
+  heading = printed.sheet.cut_text("\n\n").0.lines()
+  causes = heading[1..heading.size - 1].map(line => "{line}")
+  var kinds = conflicts.map(((kind, _)) => kind)
   if stays_inside(printed.chart, kg, moment) {
-    expect model.has_instructions(printed.trip) and not printed.sheet.contains("\nWith ")
+    expect model.has_instructions(printed.trip) and causes == conflicts.map(((_, line)) => line)
   } else {
+    expect causes[..causes.size - 1] == conflicts.map(((_, line)) => line)
     opening = if fixed.is_empty() { "With no cargo, " } else { "With only the fixed containers, " }
     kinds.push(check_breach(printed, printed.words_after(opening), kg, moment))
   }
 
   kinds
+}
+
+// Returns the kind and the line of each cause that doesn't involve the envelope, in order.
+fn conflicts_in(trip: Trip, fixed: [(Container, Position)]) -> List<(Text, Text)> {
+  var found = List<(Text, Text)>()
+  for i, (container, position) in fixed {
+    var faults = List<(Text, Text)>()
+    if trip.closed_positions.has(position.name) { faults.push(("closed", "is closed")) }
+    if not position.sizes.has(container.size) {
+      faults.push(("unsized", "doesn't accept its size"))
+    }
+
+    if position.max_kg < container.weight_kg {
+      faults.push(("weak", "takes at most {position.max_kg.with_commas()} kg"))
+    }
+
+    for (other, at) in fixed[..i] {
+      if at == position or at.overlaps.has(position.name) or position.overlaps.has(at.name) {
+        faults.push(("taken", "is filled or overlapped by {other.id}"))
+      }
+    }
+
+    (kind, fault) = faults.first() else continue
+    found.push((kind, "{container.id} can't go in {position.name}, which {fault}."))
+  }
+
+  for stretch in trip.stretches {
+    inside = fixed.filter(((_, at)) => stretch.from_mm <= at.arm_mm <= stretch.to_mm)
+    kg = inside.sum(((container, _)) => container.weight_kg)
+    if kg <= stretch.max_kg { continue }
+    by_kg = (kg - stretch.max_kg).with_commas()
+    found.push(("overload", "The fixed containers overload stretch {stretch.name} by {by_kg} kg."))
+  }
+
+  for container in trip.containers.filter(listed => listed.must_fly and listed.position is none) {
+    takers =
+      trip.positions.filter(at => at.sizes.has(container.size) and at.max_kg >= container.weight_kg)
+    if takers.all(at => trip.closed_positions.has(at.name)) {
+      found.push(("nowhere", "No open position accepts {container.id}, which must fly."))
+    }
+  }
+
+  found
 }
 
 fn check_breach(printed: Audit, words: [Text], kg: Int, moment: Int) -> Text {

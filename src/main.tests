@@ -477,3 +477,41 @@ test "a container that's fixed in an unknown position is refused" with scenarios
       stderr: "loadplan: f.json: container AKE1 is fixed in Z9, but the aircraft has no such position\n",
     }
 }
+
+test "with no plan, every cause is given in order" with scenarios {
+  run = on_feeder(
+    "FX 205",
+    [
+      `{"id": "PAG1", "size": "PAG", "weight_kg": 2600, "position": "CD"}`,
+      `{"id": "AKE1", "size": "AKE", "weight_kg": 1020, "position": "E"}`,
+      `{"id": "AKE2", "size": "AKE", "weight_kg": 500, "position": "C"}`,
+      `{"id": "PAG2", "size": "PAG", "weight_kg": 900, "position": "B"}`,
+      `{"id": "AKE3", "size": "AKE", "weight_kg": 300, "position": "A"}`,
+      `{"id": "PMC1", "size": "PMC", "weight_kg": 2100, "must_fly": true}`,
+      `{"id": "AKE4", "size": "AKE", "weight_kg": 400}`,
+    ],
+    closed: `["A"]`,
+  )
+
+  expect run.exit_code == 3 and run.stdout == """
+    NO SAFE PLAN for FX 205 on Example feeder
+    AKE1 can't go in E, which takes at most 1,000 kg.
+    AKE2 can't go in C, which is filled or overlapped by PAG1.
+    PAG2 can't go in B, which doesn't accept its size.
+    AKE3 can't go in A, which is closed.
+    The fixed containers overload stretch Aft by 120 kg.
+    No open position accepts PMC1, which must fly.
+    With only the fixed containers, the center of gravity is too far aft with about 1,917 kg of fuel aboard.
+    No safe plan follows the instructions.
+
+    Left behind  Size  Instruction  Weight kg  Why
+    PAG1         PAG   fixed            2,600  there is no plan
+    AKE1         AKE   fixed            1,020  there is no plan
+    AKE2         AKE   fixed              500  there is no plan
+    PAG2         PAG   fixed              900  there is no plan
+    AKE3         AKE   fixed              300  there is no plan
+    PMC1         PMC   must fly         2,100  there is no plan
+    AKE4         AKE   priority 5         400  there is no plan
+
+    """
+}

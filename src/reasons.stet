@@ -61,6 +61,30 @@ fn obstacle(plan: Plan, added: Placement) -> Text {
 pub fn why_no_plan(trip: Trip) -> List<Text> {
   fixed = trip.containers.filter_map(container => fixed_placement(trip, container))
   var causes = List<Text>()
+  for i, placed in fixed {
+    if why_not_there(trip, placed, fixed[..i]) is some(why) {
+      causes.push("{placed.container.id} can't go in {placed.position.name}, which {why}.")
+    }
+  }
+
+  for stretch in trip.stretches {
+    over_kg = cargo_kg_in(stretch, fixed) - stretch.max_kg
+    if over_kg > 0 {
+      causes.push(
+        "The fixed containers overload stretch {stretch.name} by {over_kg.with_commas()} kg."
+      )
+    }
+  }
+
+  open = trip.positions.filter(position => not trip.is_closed(position))
+  for container in trip.containers {
+    if container.must_fly
+        and container.position is none
+        and not open.any(position => position.accepts(container)) {
+      causes.push("No open position accepts {container.id}, which must fly.")
+    }
+  }
+
   if why_not_with_only(trip, fixed) is some(cause) { causes.push(cause) }
   causes
 }
@@ -70,6 +94,19 @@ fn fixed_placement(trip: Trip, container: Container) -> Placement? {
   position = trip.positions.first_where(known => known.name == name)
     else panic("an unknown position is refused")
   Placement { container, position }
+}
+
+// Says what's wrong with a fixed container's position, given those that are listed before it.
+fn why_not_there(trip: Trip, placed: Placement, earlier: [Placement]) -> Text? {
+  (container, position) = (placed.container, placed.position)
+  if trip.is_closed(position) { return "is closed" }
+  if not position.sizes.has(container.size) { return "doesn't accept its size" }
+  if container.weight_kg > position.max_kg {
+    return "takes at most {position.max_kg.with_commas()} kg"
+  }
+
+  blocker = try earlier.first_where(other => other.position.blocks(position))
+  "is filled or overlapped by {blocker.container.id}"
 }
 
 // Returns none if the aircraft stays in its envelope with just the fixed containers.

@@ -108,6 +108,6 @@ test "with instructions, every line of the sheet is true" {
     seen.increment(said)
   }
 
-  // There are five verdicts, nine kinds of reason and four causes, of which two words are shared.
-  expect seen.size == 16 and seen.all((_, count) => count > 10)
+  // There are five verdicts, nine kinds of reason and ten causes, of which two words are shared.
+  expect seen.size == 22 and seen.all((_, count) => count > 10)
 }
