@@ -1,14 +1,21 @@
 // Finds good loadings of a large aircraft by simulated annealing: it makes random changes, keeps
 // those that help, and keeps fewer and fewer of those that don't. Floats only steer the search
 // here. Whether a loading is safe is decided exactly.
+//
+// No one cost can put a kilogram of one rank above tonnes of the next, so a round pursues each rank
+// in turn.
 import random
 import ./draft { Draft, Proposal, is_progress }
+import ./goal { Goal }
+import ./score { Rank, Score, must_fly_rank }
 
 type Round {
+  goal: Goal,
   rng: random.Rng,
   penalty: F64,  // what a kilogram over a limit costs, in kilograms of cargo
+  ballast_cost: F64,  // what a kilogram of a later rank than the goal's costs
   lever_mm: F64,  // turns a moment that's out of balance into kilograms over a limit
-  movable: List<Size>,  // the loadable containers
+  movable: List<Size>,  // the containers that a step chooses among
   moved: List<(Size, Size?)> = [],  // each container that this step has lifted, and where it was
 }
 
@@ -18,6 +25,16 @@ const penalties = [1.5, 4.0, 12.0]
 
 // Likewise for the first temperature, as a share of the average container's weight.
 const first_temperatures = [0.3, 0.12]
+
+// And for how ballast is treated. If it were free, it would stay in the way of the cargo that's
+// sought. But then cargo that needs a lot of it doesn't pay, so some rounds insist on more than the
+// best loading has.
+table Manner | ballast_cost: F64 | insists: Bool {
+  wary       | 0.5               | false
+  lavish     | 0.1               | true
+  sparing    | 1.0               | false
+  firm       | 0.5               | true
+}
 
 // How heavy a loading a round may try. Where balance limits the load, a much heavier one that's
 // only just unsafe can cost less than any safe one, and a round that can reach it never comes back.
@@ -34,34 +51,83 @@ const refill_tries = [0, 0, 0, 0, 1, 1, 4, 16]
 // Worse than any loading whose weight is inside the envelope.
 const unflyable_cost = 1e12
 
+// What it costs to be a kilogram short of what's owed. That's far more than breaking a limit does.
+const shortfall_cost = 1e4
+
 // Runs one round from an empty draft, and leaves it empty. The same number gives the same round.
 pub fn search(edit draft: Draft, edit best: Proposal?, round_number: Size, steps: Int) {
   require draft.cargo_kg == 0
   claim draft.trip == old draft.trip and is_progress(draft.trip, old best, best)
 
-  if draft.max_cargo_kg <= 0 or best?.score == draft.top_score { return }
-  movable = draft.loadable()
-  var round = Round {
-    rng: random.new(round_number),
-    penalty: penalties[round_number % penalties.size],
-    lever_mm: lever_mm(draft),
-    movable,
+  if draft.max_cargo_kg <= 0 { return }
+
+  // Nothing else counts until all that must fly is safely aboard.
+  if best is none and draft.least_score != Score {} {
+    goal = Goal.new(draft, draft.least_score, must_fly_rank)
+    pursue(edit draft, edit best, goal, round_number, steps)
+    if best is none { return }
   }
 
+  var ranks = draft.loadable()
+    .map(container => draft.rank(container))
+    .filter(rank => rank > must_fly_rank)
+    .sorted()
+  ranks.dedup()
+
+  // However many priorities have cargo left, they share about twice the steps that one would have.
+  unmet_count = ranks.count(rank => unmet_goal(draft, best, rank) is not none)
+  for rank in ranks {
+    goal = unmet_goal(draft, best, rank) else continue
+    pursue(edit draft, edit best, goal, round_number, 2 * steps / (unmet_count + 1))
+  }
+}
+
+fn unmet_goal(draft: Draft, best: Proposal?, rank: Rank) -> Goal? {
+  so_far = best?.score else Score {}
+  goal = Goal.new(draft, so_far, rank)
+  if goal.is_met(so_far) { none } else { goal }
+}
+
+// Starts from what the best loading has of earlier ranks, and leaves the draft empty.
+fn pursue(edit draft: Draft, edit best: Proposal?, goal: Goal, round_number: Size, steps: Int) {
+  claim draft.trip == old draft.trip and is_progress(draft.trip, old best, best)
+
+  if best is some(found) {
+    for container, place in found.places {
+      if place is some(position) and draft.rank(container) < goal.rank {
+        draft.put(container, position)
+      }
+    }
+  }
+
+  manner = Manner.all[round_number % Manner.all.size]
+  var round = Round {
+    goal,
+    rng: random.new(round_number),
+    penalty: penalties[round_number % penalties.size],
+    ballast_cost: manner.ballast_cost,
+    lever_mm: lever_mm(draft),
+    movable: goal.movable(draft),
+  }
+
+  loadable = draft.loadable()
   reach = Reach.all[round_number / rounds_per_reach % Reach.all.size]
-  weights = movable.map(container => draft.weight_kg(container))
-  heaviest_kg = weights.max() else panic("some cargo can be loaded")
-  average_kg = weights.sum() / weights.size
-  var temperature = F64(average_kg) * first_temperatures[round_number % first_temperatures.size]
-  cooling = 0.015.pow(1.0 / F64(steps))
+  (owed_kg, average_kg) = (goal.owed_kg(), goal.average_kg)
+
+  // It starts hot enough to move any cargo, and ends cold enough for the goal's to count.
+  hot_kg = max(average_kg, loadable.sum(container => draft.weight_kg(container)) / loadable.size)
+  var temperature = F64(hot_kg) * first_temperatures[round_number % first_temperatures.size]
+  cooling = (0.015 * (F64(average_kg) / F64(hot_kg))).pow(1.0 / F64(steps))
+  insists = manner.insists and goal.has_ballast and goal.rank != must_fly_rank
+  if insists { round.goal.insist_on_beating(best?.score else Score {}) }
   var cost = round.cost(edit draft)
   for step in 0..steps {
-    best_kg = best?.score.kg_by_rank.sum() else 0
+    best_kg = owed_kg + (best?.score.kg_by_rank[goal.rank] else 0)
     room_kg = draft.max_cargo_kg - best_kg
     gain_kg = match reach {
       :unlimited => room_kg
       :near_best if best is not none => average_kg
-      :near_best | :rising => heaviest_kg + room_kg * step / steps
+      :near_best | :rising => goal.heaviest_kg + room_kg * step / steps
     }
 
     max_kg = best_kg + min(gain_kg, room_kg)
@@ -70,13 +136,18 @@ pub fn search(edit draft: Draft, edit best: Proposal?, round_number: Size, steps
     round.change(edit draft)
     if draft.cargo_kg <= max_kg and round.cost_within(edit draft, max_cost) is some(new_cost) {
       cost = new_cost
-      if draft.offer(edit best) and draft.score == draft.top_score { break }
+      if not draft.offer(edit best) { continue }
+      if goal.is_met(draft.score) { break }
+      if insists {
+        round.goal.insist_on_beating(draft.score)
+        cost = round.cost(edit draft)
+      }
     } else {
       draft.restore(round.moved)
     }
   }
 
-  for container in movable { draft.lift(container) }
+  for container in loadable { draft.lift(container) }
 }
 
 // About how far a container can be moved to correct the balance.
@@ -95,7 +166,10 @@ fn Round.cost(self, edit draft: Draft) -> F64 {
 }
 
 fn Round.weight_cost(self, draft: Draft) -> F64 {
-  @penalty * F64(draft.overload_kg) - F64(draft.cargo_kg)
+  @penalty * F64(draft.overload_kg)
+    - F64(draft.score.kg_by_rank[@goal.rank])
+    + shortfall_cost * F64(@goal.shortfall_kg(draft.score))
+    + @ballast_cost * F64(@goal.ballast_kg(draft.score))
 }
 
 // Most changes are refused on weight alone, which saves working out their balance.

@@ -1,9 +1,20 @@
 import ./geometry
 import ./model
-import ./samples { burn_of, chart, random_chart, random_trip }
+import ./samples { burn_of, chart, instructed, random_chart, random_trip }
 import ./trip { Container, EmptyAircraft, Name, Position, Stretch, Trip }
 
 fn best_cargo_kg(trip: Trip, rounds: Size, steps: Int) -> Int? {
+  annealed(trip, rounds, steps)?.score.kg_by_rank.sum()
+}
+
+fn best_merit(trip: Trip, rounds: Size, steps: Int) -> List<Int>? {
+  places: List<Int?> =
+    (try annealed(trip, rounds, steps)).places.map(place => place.map(at => Int(at)))
+  expect model.follows_instructions(trip, places)
+  model.merit(trip, places)
+}
+
+fn annealed(trip: Trip, rounds: Size, steps: Int) -> Proposal? {
   var draft = Draft.new(trip), best: Proposal? = none
   _ = draft.offer(edit best)
   for round in 0..rounds { search(edit draft, edit best, round, steps) }
@@ -11,7 +22,7 @@ fn best_cargo_kg(trip: Trip, rounds: Size, steps: Int) -> Int? {
   expect draft.cargo_kg == 0
     and draft.overload_kg == 0
     and draft.free_count() == trip.positions.size
-  best?.score.kg_by_rank.sum()
+  best
 }
 
 test "annealing alone finds the heaviest plan of a small flight" {
@@ -81,7 +92,8 @@ test "a large load that only just fits is found" {
 
 // Builds an aircraft around a safe part load, and gives it far more cargo than that. The envelope
 // hugs that load's burn. Above it, it goes on for 200 tonnes, but tapers, steps in or forks, so
-// that heavier loadings come near to being safe. Also returns the part load's weight.
+// that heavier loadings come near to being safe. Also returns the part load's weight. Its
+// containers are listed first.
 fn crowded_trip(edit rng: random.Rng) -> (Trip, Int) {
   positions = List.filled_by(20, i => {
     Position { name: "P{i}", arm_mm: 2000 * i - 19_000, max_kg: 5000, sizes: ["PMC"] }
@@ -133,4 +145,76 @@ test "where balance limits the load, nearly as much is carried as is known to be
   var rng = random.new(each(0..40))
   (trip, safe_kg) = crowded_trip(edit rng)
   expect (best_cargo_kg(trip, 12, 100_000) else 0) >= safe_kg * 95 / 100
+}
+
+test "annealing alone finds the best plan of a small flight with instructions" {
+  var rng = random.new(15)
+  for _ in 0..3000 {
+    made = random_chart(edit rng) else continue
+    trip = instructed(edit rng, random_trip(edit rng, made))
+    expect best_merit(trip, 12, 500) == geometry.best_merit(made, trip)
+  }
+}
+
+test "a large load that only just fits is found among heavier, less urgent cargo" {
+  var rng = random.new(each(0..4)), trip = tight_trip(rng.below(100))
+  for edit container in trip.containers {
+    container.must_fly = rng.chance(0.5)
+    container.priority = rng.between(1, 3)
+  }
+
+  everything = model.merit(trip, trip.containers.map(_ => 0))
+  for i in 0..30 {
+    trip.containers.push(Container { id: "X{i}", size: "PMC", weight_kg: rng.between(2000, 5000) })
+  }
+
+  expect best_merit(trip, 12, 200_000) == everything
+}
+
+test "where balance limits the load, a part load that must fly is found" {
+  set_time_limit(120s)
+  var rng = random.new(each(0..10))
+  (crowded, safe_kg) = crowded_trip(edit rng)
+  var trip = crowded, flying_kg = 0
+  for edit container in trip.containers {
+    if flying_kg == safe_kg { break }
+    container.must_fly = true
+    flying_kg += container.weight_kg
+  }
+
+  expect best_merit(trip, 12, 30_000) is not none
+}
+
+// The urgent engines only fit in the tail, and each needs several times its weight further forward.
+test "urgent cargo flies though it needs far more ballast than it weighs" {
+  var rng = random.new(each(0..4))
+  holds = List.filled_by(30, i => Position {
+    name: "P{i}",
+    arm_mm: 500 * i - 9000,
+    max_kg: 5000,
+    sizes: ["PMC"],
+  })
+
+  tail =
+    List.filled_by(3, i => Position { name: "T{i}", arm_mm: 30_000, max_kg: 5000, sizes: ["ENG"] })
+  pallets = List.filled_by(60, i => Container {
+    id: "C{i}",
+    size: "PMC",
+    weight_kg: rng.between(1000, 4500),
+  })
+
+  engines =
+    List.filled_by(3, i => Container { id: "E{i}", size: "ENG", weight_kg: 2500, priority: 1 })
+  outline = [(90_000, -50), (400_000, -50), (400_000, 50), (90_000, 50)]
+  trip = Trip {
+    aircraft: "A",
+    flight: "F",
+    empty: EmptyAircraft { weight_kg: 100_000, cg_mm: 0 },
+    positions: holds + tail,
+    stretches: [],
+    burn: burn_of(chart(outline, [(0, 0), (50_000, 0)], 50_000, 5000)),
+    containers: pallets + engines,
+  }
+
+  expect best_merit(trip, 12, 30_000)?.first() == 7500
 }

@@ -6,7 +6,7 @@ part proofs/draft
 import ./balance { Load }
 import ./loading { is_allowed, is_loading, is_safe_loading, total }
 import ./plan { may_go }
-import ./score { Score }
+import ./score { Rank, Score, rank_of }
 import ./trip { Trip }
 import ./windows { Windows }
 
@@ -165,6 +165,8 @@ fn indexes_where<T>(items: [T], is_wanted: fn(T) -> Bool) -> List<Size> {
 }
 
 pub fn Draft.weight_kg(self, container: Size) -> Int { @trip.containers[container].weight_kg }
+
+pub fn Draft.rank(self, container: Size) -> Rank { rank_of(@trip.containers[container]) }
 
 // The containers that have somewhere to go.
 pub fn Draft.loadable(self) -> List<Size> {

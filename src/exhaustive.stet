@@ -4,7 +4,7 @@ part proofs/exhaustive
 
 import ./draft { Draft, Proposal, best_worth, is_progress, loads_only_loadable }
 import ./loading { adds_to, is_allowed, total, worth_of_all }
-import ./score { Score, rank_of }
+import ./score { Score }
 import ./trip { Trip }
 
 type Walk {
@@ -19,7 +19,7 @@ pub fn search(edit draft: Draft, edit best: Proposal?, max_steps: Int) -> Bool {
   claim draft.trip == old draft.trip and is_progress(draft.trip, old best, best)
   claim if result { loading.nothing_beats(draft.trip, :worth, best_worth(best)) }
 
-  order = draft.loadable().sorted_by(i => (rank_of(draft.trip.containers[i]), -draft.weight_kg(i)))
+  order = draft.loadable().sorted_by(i => (draft.rank(i), -draft.weight_kg(i)))
   var score_before: List<Score> = [Score {}], running = Score {}
   for container in order {
     running.count(draft.trip.containers[container])
