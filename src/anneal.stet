@@ -132,9 +132,10 @@ fn pursue(edit draft: Draft, edit best: Proposal?, goal: Goal, round_number: Siz
 
     max_kg = best_kg + min(gain_kg, room_kg)
     temperature *= cooling
-    max_cost = cost - temperature * (1.0 - round.rng.float()).ln()
+    luck = 1.0 - round.rng.float()
     round.change(edit draft)
-    if draft.cargo_kg <= max_kg and round.cost_within(edit draft, max_cost) is some(new_cost) {
+    if draft.cargo_kg <= max_kg
+        and round.cost_within(edit draft, cost, temperature, luck) is some(new_cost) {
       cost = new_cost
       if not draft.offer(edit best) { continue }
       if goal.is_met(draft.score) { break }
@@ -172,11 +173,18 @@ fn Round.weight_cost(self, draft: Draft) -> F64 {
     + @ballast_cost * F64(@goal.ballast_kg(draft.score))
 }
 
-// Most changes are refused on weight alone, which saves working out their balance.
-fn Round.cost_within(self, edit draft: Draft, max_cost: F64) -> F64? {
-  if @weight_cost(draft) > max_cost { return none }
+// Returns the draft's cost, if the change is to be kept. Most are refused on weight alone, which
+// saves working out their balance.
+fn Round.cost_within(self, edit draft: Draft, old_cost: F64, temperature: F64, luck: F64) -> F64? {
+  if is_too_costly(@weight_cost(draft), old_cost, temperature, luck) { return none }
   cost = @cost(edit draft)
-  if cost <= max_cost { cost } else { none }
+  if is_too_costly(cost, old_cost, temperature, luck) { none } else { cost }
+}
+
+// The last test decides. The others only save its logarithm, which is between 0 and -1 / `luck`.
+fn is_too_costly(cost: F64, old_cost: F64, temperature: F64, luck: F64) -> Bool {
+  cost > old_cost
+    and (cost > old_cost + temperature / luck or cost > old_cost - temperature * luck.ln())
 }
 
 // Unloads a container, or puts one somewhere and finds room for those that were in its way.

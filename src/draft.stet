@@ -17,6 +17,7 @@ pub type Draft {
   pub readonly max_cargo_kg: Int,          // no plan can carry more
   pub readonly top_score: Score,           // nor score more
   pub readonly least_score: Score,         // of the containers that can't be left
+  ranks: List<Rank>,                       // for each container
   blocked_by: List<List<Size>>,            // for each position, itself and those that overlap it
   stretches_over: List<List<Size>>,        // for each position
   windows: Windows,
@@ -31,6 +32,8 @@ pub type Draft {
   spare_kg: List<Int>,        // for each stretch
 }
   claim @windows.burn == @trip.burn
+  claim @ranks.size == @trip.containers.size
+    and every i, container in @trip.containers { @ranks[i] == rank_of(container) }
   claim lists_choices(@trip, @choices) and lists_neighbors(@trip, @blocked_by, @stretches_over)
   claim loading.nothing_beats(@trip, :kg, @max_cargo_kg)
   claim loading.nothing_beats(@trip, :worth, @top_score.worth())
@@ -138,6 +141,7 @@ pub fn Draft.new(trip: Trip) -> Draft {
     max_cargo_kg,
     top_score: loadable_score.capped(max(max_cargo_kg, 0)),
     least_score,
+    ranks: trip.containers.map(container => rank_of(container)),
     blocked_by: positions.map(
       position => indexes_where(positions, other => other.blocks(position))
     ),
@@ -166,7 +170,7 @@ fn indexes_where<T>(items: [T], is_wanted: fn(T) -> Bool) -> List<Size> {
 
 pub fn Draft.weight_kg(self, container: Size) -> Int { @trip.containers[container].weight_kg }
 
-pub fn Draft.rank(self, container: Size) -> Rank { rank_of(@trip.containers[container]) }
+pub fn Draft.rank(self, container: Size) -> Rank { @ranks[container] }
 
 // The containers that have somewhere to go.
 pub fn Draft.loadable(self) -> List<Size> {
@@ -207,9 +211,12 @@ pub fn Draft.lift(edit self, container: Size) {
 
 // Undoes a change, given each container that it moved and where that was before.
 pub fn Draft.restore(edit self, moved: [(Size, Size?)]) {
-  for (container, _) in moved { @lift(container) }
   for (container, place) in moved {
-    if place is some(position) { @put(container, position) }
+    if @places[container] != place { @lift(container) }
+  }
+
+  for (container, place) in moved {
+    if place is some(position) and @places[container] is none { @put(container, position) }
   }
 }
 
@@ -233,7 +240,7 @@ fn Draft.tally(edit self, container: Size, position: Size, sign: Int) {
   @places[container] = place
   @holders[position] = if sign > 0 { container } else { none }
   @cargo_kg += kg
-  @score.count(@trip.containers[container], sign)
+  @score.add(@ranks[container], kg)
   @cargo_moment += kg * @trip.positions[position].arm_mm
   add_to_each(edit @blocker_counts, @blocked_by[position], sign)
   @overload_kg += use_up(edit @spare_kg, @stretches_over[position], kg)

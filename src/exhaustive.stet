@@ -99,7 +99,7 @@ fn Walk.extend(edit self, edit draft: Draft, edit best: Proposal?, first: Size) 
       next_container(draft, rival, @order, @score_before, i, free_count)
     }
 
-    if draft.least_score.beats(most) { return true }
+    if not is_promising(most, draft, best) { return true }
 
     spec at_start = best
     for n, position in choices {
@@ -111,7 +111,6 @@ fn Walk.extend(edit self, edit draft: Draft, edit best: Proposal?, first: Size) 
         }
       }
 
-      if best is some(found) and not most.beats(found.score) { return true }
       if @steps_left <= 0 { return false }
       @steps_left -= 1
       if not draft.is_free(position) {
@@ -130,6 +129,7 @@ fn Walk.extend(edit self, edit draft: Draft, edit best: Proposal?, first: Size) 
       has_finished = @extend(edit draft, edit best, i + 1)
       draft.lift(container)
       if not has_finished { return false }
+      if not is_promising(most, draft, best) { return true }
     }
   }
 
@@ -138,4 +138,9 @@ fn Walk.extend(edit self, edit draft: Draft, edit best: Proposal?, first: Size) 
   }
 
   true
+}
+
+// Whether a loading with this score would have all that must fly, and beat the best so far.
+fn is_promising(score: Score, draft: Draft, best: Proposal?) -> Bool {
+  if best is some(found) { score.beats(found.score) } else { not draft.least_score.beats(score) }
 }

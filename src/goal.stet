@@ -49,7 +49,9 @@ pub fn Goal.shortfall_kg(self, score: Score) -> Int {
     + max(@least_kg - score.kg_by_rank[@rank], 0)
 }
 
-pub fn Goal.ballast_kg(self, score: Score) -> Int { score.kg_by_rank[@rank + 1..].sum() }
+pub fn Goal.ballast_kg(self, score: Score) -> Int {
+  if @has_ballast { score.kg_by_rank[@rank + 1..].sum() } else { 0 }
+}
 
 // The loadable containers, with some repeated so that ballast is at most half of the list.
 pub fn Goal.movable(self, draft: Draft) -> List<Size> {

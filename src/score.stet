@@ -26,15 +26,22 @@ spec fn digits_worth(digits: [Size]) -> Int {
   digits_worth(digits[..digits.size - 1]) * (1 << 57) + last
 }
 
+pub spec fn kg_worth(rank: Rank, kg: Int) -> Int { kg * (1 << 57).pow(rank_count - 1 - rank) }
+
 pub spec fn worth_of(container: Container) -> Int {
-  container.weight_kg * (1 << 57).pow(rank_count - 1 - rank_of(container))
+  kg_worth(rank_of(container), container.weight_kg)
 }
 
-// Adds the container if `sign` is 1, and takes it away if `sign` is -1.
-pub fn Score.count(edit self, container: Container, sign: Int = 1) {
-  claim @worth() == (old self).worth() + sign * worth_of(container)
+pub fn Score.add(edit self, rank: Rank, kg: Int) {
+  claim @worth() == (old self).worth() + kg_worth(rank, kg)
 
-  @kg_by_rank[rank_of(container)] += sign * container.weight_kg
+  @kg_by_rank[rank] += kg
+}
+
+pub fn Score.count(edit self, container: Container) {
+  claim @worth() == (old self).worth() + worth_of(container)
+
+  @add(rank_of(container), container.weight_kg)
 }
 
 // The first rank that differs decides, however much weight follows it.
