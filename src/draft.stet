@@ -6,6 +6,7 @@ part proofs/draft
 import ./balance { Load }
 import ./loading { is_allowed, is_loading, is_safe_loading, total }
 import ./plan { may_go }
+import ./ranking { rank_kg, required_kg }
 import ./score { Rank, Score, rank_of }
 import ./trip { Trip }
 import ./windows { Windows }
@@ -119,19 +120,13 @@ pub fn Draft.new(trip: Trip) -> Draft {
   loadable = indexes_where(choices, places => not places.is_empty())
   loadable_kg = loadable.sum(i => trip.containers[i].weight_kg)
   max_cargo_kg = min(loadable_kg, trip.burn.spare_kg(trip.empty.weight_kg))
-  var loadable_score = Score {}, least_score = Score {}
-  for i in loadable { loadable_score.count(trip.containers[i]) }
-  for container in trip.containers {
-    if not container.may_be_left() { least_score.count(container) }
-  }
-
   places: List<Size?> = List.filled(trip.containers.size, none)
   proof loading.nothing_is_placed(trip, places)
   prove every rival: List<Size?> {
     if is_allowed(trip, rival) { total(trip, rival, :kg) <= max_cargo_kg }
   } by {
     loads_only_loadable(trip, choices, loadable, rival, places)
-    loading.adds_at_most_all(trip, rival, places, loadable)
+    loading.adds_at_most_all(trip, rival, places, loadable, :kg)
     loading.safe_weight(trip, rival)
   }
 
@@ -139,8 +134,8 @@ pub fn Draft.new(trip: Trip) -> Draft {
     trip,
     choices,
     max_cargo_kg,
-    top_score: loadable_score.capped(max(max_cargo_kg, 0)),
-    least_score,
+    top_score: top_score(trip, choices, loadable, max(max_cargo_kg, 0)),
+    least_score: least_score(trip),
     ranks: trip.containers.map(container => rank_of(container)),
     blocked_by: positions.map(
       position => indexes_where(positions, other => other.blocks(position))
@@ -154,6 +149,65 @@ pub fn Draft.new(trip: Trip) -> Draft {
     blocker_counts: List.filled(positions.size, 0),
     spare_kg: trip.stretches.map(stretch => Int(stretch.max_kg)),
   }
+}
+
+// Fills the weight that can be carried from the first rank on, as if containers could be split.
+fn top_score(trip: Trip, choices: [List<Size>], loadable: [Size], max_kg: Size) -> Score {
+  proved require lists_choices(trip, choices)
+    and every i, places in choices { places.is_empty() or loadable.has(i) }
+  claim every rival: List<Size?> {
+    if is_allowed(trip, rival) and total(trip, rival, :kg) <= max_kg {
+      total(trip, rival, :worth) <= result.worth()
+    }
+  }
+
+  var all = Score {}
+  for n, i in loadable {
+    invariant every rank: Int {
+      all.kg_of(rank) == loading.total_of(trip, loadable[..n], :kg_of_rank(rank))
+    }
+
+    all.count(trip.containers[i])
+  }
+
+  top = all.capped(max_kg)
+  prove every rival: List<Size?> {
+    if is_allowed(trip, rival) and total(trip, rival, :kg) <= max_kg {
+      total(trip, rival, :worth) <= top.worth()
+    }
+  } by {
+    spec empty: List<Size?> = List.filled(trip.containers.size, none)
+    loading.nothing_is_placed(trip, empty)
+    loads_only_loadable(trip, choices, loadable, rival, empty)
+    ranking.splits_by_rank(trip, rival)
+    prove every rank: Int { rank_kg(trip, rival, rank) <= all.kg_of(rank) } by {
+      loading.adds_at_most_all(trip, rival, empty, loadable, :kg_of_rank(rank))
+    }
+
+    score.capped_is_best(top, all, max_kg, rank => rank_kg(trip, rival, rank))
+  }
+
+  top
+}
+
+fn least_score(trip: Trip) -> Score {
+  claim every rival: List<Size?> {
+    if is_allowed(trip, rival) { total(trip, rival, :worth) >= result.worth() }
+  } by {
+    ranking.splits_by_rank(trip, rival)
+    prove every rank: Int { result.kg_of(rank) <= rank_kg(trip, rival, rank) } by {
+      ranking.carries_required(trip, rival, rank)
+    }
+  }
+
+  var least = Score {}
+  for i, container in trip.containers {
+    invariant every rank: Int { least.kg_of(rank) == required_kg(trip, i, rank) }
+
+    if not container.may_be_left() { least.count(container) }
+  }
+
+  least
 }
 
 fn indexes_where<T>(items: [T], is_wanted: fn(T) -> Bool) -> List<Size> {
@@ -236,6 +290,8 @@ fn Draft.tally(edit self, container: Size, position: Size, sign: Int) {
   } by {
     loading.total_after_move(@trip, @places, container, place, measure)
   }
+
+  proof score.worth_is_signed(@trip.containers[container], sign)
 
   @places[container] = place
   @holders[position] = if sign > 0 { container } else { none }

@@ -3,7 +3,7 @@
 part proofs/exhaustive
 
 import ./draft { Draft, Proposal, best_worth, is_progress, loads_only_loadable }
-import ./loading { adds_to, is_allowed, total, worth_of_all }
+import ./loading { adds_to, is_allowed, total, total_of }
 import ./score { Score }
 import ./trip { Trip }
 
@@ -21,9 +21,21 @@ pub fn search(edit draft: Draft, edit best: Proposal?, max_steps: Int) -> Bool {
 
   order = draft.loadable().sorted_by(i => (draft.rank(i), -draft.weight_kg(i)))
   var score_before: List<Score> = [Score {}], running = Score {}
-  for container in order {
+  for i, container in order {
+    invariant running.worth() == total_of(draft.trip, order[..i], :worth)
+    invariant score_before.size == i + 1 and every n in 0..=i {
+      score_before[n].worth() == total_of(draft.trip, order[..n], :worth)
+    }
+
     running.count(draft.trip.containers[container])
     score_before.push(running)
+  }
+
+  prove every k in 1..order.size {
+    loading.own_share_at(draft.trip, order[k - 1], :worth)
+      >= loading.own_share_at(draft.trip, order[k], :worth)
+  } by {
+    score.rank_then_weight(draft.trip.containers[order[k - 1]], draft.trip.containers[order[k]])
   }
 
   proof loading.weightless_is_empty(draft.trip, draft.places)

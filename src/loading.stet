@@ -3,8 +3,8 @@
 import ./balance { Load }
 import ./fraction { whole }
 import ./plan { Placement, follows_instructions, is_safe, placement_of, placements_of }
-import ./score { worth_of }
-import ./trip { Position, Stretch, Trip }
+import ./score { rank_of, worth_of }
+import ./trip { Container, Position, Stretch, Trip }
 
 pub spec fn is_loading(trip: Trip, places: [Size?]) -> Bool {
   places.size == trip.containers.size and every place in places {
@@ -22,7 +22,13 @@ pub spec fn is_allowed(trip: Trip, places: [Size?]) -> Bool {
 }
 
 // Something that's added up over the containers aboard.
-pub spec type Measure = kg | worth | moment | kg_in(Stretch) | blockers_of(Position)
+pub spec type Measure =
+  | kg
+  | worth
+  | kg_of_rank(Int)
+  | moment
+  | kg_in(Stretch)
+  | blockers_of(Position)
 
 pub spec fn total(trip: Trip, places: [Size?], measure: Measure) -> Int {
   placements_of(trip, places).sum(placed => share(placed, measure))
@@ -31,11 +37,22 @@ pub spec fn total(trip: Trip, places: [Size?], measure: Measure) -> Int {
 pub spec fn share(placed: Placement, measure: Measure) -> Int {
   (kg, arm_mm) = (placed.container.weight_kg, placed.position.arm_mm)
   match measure {
-    :kg => kg
-    :worth => worth_of(placed.container)
+    :kg | :worth | :kg_of_rank(_) => own_share(placed.container, measure)
     :moment => kg * arm_mm
     :kg_in(stretch) => if stretch.from_mm <= arm_mm <= stretch.to_mm { kg } else { 0 }
     :blockers_of(position) => if share_floor(placed.position, position) { 1 } else { 0 }
+  }
+}
+
+// The share of a measure that doesn't depend on the position.
+pub spec fn own_share(container: Container, measure: Measure) -> Int {
+  claim result >= 0
+
+  match measure {
+    :kg => container.weight_kg
+    :worth => worth_of(container)
+    :kg_of_rank(rank) => if rank_of(container) == rank { container.weight_kg } else { 0 }
+    else => 0
   }
 }
 
@@ -113,17 +130,14 @@ pub spec fn adds_to(fuller: [Size?], places: [Size?], addable: [Size]) -> Bool {
     and every i, place in places { fuller[i] == place or (place is none and addable.has(i)) }
 }
 
-pub spec fn weight_of(trip: Trip, containers: [Size]) -> Int {
-  containers.sum(i => trip.containers.get(i)?.weight_kg else 0)
+// What these containers would add, wherever they went.
+pub spec fn total_of(trip: Trip, containers: [Size], measure: Measure) -> Int {
+  containers.sum(i => own_share_at(trip, i, measure))
 }
 
-pub spec fn worth_at(trip: Trip, index: Size) -> Int {
+pub spec fn own_share_at(trip: Trip, index: Size, measure: Measure) -> Int {
   container = trip.containers.get(index) else return 0
-  worth_of(container)
-}
-
-pub spec fn worth_of_all(trip: Trip, containers: [Size]) -> Int {
-  containers.sum(i => worth_at(trip, i))
+  own_share(container, measure)
 }
 
 // Whether no allowed loading has more than this. With -1, it says that there's none at all.
@@ -215,17 +229,32 @@ proof fn filling_uses_a_position(trip: Trip, places: [Size?], container: Int, at
   total_after_move(trip, places, container, at, :blockers_of(trip.positions[at]))
 }
 
-pub proof fn adds_at_most_all(trip: Trip, fuller: [Size?], places: [Size?], addable: [Size]) {
-  require is_loading(trip, fuller), adds_to(fuller, places, addable)
+pub proof fn adds_at_most_all(
+  trip: Trip,
+  fuller: [Size?],
+  places: [Size?],
+  addable: [Size],
+  measure: Measure,
+) {
+  require is_loading(trip, fuller),
+    adds_to(fuller, places, addable),
+    measure is :kg | :kg_of_rank(_)
   decreases addable.size
-  claim total(trip, fuller, :kg) <= total(trip, places, :kg) + weight_of(trip, addable)
+  claim total(trip, fuller, measure)
+    <= total(trip, places, measure) + total_of(trip, addable, measure)
 
   if addable.first() is some(first) {
     if first < places.size and fuller[first] != places[first] {
-      total_after_move(trip, places, first, fuller[first], :kg)
-      adds_at_most_all(trip, fuller, places.with_item_at(first, fuller[first]), addable[1..])
+      total_after_move(trip, places, first, fuller[first], measure)
+      adds_at_most_all(
+        trip,
+        fuller,
+        places.with_item_at(first, fuller[first]),
+        addable[1..],
+        measure,
+      )
     } else {
-      adds_at_most_all(trip, fuller, places, addable[1..])
+      adds_at_most_all(trip, fuller, places, addable[1..], measure)
     }
   } else {
     prove fuller == places
@@ -234,7 +263,7 @@ pub proof fn adds_at_most_all(trip: Trip, fuller: [Size?], places: [Size?], adda
 
 pub spec fn are_worthiest_first(trip: Trip, containers: [Size]) -> Bool {
   (every i in containers { i < trip.containers.size }) and every k in 1..containers.size {
-    worth_at(trip, containers[k - 1]) >= worth_at(trip, containers[k])
+    own_share_at(trip, containers[k - 1], :worth) >= own_share_at(trip, containers[k], :worth)
   }
 }
 
@@ -251,7 +280,7 @@ pub proof fn adds_at_most_worthiest(
   require are_worthiest_first(trip, addable), 0 <= room, free_count(trip, places) <= room
   decreases addable.size
   claim total(trip, fuller, :worth)
-    <= total(trip, places, :worth) + worth_of_all(trip, addable[..min(room, addable.size)])
+    <= total(trip, places, :worth) + total_of(trip, addable[..min(room, addable.size)], :worth)
 
   if addable.first() is some(first) {
     spec rest = addable[1..]

@@ -3,9 +3,10 @@
 import ./anneal
 import ./draft { Draft, Proposal, is_progress }
 import ./exhaustive
-import ./loading { is_allowed }
-import ./plan { Placement, Plan, may_stay_behind, placements_of }
+import ./loading { is_allowed, total }
+import ./plan { Plan, placements_of }
 import ./polish
+import ./ranking { is_better }
 import ./trip { Trip }
 
 // `is_final` says that no safe plan is better, or if there's no plan, that none exists.
@@ -14,9 +15,7 @@ pub type Outcome { pub readonly trip: Trip, pub readonly plan: Plan?, pub readon
   claim if @is_final { is_best(@trip, @plan) }
 
   // With no instructions, the best plan is the heaviest.
-  claim if @is_final and not @trip.has_instructions() and @plan is some(plan) {
-    loading.nothing_beats(@trip, :kg, plan.placements.sum(placed => placed.container.weight_kg))
-  }
+  claim if @is_final and not @trip.has_instructions() and @plan is some(plan) { is_heaviest(plan) }
 
 // Whether no safe loading that follows the instructions is better than the plan, or if there's no
 // plan, none exists.
@@ -28,22 +27,13 @@ pub spec fn is_best(trip: Trip, plan: Plan?) -> Bool {
   }
 }
 
-// Whether `one` has more weight of some priority, and as much of each that's more urgent.
-spec fn is_better(one: [Placement], other: [Placement]) -> Bool {
-  any priority in 1..=9 {
-    priority_kg(one, priority) > priority_kg(other, priority)
-      and every urgent in 1..priority { priority_kg(one, urgent) == priority_kg(other, urgent) }
-  }
-}
-
-spec fn priority_kg(placements: [Placement], priority: Int) -> Int {
-  placements.sum(
-    placed => if may_stay_behind(placed.container) and placed.container.priority == priority {
-      placed.container.weight_kg
-    } else {
-      0
+// Whether no safe loading has more cargo, whatever the instructions.
+pub spec fn is_heaviest(plan: Plan) -> Bool {
+  every places: List<Size?> {
+    if loading.is_safe_loading(plan.trip, places) {
+      total(plan.trip, places, :kg) <= plan.placements.sum(placed => placed.container.weight_kg)
     }
-  )
+  }
 }
 
 // How much work the search may do. It's counted in steps and not in time, so that the same files
@@ -75,5 +65,23 @@ pub fn find_plan(trip: Trip, budget: Budget) -> Outcome {
   polish.improve(edit draft, edit best)
   proposal = best else return Outcome { trip, plan: none, is_final }
   plan = Plan.checked(trip, proposal.places) else panic("the search proposed an unsafe loading")
+  prove proposal.score.worth() == total(trip, proposal.places, :worth)
+  prove every rival: List<Size?> {
+    if is_allowed(trip, rival) and is_better(placements_of(trip, rival), plan.placements) {
+      total(trip, rival, :worth) > proposal.score.worth()
+    }
+  } by {
+    ranking.better_is_worthier(trip, rival, proposal.places)
+  }
+
+  prove every rival: List<Size?> {
+    if not trip.has_instructions() and total(trip, rival, :worth) <= proposal.score.worth() {
+      total(trip, rival, :kg) <= plan.placements.sum(placed => placed.container.weight_kg)
+    }
+  } by {
+    ranking.plain_worth(trip, rival)
+    ranking.plain_worth(trip, proposal.places)
+  }
+
   Outcome { trip, plan, is_final: is_final or proposal.score == draft.top_score }
 }

@@ -1,7 +1,7 @@
 // The load sheet that the command prints.
 import unicode { Align }
 import ./balance { Burn, Load }
-import ./loading { nothing_beats }
+import ./loading
 import ./margins { Direction, least_safe_fuel_kg, margin_mm, tightest_fuel_kg, weight_margin_kg }
 import ./plan { Plan, cargo_kg, cargo_kg_in, load_of }
 import ./reasons
@@ -29,12 +29,7 @@ fn verdict(outcome: Outcome) -> Str {
     or result == "The search found no safe plan that follows the instructions. More --effort might."
 
   claim if result == "No safe plan carries more weight." {
-    outcome.plan is some(plan)
-      and nothing_beats(
-        outcome.trip,
-        :kg,
-        plan.placements.sum(placed => placed.container.weight_kg),
-      )
+    outcome.plan is some(plan) and search.is_heaviest(plan)
   }
 
   claim if result == "No loading keeps the aircraft inside its envelope." {

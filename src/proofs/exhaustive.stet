@@ -4,7 +4,9 @@ part of exhaustive
 spec fn is_ready(trip: Trip, order: [Size], score_before: [Score]) -> Bool {
   loading.are_worthiest_first(trip, order)
     and score_before.size == order.size + 1
-    and every n in 0..=order.size { score_before[n].worth() == worth_of_all(trip, order[..n]) }
+    and every n in 0..=order.size {
+      score_before[n].worth() == total_of(trip, order[..n], :worth)
+    }
 }
 
 // Whether the rival does without this container, or else has it in one of these positions.
