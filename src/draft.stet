@@ -46,6 +46,7 @@ pub type Draft {
   claim is_loading(@trip, @places)
   claim @cargo_kg == total(@trip, @places, :kg) and @cargo_moment == total(@trip, @places, :moment)
   claim @score.worth() == total(@trip, @places, :worth)
+  claim lists_holders(@trip, @places, @holders)
   claim @blocker_counts.size == @trip.positions.size and every i, position in @trip.positions {
     @blocker_counts[i] == total(@trip, @places, :blockers_of(position))
   }
@@ -86,6 +87,16 @@ spec fn lists_neighbors(
     }
 }
 
+spec fn lists_holders(trip: Trip, places: [Size?], holders: [Size?]) -> Bool {
+  holders.size == trip.positions.size
+    and (every at, holder in holders {
+      if holder is some(i) { places.get(i) == some(some(at)) }
+    })
+    and every i, place in places {
+      if place is some(at) { holders.get(at) == some(some(i)) }
+    }
+}
+
 spec fn are_rising(indexes: [Size]) -> Bool {
   every j, later in indexes {
     every earlier in indexes[..j] { earlier < later }
@@ -102,6 +113,7 @@ pub spec fn best_worth(best: Proposal?) -> Int { best?.score.worth() else -1 }
 pub spec fn is_progress(trip: Trip, before: Proposal?, after: Proposal?) -> Bool {
   after == before
     or (after is some(found)
+      and is_loading(trip, found.places)
       and found.score.worth() >= best_worth(before)
       and found.score.worth() == total(trip, found.places, :worth))
 }
@@ -236,6 +248,13 @@ pub fn Draft.loadable(self) -> List<Size> {
 
 // Returns a container that's in this position or in one that overlaps it.
 pub fn Draft.blocker_of(self, position: Size) -> Size? {
+  claim if result is none { not @places.has(position) }
+  claim if result is some(blocker) {
+    @places.get(blocker) is some(some(at))
+      and position < @trip.positions.size
+      and loading.share_floor(@trip.positions[position], @trip.positions[at])
+  }
+
   @holders[try @blocked_by[position].first_where(other => @holders[other] is not none)]
 }
 
@@ -252,6 +271,12 @@ pub fn Draft.put(edit self, container: Size, position: Size) {
   require @places[container] is none, @is_free(position)
   claim @places == (old @places).with_item_at(container, position)
 
+  proof {
+    if @holders[position] is some(holder) {
+      loading.blocks_neighbor(@trip, @places, holder, position)
+    }
+  }
+
   @tally(container, position, 1)
 }
 
@@ -263,13 +288,39 @@ pub fn Draft.lift(edit self, container: Size) {
   @tally(container, position, -1)
 }
 
+// Whether `moved` has each container whose place has changed, with the place that it had before.
+pub spec fn undoes(moved: [(Size, Size?)], places: [Size?], before: [Size?]) -> Bool {
+  places.size == before.size
+    and (every (container, place) in moved { before.get(container) == some(place) })
+    and every i, place in before { places[i] == place or moved.has((i, place)) }
+}
+
 // Undoes a change, given each container that it moved and where that was before.
 pub fn Draft.restore(edit self, moved: [(Size, Size?)]) {
-  for (container, place) in moved {
+  claim every before: List<Size?> {
+    if undoes(moved, old @places, before) { @places == before }
+  }
+
+  for n, (container, place) in moved {
+    invariant every before: List<Size?> {
+      if undoes(moved, old @places, before) {
+        undoes(moved, @places, before)
+          and every (done, was) in moved[..n] { @places[done] == was or @places[done] is none }
+      }
+    }
+
     if @places[container] != place { @lift(container) }
   }
 
-  for (container, place) in moved {
+  for n, (container, place) in moved {
+    invariant every before: List<Size?> {
+      if undoes(moved, old @places, before) {
+        @places.size == before.size and every i, was in before {
+          @places[i] == was or (@places[i] is none and moved[n..].has((i, was)))
+        }
+      }
+    }
+
     if place is some(position) and @places[container] is none { @put(container, position) }
   }
 }
@@ -277,7 +328,7 @@ pub fn Draft.restore(edit self, moved: [(Size, Size?)]) {
 // Puts the container in the position if `sign` is 1, and takes it out if `sign` is -1.
 fn Draft.tally(edit self, container: Size, position: Size, sign: Int) {
   proved require container < @places.size
-  proved require (sign == 1 and @places[container] is none)
+  proved require (sign == 1 and @places[container] is none and @holders.get(position) == some(none))
     or (sign == -1 and @places[container] == position)
   claim @places == (old @places).with_item_at(container, if sign > 0 { position } else { none })
 
@@ -349,6 +400,12 @@ pub fn Draft.slack(edit self) -> Int? {
 // Returns whether it did.
 pub fn Draft.offer(edit self, edit best: Proposal?) -> Bool {
   claim is_progress(@trip, old best, best)
+  claim if result {
+    best is some(found) and found.places == @places and found.score == @score
+  } else {
+    best == old best
+  }
+
   claim if is_allowed(@trip, @places) { @score.worth() <= best_worth(best) }
 
   proof {

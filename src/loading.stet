@@ -201,6 +201,18 @@ pub proof fn safe_place_is_free(
   totals_only_grow(trip, fuller.with_item_at(container, none), places, :blockers_of(position))
 }
 
+pub proof fn blocks_neighbor(trip: Trip, places: [Size?], container: Size, neighbor: Size) {
+  require is_loading(trip, places), container < places.size, neighbor < trip.positions.size
+  require places[container] is some(at)
+    and share_floor(trip.positions[at], trip.positions[neighbor])
+  claim total(trip, places, :blockers_of(trip.positions[neighbor])) > 0
+
+  spec (measure, without) =
+    (Measure.blockers_of(trip.positions[neighbor]), places.with_item_at(container, none))
+  total_after_move(trip, places, container, none, measure)
+  totals_only_grow(trip, without, without, measure)
+}
+
 proof fn only_one_blocks(placements: [Placement], own: Int) {
   require 0 <= own < placements.size
   require every i, placed in placements {

@@ -1,40 +1,130 @@
 // Improves a safe loading by one move or exchange at a time, until none helps. That takes the
-// balance toward the middle of its window, and leaves nothing behind that could simply be added.
-import ./draft { Draft, Proposal, is_progress }
+// balance toward the middle of its window, and leaves nothing behind that could simply be added, or
+// take the place of a less urgent container.
+part proofs/polish
+
+import ./draft { Draft, Proposal, best_worth, is_progress, undoes }
+import ./trip { Trip }
+import ./loading { is_allowed, total }
+import ./score
+import ./ranking { exchanged, is_wronged, wrongs_nobody }
 
 // The draft has to be empty, and ends up as the best loading.
 pub fn improve(edit draft: Draft, edit best: Proposal?) {
   require draft.cargo_kg == 0
   claim draft.trip == old draft.trip and is_progress(draft.trip, old best, best)
+  claim if is_progress(draft.trip, none, old best) and best is some(found) {
+    wrongs_nobody(draft.trip, found.places)
+  }
 
-  for container, place in (best else return).places {
+  spec trip = draft.trip
+  spec is_true = is_progress(trip, none, best)
+  proof loading.weightless_is_empty(trip, draft.places)
+  start = (best else return).places
+  for container, place in start {
+    invariant draft.trip == trip and every i, put in draft.places {
+      put == if i < container { start[i] } else { none }
+    }
+
     if place is some(position) { draft.put(container, position) }
   }
 
+  prove if is_true { draft.places == start }
   loop {
-    var has_improved = false
-    for container in draft.loadable() {
-      for position in copy draft.choices[container] {
-        if try_move(edit draft, edit best, container, position) { has_improved = true }
+    invariant draft.trip == trip and is_progress(trip, old best, best)
+    invariant if is_true { is_shown(draft, best) }
+
+    if not try_every_move(edit draft, edit best) { return }
+  }
+}
+
+// Returns whether any move helped.
+fn try_every_move(edit draft: Draft, edit best: Proposal?) -> Bool {
+  claim draft.trip == old draft.trip and is_progress(draft.trip, old best, best)
+  claim if is_shown(old draft, old best) {
+    is_shown(draft, best) and (result or wrongs_nobody(draft.trip, draft.places))
+  }
+
+  spec (trip, places, was_shown) = (draft.trip, draft.places, is_shown(draft, best))
+  prove every left: Size {
+    every position: Size {
+      if is_wronged(trip, places, left, position) { draft.choices[left].has(position) }
+    }
+  } by {
+    wronged_has_choice(draft, left, position)
+  }
+
+  var has_improved = false
+  loadable = draft.loadable()
+  spec all_choices = draft.choices
+  for n, container in loadable {
+    invariant draft.trip == trip
+      and draft.choices == all_choices
+      and is_progress(trip, old best, best)
+    invariant if was_shown { is_shown(draft, best) }
+    invariant if was_shown and not has_improved {
+      draft.places == places and every left in loadable[..n] {
+        every position in all_choices[left] { not is_wronged(trip, places, left, position) }
       }
     }
 
-    if not has_improved { return }
+    spec had_improved = has_improved
+    choices = copy draft.choices[container]
+    for k, position in choices {
+      invariant draft.trip == trip
+        and draft.choices == all_choices
+        and is_progress(trip, old best, best)
+      invariant if was_shown { is_shown(draft, best) }
+      invariant if was_shown and not has_improved {
+        not had_improved
+          and draft.places == places
+          and every tried in choices[..k] { not is_wronged(trip, places, container, tried) }
+      }
+
+      if try_move(edit draft, edit best, container, position) { has_improved = true }
+    }
   }
+
+  has_improved
 }
 
 // Keeps the move only if it gives a better loading, and returns whether it did. A container that's
 // in the way takes this one's old place if it can, and is otherwise left behind.
 fn try_move(edit draft: Draft, edit best: Proposal?, container: Size, position: Size) -> Bool {
   claim draft.trip == old draft.trip and is_progress(draft.trip, old best, best)
+  claim draft.choices == old draft.choices
+  claim if is_shown(old draft, old best) {
+    is_shown(draft, best)
+      and (result
+        or (draft.places == old draft.places
+          and not is_wronged(draft.trip, draft.places, container, position)))
+  }
 
+  spec (trip, places) = (draft.trip, draft.places)
+  spec was_shown = is_shown(draft, best)
+  prove if was_shown { best_worth(best) == total(trip, places, :worth) }
+  spec is_owed = is_wronged(trip, places, container, position)
   old_place = draft.places[container]
   var moved: List<(Size, Size?)> = [(container, old_place)]
   draft.lift(container)
   blocker = draft.blocker_of(position)
+  prove if is_owed {
+    blocker is some(other)
+      and places[other] == position
+      and is_allowed(trip, exchanged(places, container, other))
+      and total(trip, exchanged(places, container, other), :worth) > total(trip, places, :worth)
+  } by {
+    prove draft.places == places
+    blocker_is_less_urgent(trip, places, container, position, blocker else 0)
+  }
+
   if blocker is some(other) {
     moved.push((other, draft.places[other]))
     draft.lift(other)
+  }
+
+  prove if is_owed { draft.is_free(position) } by {
+    draft.admits(exchanged(places, container, blocker else 0), [container])
   }
 
   if draft.is_free(position) {
@@ -46,9 +136,17 @@ fn try_move(edit draft: Draft, edit best: Proposal?, container: Size, position: 
       draft.put(other, vacated)
     }
 
+    prove if is_owed { draft.places == exchanged(places, container, blocker else 0) }
     if draft.offer(edit best) { return true }
+    prove if is_owed {
+      total(trip, exchanged(places, container, blocker else 0), :worth) <= best_worth(best)
+    }
   }
 
+  prove best == old best and not (was_shown and is_owed)
+  prove undoes(moved, draft.places, places)
   draft.restore(moved)
+  prove draft.places == places and draft.trip == trip
+  prove draft.score.worth() == total(trip, places, :worth)
   false
 }

@@ -109,3 +109,30 @@ pub proof fn plain_worth(trip: Trip, places: [Size?]) {
 
   if places.size > 0 { plain_worth(trip, places[..places.size - 1]) }
 }
+
+// The loading in which `left` has taken the position of `aboard`, which is left behind.
+pub spec fn exchanged(places: [Size?], left: Size, aboard: Size) -> List<Size?> {
+  position = places.get(aboard) else return places
+  if left >= places.size { return places }
+  places.with_item_at(aboard, none).with_item_at(left, position)
+}
+
+// Whether `left` is left behind, though it could safely take this position from a less urgent
+// container that may be left.
+pub spec fn is_wronged(trip: Trip, places: [Size?], left: Size, position: Size) -> Bool {
+  loading.is_loading(trip, places)
+    and left < places.size
+    and places[left] is none
+    and any aboard, container in trip.containers {
+      places[aboard] == position
+        and may_stay_behind(container)
+        and container.priority > trip.containers[left].priority
+        and is_allowed(trip, exchanged(places, left, aboard))
+    }
+}
+
+pub spec fn wrongs_nobody(trip: Trip, places: [Size?]) -> Bool {
+  every left: Size {
+    every position: Size { not is_wronged(trip, places, left, position) }
+  }
+}

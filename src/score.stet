@@ -123,6 +123,7 @@ pub proof fn rank_then_weight(one: Container, other: Container) {
   require rank_of(one) < rank_of(other)
     or (rank_of(one) == rank_of(other) and one.weight_kg >= other.weight_kg)
   claim worth_of(one) >= worth_of(other)
+  claim if rank_of(one) < rank_of(other) { worth_of(one) > worth_of(other) }
 }
 
 pub proof fn worth_is_signed(container: Container, sign: Int) {

@@ -6,13 +6,22 @@ import ./exhaustive
 import ./loading { is_allowed, total }
 import ./plan { Plan, placements_of }
 import ./polish
-import ./ranking { is_better }
+import ./ranking { is_better, wrongs_nobody }
 import ./trip { Trip }
 
 // `is_final` says that no safe plan is better, or if there's no plan, that none exists.
 pub type Outcome { pub readonly trip: Trip, pub readonly plan: Plan?, pub readonly is_final: Bool }
   claim if @plan is some(plan) { plan.trip == @trip }
   claim if @is_final { is_best(@trip, @plan) }
+
+  // However short the search, nothing is left that could take a less urgent container's position.
+  claim if @plan is some(plan) {
+    any places: List<Size?> {
+      is_allowed(@trip, places)
+        and plan.placements == placements_of(@trip, places)
+        and wrongs_nobody(@trip, places)
+    }
+  }
 
   // With no instructions, the best plan is the heaviest.
   claim if @is_final and not @trip.has_instructions() and @plan is some(plan) { is_heaviest(plan) }
@@ -65,6 +74,7 @@ pub fn find_plan(trip: Trip, budget: Budget) -> Outcome {
   polish.improve(edit draft, edit best)
   proposal = best else return Outcome { trip, plan: none, is_final }
   plan = Plan.checked(trip, proposal.places) else panic("the search proposed an unsafe loading")
+  prove is_allowed(trip, proposal.places) and wrongs_nobody(trip, proposal.places)
   prove proposal.score.worth() == total(trip, proposal.places, :worth)
   prove every rival: List<Size?> {
     if is_allowed(trip, rival) and is_better(placements_of(trip, rival), plan.placements) {
@@ -81,6 +91,7 @@ pub fn find_plan(trip: Trip, budget: Budget) -> Outcome {
   } by {
     ranking.plain_worth(trip, rival)
     ranking.plain_worth(trip, proposal.places)
+    prove total(trip, rival, :kg) <= total(trip, proposal.places, :kg)
   }
 
   Outcome { trip, plan, is_final: is_final or proposal.score == draft.top_score }
