@@ -6,7 +6,7 @@ import os
 import subprocess
 
 
-def plan(containers, positions, empty_cg_mm, *options):
+def plan(containers, positions, empty_cg_mm, *options, **instruction):
     """Every container fits everywhere, but only seven can go, so there are many equal loadings."""
     corners = [(9000, 4000), (20_000, 4000), (20_000, 6000), (9000, 6000)]
     aircraft = {
@@ -21,7 +21,7 @@ def plan(containers, positions, empty_cg_mm, *options):
         "name": "F",
         "takeoff_fuel_kg": 1000,
         "landing_fuel_kg": 0,
-        "containers": [{"id": f"C{i}", "size": "S", "weight_kg": 100} for i in range(containers)],
+        "containers": [{"id": f"C{i}", "size": "S", "weight_kg": 100, **instruction} for i in range(containers)],
     }
     for name, contents in ("aircraft.json", aircraft), ("flight.json", flight):
         with open(name, "w") as file:
@@ -43,3 +43,9 @@ expect(plan(9, 9, 5000, "--effort", "2"), 1, f"{loaded} No safe plan carries mor
 unsure = "The search found no loading that keeps the aircraft inside its envelope. More --effort might."
 expect(plan(8, 10, 9000), 3, unsure)
 expect(plan(8, 10, 9000, "--effort", "2"), 3, "No loading keeps the aircraft inside its envelope.")
+
+# The same goes for flights with instructions.
+expect(plan(9, 9, 5000, priority=1), 1, f"{loaded} More --effort might find a better plan.")
+expect(plan(9, 9, 5000, "--effort", "2", priority=1), 1, f"{loaded} No safe plan follows the instructions better.")
+expect(plan(8, 12, 5000, must_fly=True), 3, "The search found no safe plan that follows the instructions. More --effort might.")
+expect(plan(8, 8, 5000, must_fly=True), 3, "No safe plan follows the instructions.")

@@ -83,6 +83,18 @@ def check(plane, trip, min_cargo_kg):
 
     check_balance(plane, trip, weights + [(plane["empty"]["weight_kg"], plane["empty"]["cg_mm"])], run.stdout)
 
+    places = {container["id"]: position["name"] for position, container in loaded}
+    assert filled.isdisjoint(trip.get("closed_positions", []))
+    for name, container in containers.items():
+        assert places.get(name) == container.get("position", places.get(name))
+        assert name in places or not container.get("must_fly")
+    return places
+
+
+def instructed(trip, instructions, **fields):
+    """The same flight, with the instructions that are listed for each container's id."""
+    return {**trip, **fields, "containers": [{**each, **instructions.get(each["id"], {})} for each in trip["containers"]]}
+
 
 def check_balance(plane, trip, weights, sheet):
     dry_kg, dry_moment = sum(kg for kg, _ in weights), sum(kg * arm for kg, arm in weights)
@@ -119,7 +131,21 @@ everything = flight(30)
 check(aircraft(15, 17, 35_500), everything, sum(container["weight_kg"] for container in everything["containers"]))
 
 # The stretches allow about 137 tonnes, and there's more than that to choose from.
-check(aircraft(15, 200, 34_000), flight(120), 130_000)
+wide_body, overbooked = aircraft(15, 200, 34_000), flight(120)
+plan = check(wide_body, overbooked, 130_000)
+
+# Ten light containers that weight alone left behind all fly once they're urgent.
+urgent = sorted((each for each in overbooked["containers"] if each["id"] not in plan), key=lambda each: each["weight_kg"])[:10]
+with_urgent = instructed(overbooked, {each["id"]: {"priority": 1} for each in urgent}, closed_positions=["M3L", "H9R"])
+assert check(wide_body, with_urgent, 120_000).keys() >= {each["id"] for each in urgent}
+
+# The whole of that first load is found again if it must fly, though it fills the stretches.
+check(wide_body, instructed(overbooked, {name: {"must_fly": True} for name in plan}), 130_000)
+
+# With one container removed and the others fixed, they stay put.
+kept = dict(list(plan.items())[:-1])
+lighter = {**overbooked, "containers": [each for each in overbooked["containers"] if each["id"] in kept]}
+assert check(wide_body, instructed(lighter, {name: {"position": at} for name, at in kept.items()}), 0) == kept
 
 # The envelope narrows with weight, until it has no room for the fuel's travel. About 29 tonnes can
 # go, and some must, since the aircraft is too nose-heavy to fly empty.
@@ -128,3 +154,8 @@ check(aircraft(15, 17, 34_000, *narrowing), {**flight(60), "takeoff_fuel_kg": 11
 
 # This is far larger than any real aircraft or flight.
 check(aircraft(100, 200, 34_000), flight(3000), 130_000)
+
+# And so it is with instructions of every kind.
+mixed = {f"C{i}": {"priority": 1 + i % 9, "must_fly": i < 4} for i in range(3000)}
+pallet = next(each["id"] for each in flight(3000)["containers"] if each["size"] == "PGA")
+check(aircraft(100, 200, 34_000), instructed(flight(3000), {**mixed, pallet: {"position": "G50"}}, closed_positions=["M0L"]), 130_000)
