@@ -207,10 +207,7 @@ pub proof fn blocks_neighbor(trip: Trip, places: [Size?], container: Size, neigh
     and share_floor(trip.positions[at], trip.positions[neighbor])
   claim total(trip, places, :blockers_of(trip.positions[neighbor])) > 0
 
-  spec (measure, without) =
-    (Measure.blockers_of(trip.positions[neighbor]), places.with_item_at(container, none))
-  total_after_move(trip, places, container, none, measure)
-  totals_only_grow(trip, without, without, measure)
+  total_after_move(trip, places, container, none, :blockers_of(trip.positions[neighbor]))
 }
 
 proof fn only_one_blocks(placements: [Placement], own: Int) {

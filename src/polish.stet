@@ -29,7 +29,6 @@ pub fn improve(edit draft: Draft, edit best: Proposal?) {
     if place is some(position) { draft.put(container, position) }
   }
 
-  prove if is_true { draft.places == start }
   loop {
     invariant draft.trip == trip and is_progress(trip, old best, best)
     invariant if is_true { is_shown(draft, best) }
@@ -71,10 +70,6 @@ fn try_every_move(edit draft: Draft, edit best: Proposal?) -> Bool {
     spec had_improved = has_improved
     choices = copy draft.choices[container]
     for k, position in choices {
-      invariant draft.trip == trip
-        and draft.choices == all_choices
-        and is_progress(trip, old best, best)
-      invariant if was_shown { is_shown(draft, best) }
       invariant if was_shown and not has_improved {
         not had_improved
           and draft.places == places
@@ -143,10 +138,8 @@ fn try_move(edit draft: Draft, edit best: Proposal?, container: Size, position: 
     }
   }
 
-  prove best == old best and not (was_shown and is_owed)
   prove undoes(moved, draft.places, places)
   draft.restore(moved)
-  prove draft.places == places and draft.trip == trip
   prove draft.score.worth() == total(trip, places, :worth)
   false
 }

@@ -85,8 +85,12 @@ pub proof fn better_is_worthier(trip: Trip, one: [Size?], other: [Size?]) {
 
   splits_by_rank(trip, one)
   splits_by_rank(trip, other)
+
+  // No safe loading is heavy enough for a digit to carry.
   loading.safe_weight(trip, other)
   prove total(trip, other, :kg) <= max_kg
+
+  // Both have all that can't be left, so the priorities decide.
   prove every rank in 0..=must_fly_rank {
     rank_kg(trip, one, rank) == rank_kg(trip, other, rank)
   } by {
@@ -102,7 +106,7 @@ pub proof fn better_is_worthier(trip: Trip, one: [Size?], other: [Size?]) {
   score.first_digit_decides(rank => rank_kg(trip, one, rank), rank => rank_kg(trip, other, rank))
 }
 
-// With no instructions, every container has the same rank.
+// With no instructions, every container has priority 5, which is rank 6.
 pub proof fn plain_worth(trip: Trip, places: [Size?]) {
   require not trip.has_instructions()
   claim total(trip, places, :worth) == score.kg_worth(6, total(trip, places, :kg))
@@ -135,4 +139,9 @@ pub spec fn wrongs_nobody(trip: Trip, places: [Size?]) -> Bool {
   every left: Size {
     every position: Size { not is_wronged(trip, places, left, position) }
   }
+}
+
+pub proof fn plain_is_allowed(trip: Trip, places: [Size?]) {
+  require not trip.has_instructions(), loading.is_safe_loading(trip, places)
+  claim is_allowed(trip, places)
 }

@@ -84,15 +84,29 @@ pub fn find_plan(trip: Trip, budget: Budget) -> Outcome {
     ranking.better_is_worthier(trip, rival, proposal.places)
   }
 
-  prove every rival: List<Size?> {
-    if not trip.has_instructions() and total(trip, rival, :worth) <= proposal.score.worth() {
-      total(trip, rival, :kg) <= plan.placements.sum(placed => placed.container.weight_kg)
-    }
+  prove if not trip.has_instructions()
+      and loading.nothing_beats(trip, :worth, proposal.score.worth()) {
+    is_heaviest(plan)
   } by {
-    ranking.plain_worth(trip, rival)
-    ranking.plain_worth(trip, proposal.places)
-    prove total(trip, rival, :kg) <= total(trip, proposal.places, :kg)
+    worthiest_is_heaviest(plan, proposal.places)
   }
 
   Outcome { trip, plan, is_final: is_final or proposal.score == draft.top_score }
+}
+
+proof fn worthiest_is_heaviest(plan: Plan, places: [Size?]) {
+  require not plan.trip.has_instructions(), plan.placements == placements_of(plan.trip, places)
+  require loading.nothing_beats(plan.trip, :worth, total(plan.trip, places, :worth))
+  claim is_heaviest(plan)
+
+  spec trip = plan.trip
+  prove every rival: List<Size?> {
+    if loading.is_safe_loading(trip, rival) { total(trip, rival, :kg) <= total(trip, places, :kg) }
+  } by {
+    ranking.plain_is_allowed(trip, rival)
+    ranking.plain_worth(trip, rival)
+    ranking.plain_worth(trip, places)
+  }
+
+  prove total(trip, places, :kg) == plan.placements.sum(placed => placed.container.weight_kg)
 }

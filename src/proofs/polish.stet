@@ -18,7 +18,6 @@ proof fn wronged_has_choice(draft: Draft, left: Size, position: Size) {
       draft.choices[left].has(position)
     }
   } by {
-    prove exchanged(draft.places, left, aboard)[left] == position
     loading.safe_place_accepts(draft.trip, exchanged(draft.places, left, aboard), left)
   }
 }
