@@ -1,6 +1,6 @@
 # loadplan
 
-Assigns a flight's cargo containers to an aircraft's positions. It carries as much weight as it can within the structural limits, keeps the center of gravity (CG) inside the envelope for the whole fuel burn, reports the margins, and names every container that's left behind.
+Assigns a flight's cargo containers to an aircraft's positions. It follows the planner's instructions, carries as much weight as it can within the structural limits, keeps the center of gravity (CG) inside the envelope for the whole fuel burn, reports the margins, and names every container that's left behind.
 
 Build it with `stet build`, and then run:
 
@@ -44,11 +44,11 @@ The last line is for a flight that holds or diverts, and burns more than was pla
 | 0 | Everything is loaded. |
 | 1 | The plan is safe, but containers are left behind. |
 | 2 | The command line or a file has a mistake, which is explained on standard error. |
-| 3 | No safe plan was found. The sheet says what's wrong with the empty aircraft, and names every container. |
+| 3 | No safe plan was found. The sheet says what's wrong with the instructions or the empty aircraft, if it can tell, and names every container. |
 | 4 | The sheet couldn't be written. |
 
 ## The files
-Both are JSON, as in examples/. Weights are whole kilograms, up to 1,000,000. Distances are whole millimeters aft of any one datum, up to 200,000 either way. Every field is required except `overlaps`, and an unknown field is refused.
+Both are JSON, as in examples/. Weights are whole kilograms, up to 1,000,000. Distances are whole millimeters aft of any one datum, up to 200,000 either way. Every field is required except `overlaps` and the instructions, and an unknown field is refused.
 
 | Aircraft field | What it holds |
 |-|-|
@@ -65,6 +65,28 @@ Both are JSON, as in examples/. Weights are whole kilograms, up to 1,000,000. Di
 | `takeoff_fuel_kg`, `landing_fuel_kg` | The two ends of the burn. The plan has to be safe between them and no further, so give the least fuel that you might land with, after any diversion. |
 | `containers` | Each has an `id`, a `size` and a `weight_kg`. |
 
+## Instructions
+These optional fields of the flight file say what flies, and where.
+
+| Field | What it does |
+|-|-|
+| A container's `"position": "B"` | Fixes it there, so it must fly. Fix every container to check a hand-made plan, or fix those that are already loaded to keep them put. |
+| A container's `"must_fly": true` | Forbids leaving it. |
+| A container's `"priority"` | From 1, the most urgent, to 9, and 5 if absent. It counts only if the container may be left. |
+| The flight's `"closed_positions": ["C"]` | Keeps them empty. Positions that overlap them stay open. |
+
+Of the safe plans that follow the instructions, the best has the most weight of priority 1, then the most of priority 2, and so on. So one light urgent container outranks any weight of less urgent ones, though those may fly as ballast. With instructions, the sheet has a column for each container's, and a plan's sheet lists the closed positions.
+
+No instruction overrides a safety rule. If they can't all be followed, there's no plan, and the sheet gives each cause that can be seen without a search:
+
+    NO SAFE PLAN for FX 205 on Example feeder
+    AKE2 can't go in C, which is filled or overlapped by PAG1.
+    The fixed containers overload stretch Aft by 120 kg.
+    No open position accepts PMC1, which must fly.
+    No safe plan follows the instructions.
+
+It may give no cause, as when two pallets must fly and there's room for one. Give them priority 1 in place of `must_fly` to see what can go.
+
 ## Limits, and what to do
 - **The weight margin isn't room for a late container.** It holds the CG where it is at takeoff, and leaves out the rest of the burn and the structural limits. Add the container to the flight file, and plan again.
 - **A plan may be unsafe below its landing fuel.** To be rid of the warning, plan with less landing fuel. At the fuel table's first entry, no plan has one, though less cargo may go, or there may be no safe plan.
@@ -72,20 +94,23 @@ Both are JSON, as in examples/. Weights are whole kilograms, up to 1,000,000. Di
 - **A container counts in a stretch in full or not at all,** by its position's `arm_mm`. For a pallet that straddles a stretch's end, widen the stretch to take in its position.
 
 ## The search
-A flight with few containers and few positions is searched exhaustively. Seven containers can be too many on a wide-body. Any other is searched by simulated annealing, which takes about 5 seconds for a wide-body, and may miss the heaviest plan or find none. The sheet says whether a better plan is ruled out. `--effort 10` searches ten times as long, though its plan can now and then be a little lighter. Containers are then moved and exchanged to bring the balance toward the middle of its safe range. The same files and effort give the same plan.
+A flight with few containers and few positions is searched exhaustively. Seven containers can be too many on a wide-body. Any other is searched by simulated annealing, which takes about 5 seconds for a wide-body, or up to twice that with several priorities, and may miss the best plan or find none. The sheet says whether a better plan is ruled out. `--effort 10` searches ten times as long, though its plan can now and then be a little worse. Containers are then moved and exchanged to bring the balance toward the middle of its safe range. The same files and effort give the same plan.
 
 ## What's proved, and what's tested
 The proofs start from the figures that were decoded from the two files. They stop at the plan, its balance margins, takeoff's weight margin, the last line's fuel, and the sentence that says whether a better plan exists. They say nothing of a run that panics or never ends.
 
-**The plan is safe.** The search's answer is **checked on every run** before it's printed, and that check is **proved** to pass a plan if and only if:
+**The plan is safe, and follows the instructions.** The search's answer is **checked on every run** before it's printed, and that check is **proved** to pass a plan if and only if:
 - The CG is on or inside the envelope's outline, as the aircraft file gives it, at every quantity of fuel from takeoff to landing, including fractions of a kilogram.
 - No position holds two containers, and no two overlapping positions are filled.
 - Each container is in a position of the aircraft that accepts its size and its weight.
 - No stretch carries more than its limit.
+- Each fixed container is in its position, each that must fly is aboard, and each closed position is empty.
 
 These are **proved** too:
 - Each of the flight's containers is either loaded once or on the plan's left-behind list. The verdict is "Nothing is left behind" just when that list is empty.
-- The verdict is "No safe plan carries more weight" only if no loading that keeps those four rules is heavier, and "No loading keeps the aircraft inside its envelope" only if no loading keeps them all. That holds for a flight of any size, at any effort.
+- The verdict is "No safe plan carries more weight" only if no loading that keeps the first four of those rules is heavier, and "No loading keeps the aircraft inside its envelope" only if no loading keeps all four. That holds for a flight of any size, at any effort.
+- Likewise, it's "No safe plan follows the instructions better" only if no loading that keeps all five rules is better by its priorities, and "No safe plan follows the instructions" only if no loading keeps all five.
+- At any size and effort, no container is left behind that could take the position of a less urgent one that may be left, with everything else where it is, and keep all five rules.
 - The CG could be moved forward or aft by the margin that's worked out, or by any part of it, and stay inside the outline for the whole burn.
 - Takeoff could be heavier by the weight margin that's worked out, or by any part of it, and stay inside the outline at the same exact CG.
 - The aircraft is inside the outline at every moment from takeoff down to the fuel that's worked out for the last line. No smaller whole number of kilograms that the fuel table covers would do.
@@ -94,12 +119,13 @@ These are **proved** too:
 The program cuts the outline into bands, at the weight of each corner. That each band's edges are in order is **checked on every run**, and given that, the bands are proved to hold just the points that are inside the outline.
 
 These are **only tested**:
-- Decoding the JSON, and refusing a file that has a mistake, such as an outline that crosses itself, a container that's listed twice or a name with an invisible character.
-- The exit code, and the text of the sheet: its tables, the positions' and stretches' margins, the takeoff and landing rows, the reasons for leaving a container, that the proved figures are the ones printed, and whether the last line is a warning. On thousands of drawn flights, the printed sheet is read back and compared with models that share no code with the program. Their figures run from a few kilograms, through a feeder's and a wide-body's, to the ends of the ranges.
+- Decoding the JSON, and refusing a file that has a mistake, such as an outline that crosses itself, a container that's listed twice, an unknown position or a name with an invisible character.
+- The exit code, and the text of the sheet: its tables, the positions' and stretches' margins, the takeoff and landing rows, the reasons for leaving a container, the causes of having no plan, that the proved figures are the ones printed, and whether the last line is a warning. On thousands of drawn flights, the printed sheet is read back and compared with models that share no code with the program. Their figures run from a few kilograms, through a feeder's and a wide-body's, to the ends of the ranges.
+- That a flight with no instructions gets the sheet without their column and wording.
 - That a balance margin is less than 1 mm too small, and where in the burn it's least. At exactly the weight of a step in the outline it can be smaller than that (NOTES.md).
 - That takeoff's weight margin is less than 1 kg too small.
 - That the checks at run time pass, so that a valid flight gets a sheet.
-- That a small flight is settled, and not left at "More --effort might". The search is compared with trying every loading, on flights of up to ten containers and seven positions. test/effort.py shows more effort settling larger ones.
-- That large flights get a plan, and a good one. The search is tried on flights that are built around a known safe load, whether stretches or the balance limit it. test/large.py checks their printed sheets again in exact fractions.
+- That a small flight is settled, and not left at "More --effort might". The search is compared with trying every loading, on flights of up to ten containers and seven positions, or with instructions, seven containers. test/effort.py shows more effort settling larger ones.
+- That large flights get a plan, and a good one. The search is tried on flights that are built around a known safe load, whether stretches or the balance limit it, and on ones where that load must fly or urgent cargo needs ballast. test/large.py checks their printed sheets again in exact fractions.
 
-The rules are written out as claims in src/plan.stet, src/search.stet, src/margins.stet and src/envelope.stet. The longer arguments are in src/proofs/ and src/loading.stet.
+The rules are written out as claims in src/plan.stet, src/search.stet, src/ranking.stet, src/margins.stet and src/envelope.stet. The longer arguments are in src/proofs/ and src/loading.stet.
