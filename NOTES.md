@@ -1,7 +1,7 @@
 # Notes
 
 ## Open questions about the spec
-None.
+- The ticket for `--pounds` says that a weight goes to the nearest pound. Was that meant for margins and the last line's fuel too? The nearest pound can overstate a margin, against rule 6, or name less fuel than is safe, against rule 8. So margins are rounded down and that fuel up, which is 1 lb from the nearest about half the time.
 
 ## Rules that must always hold
 1. The center of gravity is inside the envelope at every moment from takeoff to landing, including between the fuel table's entries and between the envelope's corners.
@@ -14,6 +14,8 @@ None.
 8. The aircraft is inside the envelope at every moment from takeoff down to the fuel that a plan's last line names.
 9. A plan follows every instruction, and no instruction overrides a safety rule.
 10. At any size and effort, no container is left behind that could safely take the position of a less urgent one that may be left.
+11. The plan, the verdict and the exit code are the same with and without `--pounds`.
+12. A sheet's figures are all in kilograms or all in pounds, distances aside, and each figure in pounds is less than a pound from the kilograms that it stands for.
 
 ## Other rules that a user would notice
 - A plan has to be safe from the takeoff fuel to the landing fuel, and no further.
@@ -37,3 +39,5 @@ None.
 - A balance margin may be understated when takeoff or landing is at exactly a step's weight. It's measured to the edge just above the step or just below it, and not along the step.
 - Where a burn crosses a notch in the outline, it's called too far forward or aft of the part on either side of the notch, and the fuel that's named is within a kilogram of a moment when it's outside.
 - The weight margin is the most whole kilograms by which takeoff could rise, by all or any part, and stay on or inside the outline at its exact, unrounded CG. It stops at a notch, runs on along an upright side, and may be 0.
+- In pounds, a limit goes to the nearest pound as a weight does, so a weight that meets its limit never looks over it. So do an amount over or under a limit in a reason or a cause, and "about" so much fuel.
+- In pounds, the last line's fuel is rounded up even where the fuel table ends. So it may be 1 lb above the fuel in the Takeoff or Landing row when they're the same in kilograms.
