@@ -8,6 +8,7 @@ import ./input
 import ./search { Budget }
 import ./sheet
 import ./trip { Trip }
+import ./units { Unit }
 
 // Assigns a flight's containers to an aircraft's positions, and prints the load sheet.
 //
@@ -17,6 +18,7 @@ data Options {
   aircraft: cli.File,  // a JSON file with the aircraft's positions, limits, fuel table and envelope
   flight: cli.File,    // a JSON file with the flight's fuel and containers
   effort: Effort = 1,  // search N times as long
+  pounds: Bool,        // print the sheet in whole pounds, though the files stay in kilograms
 }
 
 type Effort = Int where 1 <= it <= 1000
@@ -57,7 +59,12 @@ fn main() -> u8 {
 
   // The sheet that's printed is the one for that search's outcome.
   claim before print_sheet(_, text) {
-    any search.find_plan(_, _) returned found { sheet.for_outcome(found) returned text }
+    any search.find_plan(_, _) returned found { sheet.for_outcome(found, _) returned text }
+  }
+
+  // The sheet is asked for in pounds with --pounds, and otherwise in kilograms.
+  claim before sheet.for_outcome(_, printed_in) {
+    any cli.read<Options>(_, _, _, _, _) returned asked { (printed_in is :pounds) == asked.pounds }
   }
 
   options = cli.read<Options>("loadplan") catch e { return cli.report(e) }
@@ -82,5 +89,6 @@ fn main() -> u8 {
     none => :no_plan
   }
 
-  print_sheet(exit, sheet.for_outcome(outcome))
+  unit: Unit = if options.pounds { :pounds } else { :kilograms }
+  print_sheet(exit, sheet.for_outcome(outcome, unit))
 }

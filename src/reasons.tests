@@ -10,6 +10,7 @@ fn why(id: Str, names: Str, aircraft: Str = feeder) -> Text {
   why_left(
     plan,
     plan.left_behind.first_where(container => container.id == id) else panic("it's left"),
+    :kilograms,
   )
 }
 
@@ -42,7 +43,7 @@ test "a container that would make the aircraft too heavy" {
 
 fn why_empty(weight_kg: Int, cg_mm: Int) -> Text? {
   aircraft = feeder.replace(`12000, "cg_mm": 12100`, "{weight_kg}, \"cg_mm\": {cg_mm}")
-  why_not_with_only(input.read_trip(aircraft, feeder_flight), [])
+  why_not_with_only(input.read_trip(aircraft, feeder_flight), [], :kilograms)
 }
 
 test "why an aircraft can't fly empty" {

@@ -7,13 +7,13 @@ import ./plan { Plan, cargo_kg, cargo_kg_in, load_of }
 import ./reasons
 import ./search { Outcome }
 import ./trip { Container, Trip }
-import ./units { Kg }
+import ./units { Kg, Unit }
 
-pub fn for_outcome(outcome: Outcome) -> Text {
+pub fn for_outcome(outcome: Outcome, unit: Unit) -> Text {
   if outcome.plan is some(plan) {
-    for_plan(plan, verdict(outcome))
+    for_plan(plan, verdict(outcome), unit)
   } else {
-    for_no_plan(outcome.trip, verdict(outcome))
+    for_no_plan(outcome.trip, verdict(outcome), unit)
   }
 }
 
@@ -55,23 +55,23 @@ table shortfall(has_instructions: Bool, has_plan: Bool, is_final: Bool) -> Str {
   true  | false | false => "The search found no safe plan that follows the instructions. More --effort might."
 }
 
-fn for_plan(plan: Plan, conclusion: Str) -> Text {
+fn for_plan(plan: Plan, conclusion: Str, unit: Unit) -> Text {
   sections: List<Text> = [
-    summary(plan, conclusion),
-    placements(plan),
-    left_behind(plan.trip, plan.left_behind, container => reasons.why_left(plan, container)),
-    stretches(plan),
-    balance(plan.trip.burn, load_of(plan.trip, plan.placements)),
+    summary(plan, conclusion, unit),
+    placements(plan, unit),
+    left_behind(plan.trip, plan.left_behind, unit, left => reasons.why_left(plan, left, unit)),
+    stretches(plan, unit),
+    balance(plan.trip.burn, load_of(plan.trip, plan.placements), unit),
   ]
 
   join_sections(sections)
 }
 
-fn for_no_plan(trip: Trip, conclusion: Str) -> Text {
-  causes = reasons.why_no_plan(trip).map(cause => "{cause}\n").join("")
+fn for_no_plan(trip: Trip, conclusion: Str, unit: Unit) -> Text {
+  causes = reasons.why_no_plan(trip, unit).map(cause => "{cause}\n").join("")
   join_sections([
     "NO SAFE PLAN for {trip.flight} on {trip.aircraft}\n{causes}{conclusion}\n",
-    left_behind(trip, trip.containers, _ => "there is no plan"),
+    left_behind(trip, trip.containers, unit, _ => "there is no plan"),
   ])
 }
 
@@ -79,10 +79,11 @@ fn join_sections(sections: [Text]) -> Text {
   sections.filter(section => not section.is_empty()).join("\n")
 }
 
-fn summary(plan: Plan, conclusion: Str) -> Text {
+fn summary(plan: Plan, conclusion: Str, unit: Unit) -> Text {
   total = plan.trip.containers.size.with_noun("container", "containers")
+  cargo = unit.weight_text(cargo_kg(plan.placements))
   "Load plan for {plan.trip.flight} on {plan.trip.aircraft}\n"
-    + "Loaded {plan.placements.size} of {total}, {cargo_kg(plan.placements).with_commas()} kg. {conclusion}\n"
+    + "Loaded {plan.placements.size} of {total}, {cargo}. {conclusion}\n"
     + closed_line(plan.trip)
 }
 
@@ -91,7 +92,7 @@ fn closed_line(trip: Trip) -> Text {
   "Closed positions: {trip.closed_positions.join(", ")}.\n"
 }
 
-fn placements(plan: Plan) -> Text {
+fn placements(plan: Plan, unit: Unit) -> Text {
   has_instructions = plan.trip.has_instructions()
   rows = plan.placements
     .sorted_by(placed => (placed.position.arm_mm, placed.position.name[..]))
@@ -99,27 +100,32 @@ fn placements(plan: Plan) -> Text {
       (position, container) = (placed.position, placed.container)
       row([position.name, container.id] + details(container, has_instructions), [
         position.arm_mm,
-        container.weight_kg,
-        position.max_kg,
-        position.max_kg - container.weight_kg,
+        unit.nearest(container.weight_kg),
+        unit.nearest(position.max_kg),
+        unit.rounded_down(position.max_kg - container.weight_kg),
       ])
     })
 
   columns(
     ["Position", "Container"] + detail_titles(has_instructions),
-    ["Arm mm", "Weight kg", "Limit kg", "Margin kg"],
+    ["Arm mm", "Weight {unit.symbol}", "Limit {unit.symbol}", "Margin {unit.symbol}"],
     rows,
   )
 }
 
-fn left_behind(trip: Trip, containers: [Container], why: fn(Container) -> Text) -> Text {
+fn left_behind(
+  trip: Trip,
+  containers: [Container],
+  unit: Unit,
+  why: fn(Container) -> Text,
+) -> Text {
   if containers.is_empty() { return "" }
   has_instructions = trip.has_instructions()
   word_titles = ["Left behind"] + detail_titles(has_instructions)
-  var rows: List<List<Text>> = [word_titles + ["Weight kg", "Why"]]
+  var rows: List<List<Text>> = [word_titles + ["Weight {unit.symbol}", "Why"]]
   for container in containers {
     words = [container.id] + details(container, has_instructions)
-    rows.push(words + [container.weight_kg.with_commas(), why(container)])
+    rows.push(words + [unit.nearest(container.weight_kg).with_commas(), why(container)])
   }
 
   unicode.format_table(rows, word_titles.map(_ => Align.left) + [Align.right, Align.left])
@@ -139,41 +145,54 @@ fn instruction(container: Container) -> Text {
   if container.must_fly { "must fly" } else { "priority {container.priority}" }
 }
 
-fn stretches(plan: Plan) -> Text {
+fn stretches(plan: Plan, unit: Unit) -> Text {
   rows = plan.trip.stretches.map(stretch => {
     kg = cargo_kg_in(stretch, plan.placements)
-    row([stretch.name], [stretch.from_mm, stretch.to_mm, kg, stretch.max_kg, stretch.max_kg - kg])
+    row(
+      [stretch.name],
+      [
+        stretch.from_mm,
+        stretch.to_mm,
+        unit.nearest(kg),
+        unit.nearest(stretch.max_kg),
+        unit.rounded_down(stretch.max_kg - kg),
+      ],
+    )
   })
 
-  columns(["Stretch"], ["From mm", "To mm", "Cargo kg", "Limit kg", "Margin kg"], rows)
+  columns(
+    ["Stretch"],
+    ["From mm", "To mm", "Cargo {unit.symbol}", "Limit {unit.symbol}", "Margin {unit.symbol}"],
+    rows,
+  )
 }
 
-fn balance(burn: Burn, load: Load) -> Text {
+fn balance(burn: Burn, load: Load, unit: Unit) -> Text {
   var text = columns(
     ["Balance"],
-    ["Fuel kg", "Total kg", "CG mm", "Forward margin mm", "Aft margin mm"],
+    ["Fuel {unit.symbol}", "Total {unit.symbol}", "CG mm", "Forward margin mm", "Aft margin mm"],
     [
-      balance_row("Takeoff", burn, load, burn.takeoff_kg),
-      balance_row("Landing", burn, load, burn.landing_kg),
+      balance_row("Takeoff", burn, load, burn.takeoff_kg, unit),
+      balance_row("Landing", burn, load, burn.landing_kg, unit),
     ],
   )
 
   text.add("\nThe center of gravity stays inside the envelope from takeoff to landing.\n")
   for direction in Direction.all {
     mm = margin_mm(burn, load, direction).with_commas()
-    fuel_kg = tightest_fuel_kg(burn, load, direction).with_commas()
-    text.add("The least {direction} margin is {mm} mm, with about {fuel_kg} kg of fuel aboard.\n")
+    fuel = unit.weight_text(tightest_fuel_kg(burn, load, direction))
+    text.add("The least {direction} margin is {mm} mm, with about {fuel} of fuel aboard.\n")
   }
 
-  margin_kg = weight_margin_kg(burn, load).with_commas()
-  text.add("At its center of gravity, takeoff is {margin_kg} kg under the envelope's limit.\n")
-  text + reserve(burn, load)
+  margin = unit.label(unit.rounded_down(weight_margin_kg(burn, load)))
+  text.add("At its center of gravity, takeoff is {margin} under the envelope's limit.\n")
+  text + reserve(burn, load, unit)
 }
 
 // Says how far a flight that holds or diverts could burn into its reserve.
-fn reserve(burn: Burn, load: Load) -> Text {
+fn reserve(burn: Burn, load: Load, unit: Unit) -> Text {
   fuel_kg = least_safe_fuel_kg(burn, load)
-  extent = "down to {fuel_kg.with_commas()} kg of fuel"
+  extent = "down to {unit.label(unit.rounded_up(fuel_kg))} of fuel"
   if fuel_kg == burn.fuel.least_kg() {
     "The aircraft stays inside the envelope {extent}, where the fuel table ends.\n"
   } else {
@@ -181,10 +200,19 @@ fn reserve(burn: Burn, load: Load) -> Text {
   }
 }
 
-fn balance_row(name: Str, burn: Burn, load: Load, fuel_kg: Kg) -> List<Text> {
+fn balance_row(name: Str, burn: Burn, load: Load, fuel_kg: Kg, unit: Unit) -> List<Text> {
   forward_mm = margin_mm(burn.at(fuel_kg), load, :forward)
   aft_mm = margin_mm(burn.at(fuel_kg), load, :aft)
-  row([name], [fuel_kg, load.kg + fuel_kg, burn.rounded_cg_mm(load, fuel_kg), forward_mm, aft_mm])
+  row(
+    [name],
+    [
+      unit.nearest(fuel_kg),
+      unit.nearest(load.kg + fuel_kg),
+      burn.rounded_cg_mm(load, fuel_kg),
+      forward_mm,
+      aft_mm,
+    ],
+  )
 }
 
 fn row(words: [Text], numbers: [Int]) -> List<Text> {

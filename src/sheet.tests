@@ -26,13 +26,13 @@ test "every sheet names each container once, in its position or as left behind" 
     budget = Budget { rounds: 1, steps_per_round: rng.below(9), exhaustive_steps: rng.below(400) }
     outcome = search.find_plan(trip, budget)
     plan = outcome.plan else {
-      expect first_words(for_outcome(outcome), "Left behind", 1)
+      expect first_words(for_outcome(outcome, :kilograms), "Left behind", 1)
         == trip.containers.map(container => "{container.id}")
-      expect for_outcome(outcome).contains("No loading keeps") == outcome.is_final
+      expect for_outcome(outcome, :kilograms).contains("No loading keeps") == outcome.is_final
       continue
     }
 
-    sheet = for_outcome(outcome)
+    sheet = for_outcome(outcome, :kilograms)
     expect first_words(sheet, "Position", 2).sorted()
       == plan.placements.map(placed => "{placed.position.name} {placed.container.id}").sorted()
     expect first_words(sheet, "Left behind", 1)
@@ -49,7 +49,7 @@ test "every figure on the sheet is right" (seed: u32) {
     budget = Budget { rounds: 1, steps_per_round: rng.below(9), exhaustive_steps: rng.below(400) }
     outcome = search.find_plan(trip, budget)
     if outcome.plan is none { continue }
-    printed = Audit.new(made, trip, for_outcome(outcome))
+    printed = Audit.new(made, trip, for_outcome(outcome, :kilograms))
     printed.check_weights()
     printed.check_balance()
   }
@@ -62,10 +62,10 @@ test "every reason on the sheet is true" {
     budget = Budget { rounds: 1, steps_per_round: rng.below(9), exhaustive_steps: rng.below(400) }
     outcome = search.find_plan(trip, budget)
     if outcome.plan is not none {
-      printed = Audit.new(made, trip, for_outcome(outcome))
+      printed = Audit.new(made, trip, for_outcome(outcome, :kilograms))
       for kind in check_reasons(printed) { reasons.increment(kind) }
     } else {
-      for kind in check_no_plan(Audit.new(made, trip, for_outcome(outcome))) {
+      for kind in check_no_plan(Audit.new(made, trip, for_outcome(outcome, :kilograms))) {
         causes.increment(kind)
       }
     }
@@ -87,7 +87,7 @@ test "with instructions, every line of the sheet is true" {
 
     budget = Budget { rounds: 1, steps_per_round: rng.below(9), exhaustive_steps: rng.below(20) }
     outcome = search.find_plan(trip, budget)
-    printed = Audit.new(made, trip, for_outcome(outcome))
+    printed = Audit.new(made, trip, for_outcome(outcome, :kilograms))
     if outcome.plan is not none {
       printed.check_weights()
       printed.check_balance()

@@ -27,6 +27,7 @@ expect_text err 'no such file or folder'
 
 expect_exit 0 "$PROGRAM" --help
 expect_text out usage
+expect_text out --pounds
 
 # A sheet that's lost mustn't look like a plan.
 if [ -w /dev/full ]; then
