@@ -21,9 +21,11 @@ pub fn Audit.new(chart: Chart, trip: Trip, sheet: Str) -> Audit {
 // Returns the cells of the table whose heading starts with `title`, without that heading.
 pub fn rows(sheet: Str, title: Str) -> List<List<Text>> {
   section = sheet.split_text("\n\n").first_where(part => part.starts_with(title)) else return []
-  section.lines()[1..].map(line => {
-    line.split_text("  ").map(cell => "{cell.trim()}").filter(cell => not cell.is_empty())
-  })
+  section.lines()[1..].map(line => cells_of(line))
+}
+
+pub fn cells_of(line: Str) -> List<Text> {
+  line.split_text("  ").map(cell => "{cell.trim()}").filter(cell => not cell.is_empty())
 }
 
 pub fn number(cell: Str) -> Int { cell.replace(",", "").to_int() else panic("not a number") }

@@ -3,6 +3,7 @@ import json { Json }
 import random
 import server/scenarios { CommandResult, run_command, start_command }
 import ./audit { Audit }
+import ./audit_pounds { in_pounds }
 import ./audit_reasons { check_no_plan, check_reasons }
 import ./envelope { Corner }
 import ./fuel { Entry }
@@ -139,6 +140,7 @@ fn trainer_sheet(
   fuel_table: [(Int, Int)] = [(0, 10_000), (5000, 10_000)],
   pallet_mm: Int = 10_000,
   empty_mm: Int = 10_000,
+  command: Str = "a.json f.json",
 ) -> Text {
   made = chart(outline, fuel_table, 3000, 1000)
   (aircraft, flight) = files_of(made, Trip {
@@ -153,7 +155,7 @@ fn trainer_sheet(
 
   var printed = ""
   with_files(aircraft, flight, () => {
-    run = run_command("a.json f.json")
+    run = run_command(command)
     expect run.exit_code == 0 and run.stderr == ""
     printed = run.stdout
   })
@@ -729,4 +731,45 @@ test "a mistake in a file is explained in kilograms, even with --pounds" with sc
   run = run_with("a.json f.json --pounds", uprated, flight)
   expect run.exit_code == 2 and run.stdout == "" and run.stderr.contains("5000 kg")
   expect run == run_with("a.json f.json", uprated, flight)
+}
+
+test "no margin in pounds is larger than it is, though the nearest pound would be" with scenarios {
+  // The margins are 150 kg or 330.69 lb at D, and 2,150 kg or 4,739.94 lb in the stretch.
+  fixed = `{"id": "X", "size": "AKE", "weight_kg": 1350, "position": "D"}`
+  ballast = `{"id": "Y", "size": "AKE", "weight_kg": 1200, "position": "A"}`
+  printed = run_with("a.json f.json --pounds", feeder, flight_file("F", [fixed, ballast])).stdout
+  expect audit.rows(printed, "Position")[1][5..] == ["2,976", "3,307", "330"]
+  expect audit.rows(printed, "Stretch")[1][3..] == ["2,976", "7,716", "4,739"]
+
+  // A weight that meets its limit doesn't look over it.
+  expect audit.rows(printed, "Position")[0][5..] == ["2,646", "2,646", "0"]
+
+  // Takeoff is 1,000 kg or 2,204.62 lb under the top.
+  expect trainer_sheet(behind([(9000, 9700), (16_000, 9700)]), command: "a.json f.json --pounds")
+    .contains("takeoff is 2,204 lb under the envelope's limit.")
+}
+
+test "the last line in pounds never names less fuel than is known to be safe" with scenarios {
+  // The envelope ends at 101 kg or 222.67 lb of fuel, or at 105 kg or 231.49 lb. The fuel table
+  // ends at 100 kg or 220.46 lb.
+  (lowest_kg, reserve) = each(
+    (12_101, "only down to 223 lb of fuel.\n"),
+    (12_105, "only down to 232 lb of fuel.\n"),
+    (9000, "down to 221 lb of fuel, where the fuel table ends.\n"),
+  )
+
+  outline = behind([(lowest_kg, 9700), (22_000, 9700)])
+  fuel_table = [(100, 10_000), (5000, 10_000)]
+  expect trainer_sheet(outline, fuel_table, command: "a.json f.json --pounds").ends_with(reserve)
+}
+
+test "from drawn files, --pounds changes nothing but the unit" with scenarios {
+  var rng = random.new(each(0..60))
+  (made, trip) = drawn_flight(edit rng)
+  (aircraft, flight) = files_of(made, trip)
+  with_files(aircraft, flight, () => {
+    plain = run_command("a.json f.json")
+    expect run_command("a.json f.json --pounds")
+      == CommandResult { exit_code: plain.exit_code, stdout: in_pounds(plain.stdout) }
+  })
 }

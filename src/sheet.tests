@@ -1,5 +1,6 @@
 import random
 import ./audit { Audit }
+import ./audit_pounds { in_pounds }
 import ./audit_reasons { check_no_plan, check_reasons }
 import ./full_size { drawn_flight }
 import ./model
@@ -110,4 +111,37 @@ test "with instructions, every line of the sheet is true" {
 
   // There are five verdicts, nine kinds of reason and ten causes, of which two words are shared.
   expect seen.size == 22 and seen.all((_, count) => count > 10)
+}
+
+test "a sheet in pounds is the sheet in kilograms, with each figure converted" {
+  // There's one of these for each sentence or reason that has a weight.
+  phrases = [
+    "Loaded ",
+    "lb of fuel aboard",
+    "lb under the envelope's limit",
+    "lb of fuel, where",
+    "WARNING",
+    "this size take at most",
+    "would put takeoff",
+    "which takes at most",
+    "containers overload stretch",
+    "takeoff is already",
+    "landing is",
+    "gravity is too far",
+  ]
+
+  var rng = random.new(17), seen = Map<Text, Int>()
+  for _ in 0..4000 {
+    (_, plain) = drawn_flight(edit rng)
+    trip = if rng.chance(0.5) { instructed(edit rng, plain) } else { plain }
+    budget = Budget { rounds: 1, steps_per_round: rng.below(9), exhaustive_steps: rng.below(400) }
+    outcome = search.find_plan(trip, budget)
+    sheet = for_outcome(outcome, :pounds)
+    expect sheet == in_pounds(for_outcome(outcome, :kilograms)) and not sheet.contains("kg")
+    for phrase in phrases {
+      if sheet.contains(phrase) { seen.increment(phrase) }
+    }
+  }
+
+  expect seen.size == phrases.size and seen.all((_, count) => count > 10)
 }
