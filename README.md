@@ -47,6 +47,11 @@ The last line is for a flight that holds or diverts, and burns more than was pla
 | 3 | No safe plan was found. The sheet says what's wrong with the instructions or the empty aircraft, if it can tell, and names every container. |
 | 4 | The sheet couldn't be written. |
 
+## Pounds
+`--pounds` prints the same sheet in whole pounds, with "lb" for "kg", and may be given with `--effort`. The plan, the verdict and the exit code don't change. Distances stay in millimeters, and names as they were given. The two files stay in kilograms, and so do the messages about mistakes in them.
+
+A pound is exactly 0.45359237 kg. Weights and limits go to the nearest pound, so 980 kg is 2,161 lb. To stay on the safe side, margins are rounded down, and the last line's fuel is rounded up. Each figure is converted on its own from the kilograms that the sheet would show, so a total or a margin needn't be exactly what its printed parts give.
+
 ## The files
 Both are JSON, as in examples/. Weights are whole kilograms, up to 1,000,000. Distances are whole millimeters aft of any one datum, up to 200,000 either way. Every field is required except `overlaps` and the instructions, and an unknown field is refused.
 
@@ -97,7 +102,7 @@ It may give no cause, as when two pallets must fly and there's room for one. Giv
 A flight with few containers and few positions is searched exhaustively. Seven containers can be too many on a wide-body. Any other is searched by simulated annealing, which takes about 5 seconds for a wide-body, or up to twice that with several priorities, and may miss the best plan or find none. The sheet says whether a better plan is ruled out. `--effort 10` searches ten times as long, though its plan can now and then be a little worse. Containers are then moved and exchanged to bring the balance toward the middle of its safe range. The same files and effort give the same plan.
 
 ## What's proved, and what's tested
-The proofs start from the figures that were decoded from the two files. They stop at the plan, its balance margins, takeoff's weight margin, the last line's fuel, and the sentence that says whether a better plan exists. They say nothing of a run that panics or never ends.
+The proofs start from the figures that were decoded from the two files. They stop at the plan, its balance margins, takeoff's weight margin, the last line's fuel, the sentence that says whether a better plan exists, and the conversion of a figure to pounds. They say nothing of a run that panics or never ends.
 
 **The plan is safe, and follows the instructions.** The search's answer is **checked on every run** before it's printed, and that check is **proved** to pass a plan if and only if:
 - The CG is on or inside the envelope's outline, as the aircraft file gives it, at every quantity of fuel from takeoff to landing, including fractions of a kilogram.
@@ -115,12 +120,15 @@ These are **proved** too:
 - Takeoff could be heavier by the weight margin that's worked out, or by any part of it, and stay inside the outline at the same exact CG.
 - The aircraft is inside the outline at every moment from takeoff down to the fuel that's worked out for the last line. No smaller whole number of kilograms that the fuel table covers would do.
 - The search is given the flight that was read, and the budget for the `--effort` that was asked for.
+- The sheet is asked for in pounds just when `--pounds` is given.
+- Each way of converting a figure to pounds is less than a pound out. The nearest is less than half a pound out, rounding down never gives more than the kilograms, and rounding up never gives less. For a sheet in kilograms, each leaves the figure as it is.
 
 The program cuts the outline into bands, at the weight of each corner. That each band's edges are in order is **checked on every run**, and given that, the bands are proved to hold just the points that are inside the outline.
 
 These are **only tested**:
 - Decoding the JSON, and refusing a file that has a mistake, such as an outline that crosses itself, a container that's listed twice, an unknown position or a name with an invisible character.
 - The exit code, and the text of the sheet: its tables, the positions' and stretches' margins, the takeoff and landing rows, the reasons for leaving a container, the causes of having no plan, that the proved figures are the ones printed, and whether the last line is a warning. On thousands of drawn flights, the printed sheet is read back and compared with models that share no code with the program. Their figures run from a few kilograms, through a feeder's and a wide-body's, to the ends of the ranges.
+- That `--pounds` converts every weight on the sheet, rounds each the right way, and changes nothing else, including the plan, the verdict and the exit code. Thousands of drawn sheets are compared with a separate conversion of their text in kilograms.
 - That a flight with no instructions gets the sheet without their column and wording.
 - That a balance margin is less than 1 mm too small, and where in the burn it's least. At exactly the weight of a step in the outline it can be smaller than that (NOTES.md).
 - That takeoff's weight margin is less than 1 kg too small.
@@ -128,4 +136,4 @@ These are **only tested**:
 - That a small flight is settled, and not left at "More --effort might". The search is compared with trying every loading, on flights of up to ten containers and seven positions, or with instructions, seven containers. test/effort.py shows more effort settling larger ones.
 - That large flights get a plan, and a good one. The search is tried on flights that are built around a known safe load, whether stretches or the balance limit it, and on ones where that load must fly or urgent cargo needs ballast. test/large.py checks their printed sheets again in exact fractions.
 
-The rules are written out as claims in src/plan.stet, src/search.stet, src/ranking.stet, src/margins.stet and src/envelope.stet. The longer arguments are in src/proofs/ and src/loading.stet.
+The rules are written out as claims in src/plan.stet, src/search.stet, src/ranking.stet, src/margins.stet, src/envelope.stet and src/units.stet. The longer arguments are in src/proofs/ and src/loading.stet.
