@@ -102,38 +102,43 @@ It may give no cause, as when two pallets must fly and there's room for one. Giv
 A flight with few containers and few positions is searched exhaustively. Seven containers can be too many on a wide-body. Any other is searched by simulated annealing, which takes about 5 seconds for a wide-body, or up to twice that with several priorities, and may miss the best plan or find none. The sheet says whether a better plan is ruled out. `--effort 10` searches ten times as long, though its plan can now and then be a little worse. Containers are then moved and exchanged to bring the balance toward the middle of its safe range. The same files and effort give the same plan.
 
 ## What's proved, and what's tested
-The proofs start from the figures that were decoded from the two files. They stop at the plan, its balance margins, takeoff's weight margin, the last line's fuel, the sentence that says whether a better plan exists, and the conversion of a figure to pounds. They say nothing of a run that panics or never ends.
+The proofs cover what's worked out from the figures in the two files. Reading the files and printing the sheet are only tested. The proofs say nothing of a run that crashes or never ends.
 
-**The plan is safe, and follows the instructions.** The search's answer is **checked on every run** before it's printed, and that check is **proved** to pass a plan if and only if:
-- The CG is on or inside the envelope's outline, as the aircraft file gives it, at every quantity of fuel from takeoff to landing, including fractions of a kilogram.
-- No position holds two containers, and no two overlapping positions are filled.
-- Each container is in a position of the aircraft that accepts its size and its weight.
-- No stretch carries more than its limit.
-- Each fixed container is in its position, each that must fly is aboard, and each closed position is empty.
+**The plan is safe, and follows the instructions.** The search's answer is **checked on every run** before it's printed, and that check is **proved** to pass a plan if and only if it keeps these five rules:
+1. The CG is on or inside the envelope's outline, as the aircraft file gives it, at every quantity of fuel from takeoff to landing, including fractions of a kilogram.
+2. No position holds two containers, and no two overlapping positions are filled.
+3. Each container is in a position of the aircraft that accepts its size and its weight.
+4. No stretch carries more than its limit.
+5. Each fixed container is in its position, each that must fly is aboard, and each closed position is empty.
+
+The check cuts the envelope into bands, at the weight of each corner. That each band's edges are in order is **checked on every run**, and given that, the bands are proved to match the outline.
+
+**A verdict that rules something out is proved right,** for a flight of any size, at any effort:
+- "Nothing is left behind" is the verdict just when every container is loaded.
+- "No safe plan carries more weight": no heavier loading keeps rules 1 to 4.
+- "No loading keeps the aircraft inside its envelope": no loading keeps rules 1 to 4.
+- "No safe plan follows the instructions better": no loading that keeps all five rules is better by its priorities.
+- "No safe plan follows the instructions": no loading keeps all five rules.
+
+**It isn't proved that the search finds a plan, or the best one.** If the sheet says "More --effort might", a plan or a better plan may exist, even under the title NO SAFE PLAN.
 
 These are **proved** too:
-- Each of the flight's containers is either loaded once or on the plan's left-behind list. The verdict is "Nothing is left behind" just when that list is empty.
-- The verdict is "No safe plan carries more weight" only if no loading that keeps the first four of those rules is heavier, and "No loading keeps the aircraft inside its envelope" only if no loading keeps all four. That holds for a flight of any size, at any effort.
-- Likewise, it's "No safe plan follows the instructions better" only if no loading that keeps all five rules is better by its priorities, and "No safe plan follows the instructions" only if no loading keeps all five.
-- At any size and effort, no container is left behind that could take the position of a less urgent one that may be left, with everything else where it is, and keep all five rules.
-- The CG could be moved forward or aft by the margin that's worked out, or by any part of it, and stay inside the outline for the whole burn.
-- Takeoff could be heavier by the weight margin that's worked out, or by any part of it, and stay inside the outline at the same exact CG.
-- The aircraft is inside the outline at every moment from takeoff down to the fuel that's worked out for the last line. No smaller whole number of kilograms that the fuel table covers would do.
-- The search is given the flight that was read, and the budget for the `--effort` that was asked for.
-- The sheet is asked for in pounds just when `--pounds` is given.
-- Each way of converting a figure to pounds is less than a pound out. The nearest is less than half a pound out, rounding down never gives more than the kilograms, and rounding up never gives less. For a sheet in kilograms, each leaves the figure as it is.
-
-The program cuts the outline into bands, at the weight of each corner. That each band's edges are in order is **checked on every run**, and given that, the bands are proved to hold just the points that are inside the outline.
+- Each container is either loaded once or on the plan's left-behind list.
+- No container is left behind that could replace a less urgent one in the very same position, with nothing else moved, and keep all five rules. That doesn't cover an urgent pallet that's kept out by containers in overlapping positions.
+- The CG could move forward or aft by the least margin on that side, or by any part of it, and stay inside the outline for the whole burn.
+- Takeoff could be heavier by its weight margin, or by any part of it, and stay inside the outline at the same exact CG.
+- The aircraft is inside the outline at every moment from takeoff down to the last line's fuel. No smaller whole number of kilograms that the fuel table covers would do.
+- A figure that's converted to pounds is less than a pound out, or less than half a pound if it goes to the nearest. Rounding down never gives more than the kilograms, and rounding up never gives less.
 
 These are **only tested**:
-- Decoding the JSON, and refusing a file that has a mistake, such as an outline that crosses itself, a container that's listed twice, an unknown position or a name with an invisible character.
+- Reading the command line and the two files, and refusing a file that has a mistake, such as an outline that crosses itself, a container that's listed twice, an unknown position or a name with an invisible character.
 - The exit code, and the text of the sheet: its tables, the positions' and stretches' margins, the takeoff and landing rows, the reasons for leaving a container, the causes of having no plan, that the proved figures are the ones printed, and whether the last line is a warning. On thousands of drawn flights, the printed sheet is read back and compared with models that share no code with the program. Their figures run from a few kilograms, through a feeder's and a wide-body's, to the ends of the ranges.
 - That `--pounds` converts every weight on the sheet, rounds each the right way, and changes nothing else, including the plan, the verdict and the exit code. Thousands of drawn sheets are compared with a separate conversion of their text in kilograms.
 - That a flight with no instructions gets the sheet without their column and wording.
 - That a balance margin is less than 1 mm too small, and where in the burn it's least. At exactly the weight of a step in the outline it can be smaller than that (NOTES.md).
 - That takeoff's weight margin is less than 1 kg too small.
 - That the checks at run time pass, so that a valid flight gets a sheet.
-- That a small flight is settled, and not left at "More --effort might". The search is compared with trying every loading, on flights of up to ten containers and seven positions, or with instructions, seven containers. test/effort.py shows more effort settling larger ones.
+- That a small flight is settled, and not left at "More --effort might", and that more effort searches further. The search is compared with trying every loading, on flights of up to ten containers and seven positions, or with instructions, seven containers. test/effort.py shows more effort settling larger ones.
 - That large flights get a plan, and a good one. The search is tried on flights that are built around a known safe load, whether stretches or the balance limit it, and on ones where that load must fly or urgent cargo needs ballast. test/large.py checks their printed sheets again in exact fractions.
 
 The rules are written out as claims in src/plan.stet, src/search.stet, src/ranking.stet, src/margins.stet, src/envelope.stet and src/units.stet. The longer arguments are in src/proofs/ and src/loading.stet.
