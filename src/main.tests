@@ -773,3 +773,49 @@ test "from drawn files, --pounds changes nothing but the unit" with scenarios {
       == CommandResult { exit_code: plain.exit_code, stdout: in_pounds(plain.stdout) }
   })
 }
+
+test "a stretch whose ends are typed in centimeters is refused" with scenarios {
+  aircraft = feeder.replace(`"from_mm": 5000, "to_mm": 11000`, `"from_mm": 500, "to_mm": 1100`)
+  flight = flight_file("FX 401", [
+    `{"id": "PAG1", "size": "PAG", "weight_kg": 3000}`,
+    `{"id": "AKE1", "size": "AKE", "weight_kg": 1200}`,
+    `{"id": "AKE2", "size": "AKE", "weight_kg": 1500}`,
+    `{"id": "AKE3", "size": "AKE", "weight_kg": 1000}`,
+  ])
+
+  expect run_with("a.json f.json", aircraft, flight) == CommandResult {
+    exit_code: 2,
+    stderr: "loadplan: a.json: stretch Forward covers no position\n",
+  }
+}
+
+test "a stretch may cover just one closed position, at its very end" with scenarios {
+  tail = `{"name": "Tail", "from_mm": 17000, "to_mm": 19000, "max_kg": 800}`
+  aircraft = feeder.replace(`"max_kg": 3500}`, `"max_kg": 3500}, ` + tail)
+  flight = flight_file("FX 402", [`{"id": "AKE1", "size": "AKE", "weight_kg": 900}`], `["E"]`)
+  run = run_with("a.json f.json", aircraft, flight)
+  expect run.exit_code == 0 and run.stdout == """
+    Load plan for FX 402 on Example feeder
+    Loaded 1 of 1 container, 900 kg. Nothing is left behind.
+    Closed positions: E.
+
+    Position  Container  Size  Instruction  Arm mm  Weight kg  Limit kg  Margin kg
+    B         AKE1       AKE   priority 5    9,500        900     1,500        600
+
+    Stretch  From mm   To mm  Cargo kg  Limit kg  Margin kg
+    Forward    5,000  11,000       900     3,600      2,700
+    Aft       13,000  19,000         0     3,500      3,500
+    Tail      17,000  19,000         0       800        800
+
+    Balance  Fuel kg  Total kg   CG mm  Forward margin mm  Aft margin mm
+    Takeoff    4,200    17,100  11,998                298            401
+    Landing      800    13,700  11,978                277            422
+
+    The center of gravity stays inside the envelope from takeoff to landing.
+    The least forward margin is 277 mm, with about 800 kg of fuel aboard.
+    The least aft margin is 309 mm, with about 2,278 kg of fuel aboard.
+    At its center of gravity, takeoff is 5,900 kg under the envelope's limit.
+    The aircraft stays inside the envelope down to 0 kg of fuel, where the fuel table ends.
+
+    """
+}
