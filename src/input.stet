@@ -44,6 +44,13 @@ pub fn read_trip(aircraft_json: Str, flight_json: Str) -> Trip {
     }
   }
 
+  // Every stretch limits the cargo in some position.
+  claim if succeeds {
+    every stretch in result.stretches {
+      any position in result.positions { stretch.from_mm <= position.arm_mm <= stretch.to_mm }
+    }
+  }
+
   aircraft = decode<AircraftFile>(:aircraft, aircraft_json)
   check_distinct(:aircraft, "position", aircraft.positions.map(position => position.name))
   check_distinct(:aircraft, "stretch", aircraft.stretches.map(stretch => stretch.name))

@@ -90,6 +90,29 @@ fn files_of(made: Chart, trip: Trip) -> (Text, Text) {
   (json.encode(aircraft), json.encode(flight))
 }
 
+fn covers_a_position(trip: Trip, stretch: Stretch) -> Bool {
+  trip.positions.any(position => stretch.from_mm <= position.arm_mm <= stretch.to_mm)
+}
+
+test "from drawn files, just those with a stretch that covers no position are refused"
+    with scenarios {
+  var rng = random.new(18), refused = 0
+  for _ in 0..200 {
+    (made, trip) = drawn_flight(edit rng)
+    (aircraft, flight) = files_of(made, trip)
+    run = run_with("a.json f.json", aircraft, flight)
+    if trip.stretches.first_where(stretch => not covers_a_position(trip, stretch)) is some(first) {
+      message = "loadplan: a.json: stretch {first.name} covers no position\n"
+      expect run == CommandResult { exit_code: 2, stderr: message }
+      refused += 1
+    } else {
+      expect run.exit_code != 2
+    }
+  }
+
+  expect 20 < refused < 180
+}
+
 test "from drawn files, the sheet is true and its plan is the heaviest" with scenarios {
   var rng = random.new(each(0..150))
   (made, trip) = drawn_flight(edit rng)
