@@ -16,6 +16,7 @@
 10. At any size and effort, no container is left behind that could safely take the position of a less urgent one that may be left.
 11. The plan, the verdict and the exit code are the same with and without `--pounds`.
 12. A sheet's figures are all in kilograms or all in pounds, distances aside, and each figure in pounds is less than a pound from the kilograms that it stands for.
+13. Every stretch of an accepted aircraft covers a position.
 
 ## Other rules that a user would notice
 - A plan has to be safe from the takeoff fuel to the landing fuel, and no further.

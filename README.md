@@ -60,7 +60,7 @@ Both are JSON, as in examples/. Weights are whole kilograms, up to 1,000,000. Di
 | `name` | A name for the sheet. |
 | `empty` | The `weight_kg` and `cg_mm` with no cargo or fuel. |
 | `positions` | Each has a `name`, a distance `arm_mm`, a limit `max_kg`, the `sizes` that it accepts, and the names of the positions that it `overlaps`. It's enough for one of the two to list the other. |
-| `stretches` | Cumulative limits. Each has a `name`, and a `max_kg` for the cargo in all positions whose `arm_mm` is from `from_mm` to `to_mm`, ends included. To limit the whole payload, add one that covers the whole fuselage. |
+| `stretches` | Cumulative limits. Each has a `name`, and a `max_kg` for the cargo in all positions whose `arm_mm` is from `from_mm` to `to_mm`, ends included. One that covers no position, open or closed, is refused. To limit the whole payload, add one that covers the whole fuselage. |
 | `fuel_table` | The fuel's balance point `arm_mm` at each rising `fuel_kg`. Between entries, it moves in a straight line. |
 | `envelope` | The outline's corners, each a total `weight_kg` and a `cg_mm`, in order around it. A plan may use all of it, so draw any safety allowance into the outline. |
 
@@ -96,6 +96,7 @@ It may give no cause, as when two pallets must fly and there's room for one. Giv
 - **The weight margin isn't room for a late container.** It holds the CG where it is at takeoff, and leaves out the rest of the burn and the structural limits. Add the container to the flight file, and plan again.
 - **A plan may be unsafe below its landing fuel.** To be rid of the warning, plan with less landing fuel. At the fuel table's first entry, no plan has one, though less cargo may go, or there may be no safe plan.
 - **The fuel's balance point moves in a straight line between entries, and its moment doesn't.** If your manual interpolates moments, give closer entries. With the example's three, the two ways put the CG up to 63 mm apart.
+- **Most slips in the aircraft file go unnoticed.** A mistyped stretch is refused only if it runs backward or covers no position at all. An overlap that neither position lists isn't noticed, so both may be filled. Check the file against the aircraft's manual.
 - **A container counts in a stretch in full or not at all,** by its position's `arm_mm`. For a pallet that straddles a stretch's end, widen the stretch to take in its position.
 
 ## The search
@@ -123,6 +124,7 @@ The check cuts the envelope into bands, at the weight of each corner. That each 
 **It isn't proved that the search finds a plan, or the best one.** If the sheet says "More --effort might", a plan or a better plan may exist, even under the title NO SAFE PLAN.
 
 These are **proved** too:
+- Every stretch of an aircraft that's accepted covers a position.
 - Each container is either loaded once or on the plan's left-behind list.
 - No container is left behind that could replace a less urgent one in the very same position, with nothing else moved, and keep all five rules. That doesn't cover an urgent pallet that's kept out by containers in overlapping positions.
 - The CG could move forward or aft by the least margin on that side, or by any part of it, and stay inside the outline for the whole burn.

@@ -57,6 +57,7 @@ pub fn read_trip(aircraft_json: Str, flight_json: Str) -> Trip {
   check_overlaps(aircraft.positions)
   envelope = read_envelope(aircraft.envelope)
   fuel_table = read_fuel_table(aircraft.fuel_table)
+  check_stretches(aircraft.stretches, aircraft.positions)
 
   flight = decode<FlightFile>(:flight, flight_json)
   check_distinct(:flight, "container", flight.containers.map(container => container.id))
@@ -127,6 +128,15 @@ fn check_overlaps(positions: [Position]) {
           message: "position {position.name} overlaps {name}, but no other position has that name",
         }
       }
+    }
+  }
+}
+
+// A stretch that covers nothing limits nothing, so its ends were most likely mistyped.
+fn check_stretches(stretches: [Stretch], positions: [Position]) {
+  for stretch in stretches {
+    if not positions.any(position => stretch.includes(position)) {
+      fail Mistake { source: :aircraft, message: "stretch {stretch.name} covers no position" }
     }
   }
 }

@@ -113,9 +113,16 @@ test "from drawn files, just those with a stretch that covers no position are re
   expect 20 < refused < 180
 }
 
+// A drawn flight, without the stretches that it would be refused for.
+fn accepted_flight(edit rng: random.Rng) -> (Chart, Trip) {
+  (made, trip) = drawn_flight(edit rng)
+  stretches = trip.stretches.filter(stretch => covers_a_position(trip, stretch))
+  (made, Trip { ..trip, stretches })
+}
+
 test "from drawn files, the sheet is true and its plan is the heaviest" with scenarios {
   var rng = random.new(each(0..150))
-  (made, trip) = drawn_flight(edit rng)
+  (made, trip) = accepted_flight(edit rng)
   (aircraft, flight) = files_of(made, trip)
   with_files(aircraft, flight, () => {
     run = run_command("a.json f.json")
@@ -788,7 +795,7 @@ test "the last line in pounds never names less fuel than is known to be safe" wi
 
 test "from drawn files, --pounds changes nothing but the unit" with scenarios {
   var rng = random.new(each(0..60))
-  (made, trip) = drawn_flight(edit rng)
+  (made, trip) = accepted_flight(edit rng)
   (aircraft, flight) = files_of(made, trip)
   with_files(aircraft, flight, () => {
     plain = run_command("a.json f.json")
