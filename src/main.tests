@@ -849,3 +849,78 @@ test "a stretch may cover just one closed position, at its very end" with scenar
 
     """
 }
+
+test "a small flight gets its best balanced arrangement, at any effort" with scenarios {
+  flight = flight_file("FX 403", [
+    `{"id": "PAG1", "size": "PAG", "weight_kg": 1000}`,
+    `{"id": "AKE1", "size": "AKE", "weight_kg": 300}`,
+    `{"id": "AKE2", "size": "AKE", "weight_kg": 1150}`,
+    `{"id": "AKE3", "size": "AKE", "weight_kg": 1400}`,
+  ])
+
+  run = run_with(each("a.json f.json", "a.json f.json --effort 1000"), feeder, flight)
+  expect run.exit_code == 0 and run.stdout == """
+    Load plan for FX 403 on Example feeder
+    Loaded 4 of 4 containers, 3,850 kg. Nothing is left behind.
+
+    Position  Container  Size  Arm mm  Weight kg  Limit kg  Margin kg
+    A         AKE2       AKE    7,000      1,150     1,200         50
+    BC        PAG1       PAG   10,750      1,000     3,000      2,000
+    D         AKE3       AKE   14,500      1,400     1,500        100
+    E         AKE1       AKE   17,000        300     1,000        700
+
+    Stretch  From mm   To mm  Cargo kg  Limit kg  Margin kg
+    Forward    5,000  11,000     2,150     3,600      1,450
+    Aft       13,000  19,000     1,700     3,500      1,800
+
+    Balance  Fuel kg  Total kg   CG mm  Forward margin mm  Aft margin mm
+    Takeoff    4,200    20,050  12,011                228            389
+    Landing      800    16,650  11,997                296            403
+
+    The center of gravity stays inside the envelope from takeoff to landing.
+    The least forward margin is 228 mm, with about 4,200 kg of fuel aboard.
+    The least aft margin is 310 mm, with about 2,280 kg of fuel aboard.
+    At its center of gravity, takeoff is 2,950 kg under the envelope's limit.
+    The aircraft stays inside the envelope down to 0 kg of fuel, where the fuel table ends.
+
+    """
+}
+
+test "a small flight with instructions gets the best balanced of its best plans" with scenarios {
+  run = on_feeder("FX 404", [
+    `{"id": "PAG1", "size": "PAG", "weight_kg": 1400, "must_fly": true}`,
+    `{"id": "PAG2", "size": "PAG", "weight_kg": 550, "priority": 1}`,
+    `{"id": "AKE1", "size": "AKE", "weight_kg": 450}`,
+    `{"id": "AKE2", "size": "AKE", "weight_kg": 500}`,
+    `{"id": "AKE3", "size": "AKE", "weight_kg": 1340}`,
+  ])
+
+  expect run.exit_code == 1 and run.stdout == """
+    Load plan for FX 404 on Example feeder
+    Loaded 4 of 5 containers, 3,690 kg. No safe plan follows the instructions better.
+
+    Position  Container  Size  Instruction  Arm mm  Weight kg  Limit kg  Margin kg
+    A         AKE1       AKE   priority 5    7,000        450     1,200        750
+    B         AKE3       AKE   priority 5    9,500      1,340     1,500        160
+    CD        PAG1       PAG   must fly     13,250      1,400     3,000      1,600
+    E         AKE2       AKE   priority 5   17,000        500     1,000        500
+
+    Left behind  Size  Instruction  Weight kg  Why
+    PAG2         PAG   priority 1         550  every position that could take it is filled or overlapped
+
+    Stretch  From mm   To mm  Cargo kg  Limit kg  Margin kg
+    Forward    5,000  11,000     1,790     3,600      1,810
+    Aft       13,000  19,000     1,900     3,500      1,600
+
+    Balance  Fuel kg  Total kg   CG mm  Forward margin mm  Aft margin mm
+    Takeoff    4,200    19,890  12,044                268            356
+    Landing      800    16,490  12,036                336            363
+
+    The center of gravity stays inside the envelope from takeoff to landing.
+    The least forward margin is 268 mm, with about 4,200 kg of fuel aboard.
+    The least aft margin is 273 mm, with about 2,236 kg of fuel aboard.
+    At its center of gravity, takeoff is 3,110 kg under the envelope's limit.
+    The aircraft stays inside the envelope down to 0 kg of fuel, where the fuel table ends.
+
+    """
+}
