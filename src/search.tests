@@ -1,9 +1,11 @@
 import random
+import ./balance { Load }
 import ./full_size { Scale, drawn_flight }
 import ./geometry
 import ./input
-import ./model
-import ./plan { cargo_kg }
+import ./margins { margin_mm }
+import ./model { Chart }
+import ./plan { cargo_kg, load_of }
 import ./samples { feeder, feeder_flight, instructed, random_chart, random_trip }
 
 fn Outcome.cargo_kg(self) -> Int? { @plan.map(plan => cargo_kg(plan.placements)) }
@@ -167,4 +169,52 @@ test "however short the search, nothing is left that could take a less urgent co
   }
 
   expect pairs > 1000
+}
+
+// The smaller of the two least margins that a sheet prints. sheet.tests checks those figures.
+fn smaller_margin_mm(trip: Trip, load: Load) -> Int {
+  min(margin_mm(trip.burn, load, :forward), margin_mm(trip.burn, load, :aft))
+}
+
+// Compares the plan with every loading that's as good. Returns whether any is worse balanced.
+fn check_best_balanced(made: Chart, plan: Plan) -> Bool {
+  (trip, merit) = (plan.trip, model.merit(plan.trip, places_of(plan)))
+  loads = model.every_loading(trip)
+    .filter(places => model.follows_instructions(trip, places))
+    .filter(places => model.merit(trip, places) == merit)
+    .filter_map(places => model.weigh(trip, places))
+  rivals_mm = Set.of(loads)
+    .filter(((kg, moment)) => geometry.stays_inside(made, kg, moment))
+    .map(((kg, moment)) => smaller_margin_mm(trip, Load { kg, moment }))
+
+  expect rivals_mm.max() == smaller_margin_mm(trip, load_of(trip, plan.placements))
+  rivals_mm.min() != rivals_mm.max()
+}
+
+test "no plan of a small flight is as good and better balanced" {
+  var rng = random.new(19), choices = 0
+  for _ in 0..6000 {
+    (made, plain) = drawn_flight(edit rng)
+    trip = if rng.chance(0.5) { instructed(edit rng, plain) } else { plain }
+    plan = find_plan(trip, Budget.for_effort(1)).plan else continue
+    if check_best_balanced(made, plan) { choices += 1 }
+  }
+
+  expect choices > 400
+}
+
+test "ten containers on seven positions are best balanced too, by the same plan at any effort" {
+  set_time_limit(120s)
+  scale = each(Scale.all)
+  var rng = random.new(20), choices = 0
+  for _ in 0..100 {
+    made = scale.chart(edit rng, rng.below(8))
+    plain = scale.trip(edit rng, made, 7, rng.between(8, 10))
+    trip = if rng.chance(0.5) { instructed(edit rng, plain) } else { plain }
+    plan = find_plan(trip, Budget.for_effort(1)).plan else continue
+    if check_best_balanced(made, plan) { choices += 1 }
+    expect find_plan(trip, Budget.for_effort(1000)).plan?.placements == plan.placements
+  }
+
+  expect choices > 5
 }
