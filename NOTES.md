@@ -17,6 +17,7 @@
 11. The plan, the verdict and the exit code are the same with and without `--pounds`.
 12. A sheet's figures are all in kilograms or all in pounds, distances aside, and each figure in pounds is less than a pound from the kilograms that it stands for.
 13. Every stretch of an accepted aircraft covers a position.
+14. A small flight gets the best balanced of its best plans, and no flight gives up cargo for balance.
 
 ## Other rules that a user would notice
 - A plan has to be safe from the takeoff fuel to the landing fuel, and no further.
@@ -24,6 +25,7 @@
 - The fuel's balance point, and not its moment, moves in a straight line between the table's entries.
 - A stretch counts cargo only. A container counts in full if its position's distance is in the stretch, ends included, and otherwise not at all.
 - The best plan has the most weight of priority 1, then the most of priority 2, and so on. A container that's fixed or must fly counts toward no priority, though one that's out of range is still refused.
+- Every container and position in the files counts toward whether a flight is small, even a container that fits nowhere or a position that's closed.
 - A flight has instructions only if something is fixed, must fly, is closed or has a priority other than 5. Only then does its sheet speak of them.
 - A fixed container must fly, even with `"must_fly": false`. A `"position"` of null fixes nothing.
 - An unknown position, or one that's closed twice, is a mistake in the input. Instructions that can't be followed, such as two containers fixed in one position, aren't: they give NO SAFE PLAN.

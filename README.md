@@ -94,13 +94,16 @@ It may give no cause, as when two pallets must fly and there's room for one. Giv
 
 ## Limits, and what to do
 - **The weight margin isn't room for a late container.** It holds the CG where it is at takeoff, and leaves out the rest of the burn and the structural limits. Add the container to the flight file, and plan again.
+- **Only a small flight is promised the best balance** (see "The search"). A larger one's plan may be near an edge of the envelope when another arrangement isn't. To try one, fix the containers in it.
 - **A plan may be unsafe below its landing fuel.** To be rid of the warning, plan with less landing fuel. At the fuel table's first entry, no plan has one, though less cargo may go, or there may be no safe plan.
 - **The fuel's balance point moves in a straight line between entries, and its moment doesn't.** If your manual interpolates moments, give closer entries. With the example's three, the two ways put the CG up to 63 mm apart.
 - **Most slips in the aircraft file go unnoticed.** A mistyped stretch is refused only if it runs backward or covers no position at all. An overlap that neither position lists isn't noticed, so both may be filled. Check the file against the aircraft's manual.
 - **A container counts in a stretch in full or not at all,** by its position's `arm_mm`. For a pallet that straddles a stretch's end, widen the stretch to take in its position.
 
 ## The search
-A flight with few containers and few positions is searched exhaustively. Seven containers can be too many on a wide-body. Any other is searched by simulated annealing, which takes about 5 seconds for a wide-body, or up to twice that with several priorities, and may miss the best plan or find none. The sheet says whether a better plan is ruled out. `--effort 10` searches ten times as long, though its plan can now and then be a little worse. Containers are then moved and exchanged to bring the balance toward the middle of its safe range. The same files and effort give the same plan.
+A **small** flight has at most 10 containers, on an aircraft with at most 7 positions. It's searched exhaustively, and gets the best balanced of its best plans: the one where the smaller of the two least margins, as printed, is largest. No cargo is given up for that, and `--effort` doesn't change the plan.
+
+A larger flight is searched exhaustively if that's quick, but seven containers can be too many on a wide-body. Any other is searched by simulated annealing, which takes about 5 seconds for a wide-body, or up to twice that with several priorities, and may miss the best plan or find none. The sheet says whether a better plan is ruled out. `--effort 10` searches ten times as long, though its plan can now and then be a little worse. Containers are then moved and exchanged to bring the balance toward the middle of its safe range. The same files and effort give the same plan.
 
 ## What's proved, and what's tested
 The proofs cover what's worked out from the figures in the two files. Reading the files and printing the sheet are only tested. The proofs say nothing of a run that crashes or never ends.
@@ -141,6 +144,7 @@ These are **only tested**:
 - That takeoff's weight margin is less than 1 kg too small.
 - That the checks at run time pass, so that a valid flight gets a sheet.
 - That a small flight is settled, and not left at "More --effort might", and that more effort searches further. The search is compared with trying every loading, on flights of up to ten containers and seven positions, or with instructions, seven containers. test/effort.py shows more effort settling larger ones.
+- That a small flight gets the best balanced of its best plans, and the same one at any effort. On thousands of drawn flights, its margins are compared with those of every loading that's as good.
 - That large flights get a plan, and a good one. The search is tried on flights that are built around a known safe load, whether stretches or the balance limit it, and on ones where that load must fly or urgent cargo needs ballast. test/large.py checks their printed sheets again in exact fractions.
 
 The rules are written out as claims in src/plan.stet, src/search.stet, src/ranking.stet, src/margins.stet, src/envelope.stet and src/units.stet. The longer arguments are in src/proofs/ and src/loading.stet.

@@ -120,7 +120,7 @@ pub spec fn is_progress(trip: Trip, before: Proposal?, after: Proposal?) -> Bool
 
 // Returns a draft with nothing loaded.
 pub fn Draft.new(trip: Trip) -> Draft {
-  claim result.trip == trip
+  claim result.trip == trip and result.score == Score {}
 
   positions = trip.positions
   choices = trip.containers.map(
@@ -389,11 +389,12 @@ pub fn Draft.slack(edit self) -> Int? {
     if is_safe_loading(@trip, @places) { loading.safe_totals(@trip, @places) }
   }
 
+  @windows.slack(@load())
+}
+
+pub fn Draft.load(self) -> Load {
   empty = @trip.empty
-  @windows.slack(Load {
-    kg: empty.weight_kg + @cargo_kg,
-    moment: empty.weight_kg * empty.cg_mm + @cargo_moment,
-  })
+  Load { kg: empty.weight_kg + @cargo_kg, moment: empty.weight_kg * empty.cg_mm + @cargo_moment }
 }
 
 // Makes this loading the best one if it's safe, leaves nothing that must fly, and is better.

@@ -145,3 +145,23 @@ pub proof fn plain_is_allowed(trip: Trip, places: [Size?]) {
   require not trip.has_instructions(), loading.is_safe_loading(trip, places)
   claim is_allowed(trip, places)
 }
+
+// Any such exchange would be worth more.
+pub proof fn worthiest_wrongs_nobody(trip: Trip, places: [Size?]) {
+  require loading.nothing_beats(trip, :worth, total(trip, places, :worth))
+  claim wrongs_nobody(trip, places)
+
+  prove every left in 0..places.size, aboard in 0..places.size {
+    if loading.is_loading(trip, places)
+        and places[left] is none
+        and places[aboard] is not none
+        and may_stay_behind(trip.containers[aboard])
+        and trip.containers[aboard].priority > trip.containers[left].priority {
+      not is_allowed(trip, exchanged(places, left, aboard))
+    }
+  } by {
+    loading.total_after_move(trip, places, aboard, none, :worth)
+    loading.total_after_move(trip, places.with_item_at(aboard, none), left, places[aboard], :worth)
+    score.rank_then_weight(trip.containers[left], trip.containers[aboard])
+  }
+}

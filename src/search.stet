@@ -1,6 +1,7 @@
 // Finds the safe plan that follows the instructions, and carries the most weight of each priority
 // in turn.
 import ./anneal
+import ./centering
 import ./draft { Draft, Proposal, is_progress }
 import ./exhaustive
 import ./loading { is_allowed, total }
@@ -58,9 +59,15 @@ pub fn find_plan(trip: Trip, budget: Budget) -> Outcome {
 
   var draft = Draft.new(trip), best: Proposal? = none
 
-  // A small flight is settled at once. For a larger one, what annealing finds lets the second
-  // exhaustive search skip far more.
-  var is_final = exhaustive.search(edit draft, edit best, budget.exhaustive_steps / 100)
+  // A small flight is settled at once, in at most 12 million steps, so effort can't change its
+  // plan. For a larger one, what annealing finds lets the second exhaustive search skip far more.
+  first_steps = if trip.is_small() {
+    budget.exhaustive_steps
+  } else {
+    budget.exhaustive_steps / 100
+  }
+
+  var is_final = exhaustive.search(edit draft, edit best, first_steps)
   if not is_final {
     for round in 0..budget.rounds {
       invariant draft.trip == trip and is_progress(trip, none, best)
@@ -73,22 +80,32 @@ pub fn find_plan(trip: Trip, budget: Budget) -> Outcome {
 
   polish.improve(edit draft, edit best)
   proposal = best else return Outcome { trip, plan: none, is_final }
-  plan = Plan.checked(trip, proposal.places) else panic("the search proposed an unsafe loading")
-  prove is_allowed(trip, proposal.places) and wrongs_nobody(trip, proposal.places)
-  prove proposal.score.worth() == total(trip, proposal.places, :worth)
+  places = if is_final and trip.is_small() {
+    centering.best_balanced(trip, proposal)
+  } else {
+    proposal.places
+  }
+
+  plan = Plan.checked(trip, places) else panic("the search proposed an unsafe loading")
+  prove proposal.score.worth() == total(trip, places, :worth)
+  proof {
+    if is_final { ranking.worthiest_wrongs_nobody(trip, places) }
+  }
+
+  prove is_allowed(trip, places) and wrongs_nobody(trip, places)
   prove every rival: List<Size?> {
     if is_allowed(trip, rival) and is_better(placements_of(trip, rival), plan.placements) {
       total(trip, rival, :worth) > proposal.score.worth()
     }
   } by {
-    ranking.better_is_worthier(trip, rival, proposal.places)
+    ranking.better_is_worthier(trip, rival, places)
   }
 
   prove if not trip.has_instructions()
       and loading.nothing_beats(trip, :worth, proposal.score.worth()) {
     is_heaviest(plan)
   } by {
-    worthiest_is_heaviest(plan, proposal.places)
+    worthiest_is_heaviest(plan, places)
   }
 
   Outcome { trip, plan, is_final: is_final or proposal.score == draft.top_score }

@@ -6,7 +6,8 @@ import ./input
 import ./margins { margin_mm }
 import ./model { Chart }
 import ./plan { cargo_kg, load_of }
-import ./samples { feeder, feeder_flight, instructed, random_chart, random_trip }
+import ./samples { burn_of, chart, feeder, feeder_flight, instructed, random_chart, random_trip }
+import ./trip { Container, EmptyAircraft, Position }
 
 fn Outcome.cargo_kg(self) -> Int? { @plan.map(plan => cargo_kg(plan.placements)) }
 
@@ -87,9 +88,12 @@ test "with six to ten containers at full size, an answer is final only if it's t
     expect ample.is_final and ample.cargo_kg() == most_kg
     most_loaded = max(most_loaded, ample.plan?.placements.size else 0)
 
-    // With fewer than 100 steps, it's all left to the second exhaustive search.
+    // With fewer than 100 steps, it's all left to the second exhaustive search, unless the flight
+    // is small. Cargo that fits nowhere makes it large.
+    misfits = List.filled_by(5, i => Container { id: "X{i}", size: "X", weight_kg: 1 })
+    large = Trip { ..trip, containers: trip.containers + misfits }
     for exhaustive_steps in [20, 99, 3000] {
-      scant = find_plan(trip, Budget { rounds: 1, steps_per_round: 5, exhaustive_steps })
+      scant = find_plan(large, Budget { rounds: 1, steps_per_round: 5, exhaustive_steps })
       if scant.cargo_kg() != most_kg {
         expect not scant.is_final
         too_light += 1
@@ -201,6 +205,29 @@ test "no plan of a small flight is as good and better balanced" {
   }
 
   expect choices > 400
+}
+
+// Nothing cuts this search short: each container fits everywhere, and no loading is in balance.
+test "the hardest small flight is settled at the least effort" {
+  set_time_limit(120s)
+  outline = [(9000, 4000), (20_000, 4000), (20_000, 4400), (9000, 4400)]
+  trip = Trip {
+    aircraft: "A",
+    flight: "F",
+    empty: EmptyAircraft { weight_kg: 10_000, cg_mm: 9000 },
+    positions: List.filled_by(7, i => Position {
+      name: "P{i}",
+      arm_mm: 1000 * i,
+      max_kg: 200,
+      sizes: ["S"],
+    }),
+    stretches: [],
+    burn: burn_of(chart(outline, [(0, 5000), (1000, 5000)], 1000, 0)),
+    containers: List.filled_by(10, i => Container { id: "C{i}", size: "S", weight_kg: 100 + i }),
+  }
+
+  outcome = find_plan(trip, Budget.for_effort(1))
+  expect outcome.is_final and outcome.plan is none
 }
 
 test "ten containers on seven positions are best balanced too, by the same plan at any effort" {

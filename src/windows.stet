@@ -4,7 +4,7 @@ import ./balance { Burn, Load, Margins }
 import ./fraction { whole }
 
 // It's empty if `low` is above `high`.
-data Window { low: Int, high: Int }
+pub data Window { low: Int, high: Int }
 
 pub type Windows { pub readonly burn: Burn, by_kg: Map<Int, List<Window>> }
   claim every kg, windows in @by_kg { miss_nothing(windows, @burn, kg) }
@@ -33,7 +33,7 @@ pub fn Windows.slack(edit self, load: Load) -> Int? {
   best_slack(@by_kg.get_or_insert_by(load.kg, () => windows_at(@burn, load.kg)), load.moment)
 }
 
-fn best_slack(windows: [Window], moment: Int) -> Int? {
+pub fn best_slack(windows: [Window], moment: Int) -> Int? {
   claim if any_has(windows, moment) { result is some(slack) and slack >= 0 }
 
   var best: Int? = none
@@ -45,26 +45,27 @@ fn best_slack(windows: [Window], moment: Int) -> Int? {
   best
 }
 
-// If no moment is safe, this returns one empty window, which still shows the search which way to
-// go.
-fn windows_at(burn: Burn, kg: Int) -> List<Window> {
-  claim miss_nothing(result, burn, kg)
+// If no moment is safe by these margins, this returns one empty window, which still shows the
+// search which way to go.
+pub fn windows_at(burn: Burn, kg: Int, margins: Margins = Margins {}) -> List<Window> {
+  claim if margins == Margins {} { miss_nothing(result, burn, kg) }
 
   var windows: List<Window> = [Window { low: Int.min_value(), high: Int.max_value() }]
   var narrowed = List<Window>()
   for stage in burn.stages(kg) {
-    invariant miss_nothing(windows, burn, kg)
+    invariant if margins == Margins {} { miss_nothing(windows, burn, kg) }
 
     for b, band in burn.envelope.bands {
       invariant every moment: Int {
-        if any_has(windows, moment)
+        if margins == Margins {}
+            and any_has(windows, moment)
             and any done in burn.envelope.bands[..b] { stage.clears(done, Load { kg, moment }) } {
           any_has(narrowed, moment)
         }
       }
 
       if not stage.is_spanned_by(band, kg) { continue }
-      (forward, aft) = stage.clearances(band, Load { kg, moment: 0 }, Margins {})
+      (forward, aft) = stage.clearances(band, Load { kg, moment: 0 }, margins)
       spec before = narrowed
       for w, window in windows {
         invariant every moment: Int {
@@ -82,7 +83,9 @@ fn windows_at(burn: Burn, kg: Int) -> List<Window> {
     }
 
     prove every moment: Int {
-      if burn.stays_in_outline(Load { kg, moment }, whole(0)) { any_has(narrowed, moment) }
+      if margins == Margins {} and burn.stays_in_outline(Load { kg, moment }, whole(0)) {
+        any_has(narrowed, moment)
+      }
     } by {
       balance.outline_means_one_band(burn, Load { kg, moment }, stage)
     }

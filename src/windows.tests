@@ -19,3 +19,17 @@ test "the windows hold exactly the moments that the check accepts" (seed: u32) {
     }
   }
 }
+
+test "with a margin, the windows hold exactly the moments that keep it" (seed: u32) {
+  var rng = random.new(seed)
+  burn = burn_of(random_chart(edit rng) else return)
+  margins = each(Margins { forward_mm: 1 + rng.below(20) }, Margins { aft_mm: 1 + rng.below(20) })
+  for kg in 1..20 {
+    if not burn.allows_weight(kg) { continue }
+    windows = windows_at(burn, kg, margins)
+    for moment in -40 * kg..40 * kg {
+      expect windows.any(window => window.low <= moment <= window.high)
+        == burn.keeps(Load { kg, moment }, margins)
+    }
+  }
+}
