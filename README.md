@@ -103,7 +103,7 @@ It may give no cause, as when two pallets must fly and there's room for one. Giv
 ## The search
 A **small** flight has at most 10 containers, on an aircraft with at most 7 positions. It's searched exhaustively, and gets the best balanced of its best plans: the one where the smaller of the two least margins, as printed, is largest. No cargo is given up for that, and `--effort` doesn't change the plan.
 
-A larger flight is searched exhaustively if that's quick, but seven containers can be too many on a wide-body. Any other is searched by simulated annealing, which takes about 5 seconds for a wide-body, or up to twice that with several priorities, and may miss the best plan or find none. The sheet says whether a better plan is ruled out. `--effort 10` searches ten times as long, though its plan can now and then be a little worse. Containers are then moved and exchanged to bring the balance toward the middle of its safe range. The same files and effort give the same plan.
+A larger flight is searched exhaustively if that's quick, but seven containers can be too many on a wide-body. Any other is searched by simulated annealing, which takes about 5 seconds for a wide-body, or up to twice that with several priorities, and may miss the best plan or find none. That can happen even with containers fixed where an earlier plan put them, if that plan had almost no margin. So try more effort before you unload anything. The sheet says whether a better plan is ruled out. `--effort 10` searches ten times as long, though its plan can now and then be a little worse. Containers are then moved and exchanged to bring the balance toward the middle of its safe range. The same files and effort give the same plan.
 
 ## What's proved, and what's tested
 The proofs cover what's worked out from the figures in the two files. Reading the files and printing the sheet are only tested. The proofs say nothing of a run that crashes or never ends.
@@ -145,6 +145,6 @@ These are **only tested**:
 - That the checks at run time pass, so that a valid flight gets a sheet.
 - That a small flight is settled, and not left at "More --effort might", and that more effort searches further. The search is compared with trying every loading, on flights of up to ten containers and seven positions, or with instructions, seven containers. test/effort.py shows more effort settling larger ones.
 - That a small flight gets the best balanced of its best plans, and the same one at any effort. On thousands of drawn flights, its margins are compared with those of every loading that's as good.
-- That large flights get a plan, and a good one. The search is tried on flights that are built around a known safe load, whether stretches or the balance limit it, and on ones where that load must fly or urgent cargo needs ballast. test/large.py checks their printed sheets again in exact fractions.
+- That large flights get a plan, and a good one. The search is tried on flights that are built around a known safe load, whether stretches or the balance limit it, and on ones where that load must fly or urgent cargo needs ballast. Others are planned again with part of their plan fixed. test/large.py and test/replan.py check printed sheets again in exact fractions.
 
 The rules are written out as claims in src/plan.stet, src/search.stet, src/ranking.stet, src/margins.stet, src/envelope.stet and src/units.stet. The longer arguments are in src/proofs/ and src/loading.stet.

@@ -7,7 +7,7 @@
 import random
 import ./draft { Draft, Proposal, is_progress }
 import ./goal { Goal }
-import ./score { Rank, Score, must_fly_rank }
+import ./score { Rank, Score, fixed_rank, must_fly_rank }
 
 type Round {
   goal: Goal,
@@ -15,6 +15,7 @@ type Round {
   penalty: F64,  // what a kilogram over a limit costs, in kilograms of cargo
   ballast_cost: F64,  // what a kilogram of a later rank than the goal's costs
   lever_mm: F64,  // turns a moment that's out of balance into kilograms over a limit
+  is_close: Bool,  // see `looks_closely`
   movable: List<Size>,  // the containers that a step chooses among
   moved: List<(Size, Size?)> = [],  // each container that this step has lifted, and where it was
 }
@@ -28,12 +29,12 @@ const first_temperatures = [0.3, 0.12]
 
 // And for how ballast is treated. If it were free, it would stay in the way of the cargo that's
 // sought. But then cargo that needs a lot of it doesn't pay, so some rounds insist on more than the
-// best loading has.
-table Manner | ballast_cost: F64 | insists: Bool {
-  wary       | 0.5               | false
-  lavish     | 0.1               | true
-  sparing    | 1.0               | false
-  firm       | 0.5               | true
+// best loading has. And until there's a plan, some close rounds do make it free.
+table Manner | ballast_cost: F64 | insists: Bool | frees_ballast: Bool {
+  wary       | 0.5               | false         | true
+  lavish     | 0.1               | true          | true
+  sparing    | 1.0               | false         | false
+  firm       | 0.5               | true          | false
 }
 
 // How heavy a loading a round may try. Where balance limits the load, a much heavier one that's
@@ -82,6 +83,13 @@ pub fn search(edit draft: Draft, edit best: Proposal?, round_number: Size, steps
   }
 }
 
+// Cargo that can't be left may be safe only with nearly all the rest as ballast, packed toward one
+// end. So if the first round doesn't settle such a flight, the others look closely: they leave the
+// fixed containers be, try exchanges, and may take any amount of ballast to get a plan.
+fn looks_closely(draft: Draft, round_number: Size) -> Bool {
+  round_number > 0 and draft.least_score != Score {}
+}
+
 fn unmet_goal(draft: Draft, best: Proposal?, rank: Rank) -> Goal? {
   so_far = best?.score else Score {}
   goal = Goal.new(draft, so_far, rank)
@@ -89,29 +97,48 @@ fn unmet_goal(draft: Draft, best: Proposal?, rank: Rank) -> Goal? {
 }
 
 // Starts from what the best loading has of earlier ranks, and leaves the draft empty.
-fn pursue(edit draft: Draft, edit best: Proposal?, goal: Goal, round_number: Size, steps: Int) {
+fn pursue(edit draft: Draft, edit best: Proposal?, goal: Goal, round_number: Size, max_steps: Int) {
   claim draft.trip == old draft.trip and is_progress(draft.trip, old best, best)
 
+  is_close = looks_closely(draft, round_number)
   if best is some(found) {
     for container, place in found.places {
       if place is some(position) and draft.rank(container) < goal.rank {
         draft.put(container, position)
       }
     }
+  } else if is_close {
+    for container in draft.loadable() {
+      position = draft.choices[container][0]
+      if draft.rank(container) == fixed_rank and draft.is_free(position) {
+        draft.put(container, position)
+      }
+    }
   }
 
+  // A close round saves the steps that would have gone to fixed containers.
+  loadable = draft.loadable()
+  stirred = loadable.filter(container => not is_close or draft.rank(container) != fixed_rank)
+  steps = max_steps * stirred.size / loadable.size
+
   manner = Manner.all[round_number % Manner.all.size]
+  takes_any_load = is_close and goal.rank == must_fly_rank and manner.frees_ballast
   var round = Round {
     goal,
     rng: random.new(round_number),
     penalty: penalties[round_number % penalties.size],
-    ballast_cost: manner.ballast_cost,
+    ballast_cost: if takes_any_load { 0.0 } else { manner.ballast_cost },
     lever_mm: lever_mm(draft),
-    movable: goal.movable(draft),
+    is_close,
+    movable: goal.movable(draft, stirred),
   }
 
-  loadable = draft.loadable()
-  reach = Reach.all[round_number / rounds_per_reach % Reach.all.size]
+  reach = if takes_any_load {
+    Reach.unlimited
+  } else {
+    Reach.all[round_number / rounds_per_reach % Reach.all.size]
+  }
+
   (owed_kg, average_kg) = (goal.owed_kg(), goal.average_kg)
 
   // It starts hot enough to move any cargo, and ends cold enough for the goal's to count.
@@ -191,12 +218,23 @@ fn is_too_costly(cost: F64, old_cost: F64, temperature: F64, luck: F64) -> Bool 
 fn Round.change(edit self, edit draft: Draft) {
   @moved.clear()
   container = @movable[@rng.below(@movable.size)]
+  old_place = draft.places[container]
   @lift(edit draft, container)
   if @rng.below(16) != 0 {
     position = draft.choices[container][@rng.below(draft.choices[container].size)]
     while draft.blocker_of(position) is some(blocker) { @lift(edit draft, blocker) }
     draft.put(container, position)
-    for i in 1..@moved.size { @put_anywhere(edit draft, @moved[i].0) }
+
+    // In an exchange, they get the room that it left. Sent anywhere, they'd spoil a packed load.
+    vacated = if @is_close and @rng.below(4) == 0 { old_place } else { none }
+    for i in 1..@moved.size {
+      displaced = @moved[i].0
+      if vacated is some(place) and draft.room_at(displaced, place) is some(room) {
+        draft.put(displaced, room)
+      } else {
+        @put_anywhere(edit draft, displaced)
+      }
+    }
   }
 
   // Others may be able to use the room that was made. A pallet can leave room for several.

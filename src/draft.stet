@@ -260,6 +260,11 @@ pub fn Draft.blocker_of(self, position: Size) -> Size? {
 
 pub fn Draft.is_free(self, position: Size) -> Bool { @blocker_counts[position] == 0 }
 
+// Returns a free choice of the container's that's this position or overlaps it.
+pub fn Draft.room_at(self, container: Size, position: Size) -> Size? {
+  @blocked_by[position].first_where(other => @is_free(other) and @choices[container].has(other))
+}
+
 pub fn Draft.free_count(self) -> Size {
   claim result == loading.free_count(@trip, @places)
 

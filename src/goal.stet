@@ -53,9 +53,9 @@ pub fn Goal.ballast_kg(self, score: Score) -> Int {
   if @has_ballast { score.kg_by_rank[@rank + 1..].sum() } else { 0 }
 }
 
-// The loadable containers, with some repeated so that ballast is at most half of the list.
-pub fn Goal.movable(self, draft: Draft) -> List<Size> {
-  var movable = draft.loadable()
+// The containers, with some repeated so that ballast is at most half of the list.
+pub fn Goal.movable(self, draft: Draft, containers: [Size]) -> List<Size> {
+  var movable = copy containers
   wanted = movable.filter(container => draft.rank(container) <= @rank)
   ballast_count = movable.size - wanted.size
   while not wanted.is_empty() and movable.size < 2 * ballast_count { movable.extend(wanted) }

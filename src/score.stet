@@ -3,12 +3,13 @@ import ./trip { Container }
 
 // Fixed containers come first, then those that must fly, and then the nine priorities.
 pub const rank_count = 11
+pub const fixed_rank = 0
 pub const must_fly_rank = 1
 pub type Rank = Int where 0 <= it < rank_count
 
 pub fn rank_of(container: Container) -> Rank {
   if container.position is not none {
-    0
+    fixed_rank
   } else if container.must_fly {
     must_fly_rank
   } else {
