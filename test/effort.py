@@ -1,6 +1,6 @@
 #!/usr/bin/env python3
 """Runs the built program, $PROGRAM, on flights that are just too large for the default effort to
-settle. The sheet mustn't rule out a better plan until a greater --effort has."""
+settle. The sheet mustn't rule out a plan, or a better one, until a greater --effort has."""
 import json
 import os
 import subprocess
@@ -28,7 +28,13 @@ def plan(containers, positions, empty_cg_mm, *options, **instruction):
             json.dump(contents, file)
     command = [os.environ["PROGRAM"], "aircraft.json", "flight.json", *options]
     run = subprocess.run(command, capture_output=True, text=True)
-    return run.returncode, run.stdout.split("\n\n")[0].splitlines()[-1]
+    heading, rest = run.stdout.split("\n\n", 1)
+    verdict = heading.splitlines()[-1]
+    if run.returncode == 3:
+        gave_up = "More --effort might" in verdict
+        assert heading.startswith("NO PLAN FOUND for F on A\n" if gave_up else "NO SAFE PLAN for F on A\n"), heading
+        assert rest.count("  no plan was found\n" if gave_up else "  there is no plan\n") == containers, rest
+    return run.returncode, verdict
 
 
 def expect(actual, *expected):
