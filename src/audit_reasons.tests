@@ -93,8 +93,11 @@ fn is_true(printed: Audit, container: Container, position: Position, obstacle: S
 
 // Checks a sheet with no plan. Returns a word for each kind of cause that it gives.
 pub fn check_no_plan(printed: Audit) -> List<Text> {
+  gave_up = printed.sheet.contains("More --effort might")
+  expect printed.sheet.starts_with(if gave_up { "NO PLAN FOUND for " } else { "NO SAFE PLAN for " })
+  why: Text = if gave_up { "no plan was found" } else { "there is no plan" }
   expect rows(printed.sheet, "Left behind") == printed.trip.containers.map(container => {
-    printed.words_for(container) + [container.weight_kg.with_commas(), "there is no plan"]
+    printed.words_for(container) + [container.weight_kg.with_commas(), why]
   })
 
   fixed = printed.trip.containers.filter_map(container => {

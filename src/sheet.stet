@@ -13,7 +13,7 @@ pub fn for_outcome(outcome: Outcome, unit: Unit) -> Text {
   if outcome.plan is some(plan) {
     for_plan(plan, verdict(outcome), unit)
   } else {
-    for_no_plan(outcome.trip, verdict(outcome), unit)
+    for_no_plan(outcome, unit)
   }
 }
 
@@ -67,11 +67,22 @@ fn for_plan(plan: Plan, conclusion: Str, unit: Unit) -> Text {
   join_sections(sections)
 }
 
-fn for_no_plan(trip: Trip, conclusion: Str, unit: Unit) -> Text {
+// The title of a sheet with no plan, and its reason for leaving each container.
+fn no_plan_words(outcome: Outcome) -> (Str, Str) {
+  require outcome.plan is none
+
+  // Only these words may be printed while a plan exists.
+  claim search.is_best(outcome.trip, none) or result == ("NO PLAN FOUND", "no plan was found")
+
+  ("NO SAFE PLAN", "there is no plan")
+}
+
+fn for_no_plan(outcome: Outcome, unit: Unit) -> Text {
+  (trip, (title, why)) = (outcome.trip, no_plan_words(outcome))
   causes = reasons.why_no_plan(trip, unit).map(cause => "{cause}\n").join("")
   join_sections([
-    "NO SAFE PLAN for {trip.flight} on {trip.aircraft}\n{causes}{conclusion}\n",
-    left_behind(trip, trip.containers, unit, _ => "there is no plan"),
+    "{title} for {trip.flight} on {trip.aircraft}\n{causes}{verdict(outcome)}\n",
+    left_behind(trip, trip.containers, unit, _ => why),
   ])
 }
 
