@@ -44,7 +44,7 @@ The last line is for a flight that holds or diverts, and burns more than was pla
 | 0 | Everything is loaded. |
 | 1 | The plan is safe, but containers are left behind. |
 | 2 | The command line or a file has a mistake, which is explained on standard error. |
-| 3 | No safe plan was found. The sheet says what's wrong with the instructions or the empty aircraft, if it can tell, and names every container. |
+| 3 | There's no plan. The title is NO SAFE PLAN if none exists, and NO PLAN FOUND if the search gave up, so that more `--effort` might find one. The sheet says what's wrong with the instructions or the empty aircraft, if it can tell, and names every container. |
 | 4 | The sheet couldn't be written. |
 
 ## Pounds
@@ -122,9 +122,9 @@ The check cuts the envelope into bands, at the weight of each corner. That each 
 - "No safe plan carries more weight": no heavier loading keeps rules 1 to 4.
 - "No loading keeps the aircraft inside its envelope": no loading keeps rules 1 to 4.
 - "No safe plan follows the instructions better": no loading that keeps all five rules is better by its priorities.
-- "No safe plan follows the instructions": no loading keeps all five rules.
+- "No safe plan follows the instructions", the title NO SAFE PLAN and the reason "there is no plan": no loading keeps all five rules.
 
-**It isn't proved that the search finds a plan, or the best one.** If the sheet says "More --effort might", a plan or a better plan may exist, even under the title NO SAFE PLAN.
+**It isn't proved that the search finds a plan, or the best one.** If the sheet says "More --effort might", a plan or a better plan may exist. With no plan, its title is then NO PLAN FOUND.
 
 These are **proved** too:
 - Every stretch of an aircraft that's accepted covers a position.

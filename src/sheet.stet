@@ -74,7 +74,11 @@ fn no_plan_words(outcome: Outcome) -> (Str, Str) {
   // Only these words may be printed while a plan exists.
   claim search.is_best(outcome.trip, none) or result == ("NO PLAN FOUND", "no plan was found")
 
-  ("NO SAFE PLAN", "there is no plan")
+  if outcome.is_final {
+    ("NO SAFE PLAN", "there is no plan")
+  } else {
+    ("NO PLAN FOUND", "no plan was found")
+  }
 }
 
 fn for_no_plan(outcome: Outcome, unit: Unit) -> Text {
