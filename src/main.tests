@@ -456,6 +456,7 @@ test "two pallets that must fly and can't both go have no plan" with scenarios {
 
   expect run.exit_code == 3 and run.stdout == """
     NO SAFE PLAN for FX 206 on Example feeder
+    There isn't room for all the containers that must fly.
     No safe plan follows the instructions.
 
     Left behind  Size  Instruction  Weight kg  Why
@@ -921,6 +922,68 @@ test "a small flight with instructions gets the best balanced of its best plans"
     The least aft margin is 273 mm, with about 2,236 kg of fuel aboard.
     At its center of gravity, takeoff is 3,110 kg under the envelope's limit.
     The aircraft stays inside the envelope down to 0 kg of fuel, where the fuel table ends.
+
+    """
+}
+
+test "a lack of room is the cause, and not the fixed container's balance" with scenarios {
+  run = on_feeder("FX 405", [
+    `{"id": "AKE1", "size": "AKE", "weight_kg": 1000, "position": "E"}`,
+    `{"id": "PAG1", "size": "PAG", "weight_kg": 2000, "must_fly": true}`,
+    `{"id": "PAG2", "size": "PAG", "weight_kg": 2000, "must_fly": true}`,
+  ])
+
+  expect run.exit_code == 3 and run.stdout == """
+    NO SAFE PLAN for FX 405 on Example feeder
+    There isn't room for all the containers that must fly.
+    No safe plan follows the instructions.
+
+    Left behind  Size  Instruction  Weight kg  Why
+    AKE1         AKE   fixed            1,000  there is no plan
+    PAG1         PAG   must fly         2,000  there is no plan
+    PAG2         PAG   must fly         2,000  there is no plan
+
+    """
+}
+
+test "where there's room, the fixed container's balance is still the cause" with scenarios {
+  run = on_feeder("FX 406", [
+    `{"id": "AKE1", "size": "AKE", "weight_kg": 1000, "position": "E"}`,
+    `{"id": "AKE2", "size": "AKE", "weight_kg": 100, "must_fly": true}`,
+  ])
+
+  expect run.exit_code == 3 and run.stdout == """
+    NO SAFE PLAN for FX 406 on Example feeder
+    With only the fixed containers, the center of gravity is too far aft with about 1,917 kg of fuel aboard.
+    No safe plan follows the instructions.
+
+    Left behind  Size  Instruction  Weight kg  Why
+    AKE1         AKE   fixed            1,000  there is no plan
+    AKE2         AKE   must fly           100  there is no plan
+
+    """
+}
+
+test "closings, weight limits and overlaps can together leave no room" with scenarios {
+  run = on_feeder(
+    "FX 407",
+    [
+      `{"id": "PAG1", "size": "PAG", "weight_kg": 2900, "must_fly": true}`,
+      `{"id": "AKE1", "size": "AKE", "weight_kg": 1100, "must_fly": true}`,
+      `{"id": "AKE2", "size": "AKE", "weight_kg": 1200, "must_fly": true}`,
+    ],
+    closed: `["B", "D"]`,
+  )
+
+  expect run.exit_code == 3 and run.stdout == """
+    NO SAFE PLAN for FX 407 on Example feeder
+    There isn't room for all the containers that must fly.
+    No safe plan follows the instructions.
+
+    Left behind  Size  Instruction  Weight kg  Why
+    PAG1         PAG   must fly         2,900  there is no plan
+    AKE1         AKE   must fly         1,100  there is no plan
+    AKE2         AKE   must fly         1,200  there is no plan
 
     """
 }
