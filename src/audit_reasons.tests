@@ -112,7 +112,10 @@ pub fn check_no_plan(printed: Audit) -> List<Text> {
   heading = printed.sheet.cut_text("\n\n").0.lines()
   causes = heading[1..heading.size - 1].map(line => "{line}")
   var kinds = conflicts.map(((kind, _)) => kind)
-  if stays_inside(printed.chart, kg, moment) {
+  if conflicts.is_empty() and not model.has_room(printed.trip) {
+    expect causes == ["There isn't room for all the containers that must fly."]
+    kinds.push("room")
+  } else if stays_inside(printed.chart, kg, moment) {
     expect model.has_instructions(printed.trip) and causes == conflicts.map(((_, line)) => line)
   } else {
     expect causes[..causes.size - 1] == conflicts.map(((_, line)) => line)

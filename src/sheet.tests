@@ -2,7 +2,7 @@ import random
 import ./audit { Audit }
 import ./audit_pounds { in_pounds }
 import ./audit_reasons { check_no_plan, check_reasons }
-import ./full_size { drawn_flight }
+import ./full_size { Scale, drawn_flight }
 import ./model
 import ./samples { instructed, random_chart, random_trip }
 import ./search { Budget }
@@ -109,8 +109,27 @@ test "with instructions, every line of the sheet is true" {
     seen.increment(said)
   }
 
-  // There are five verdicts, nine kinds of reason and ten causes, of which two words are shared.
-  expect seen.size == 22 and seen.all((_, count) => count > 10)
+  // There are five verdicts, nine kinds of reason and eleven causes, of which two words are shared.
+  expect seen.size == 23 and seen.all((_, count) => count > 10)
+}
+
+test "a small flight is told that there isn't room just when there isn't" {
+  set_time_limit(120s)
+  scale = each(Scale.all)
+  var rng = random.new(21), crowded = 0, roomy = 0
+  for _ in 0..300 {
+    made = scale.chart(edit rng, rng.below(5))
+    var trip = instructed(edit rng, scale.trip(edit rng, made, 7, rng.between(3, 10)))
+    for edit container in trip.containers { container.must_fly = rng.chance(0.7) }
+
+    outcome = search.find_plan(trip, Budget.for_effort(1))
+    if outcome.plan is not none { continue }
+    kinds = check_no_plan(Audit.new(made, trip, for_outcome(outcome, :kilograms)))
+    if kinds.has("room") { crowded += 1 }
+    if model.has_room(trip) { roomy += 1 }
+  }
+
+  expect crowded > 10 and roomy > 10
 }
 
 test "a sheet in pounds is the sheet in kilograms, with each figure converted" {
