@@ -18,7 +18,7 @@
 12. A sheet's figures are all in kilograms or all in pounds, distances aside, and each figure in pounds is less than a pound from the kilograms that it stands for.
 13. Every stretch of an accepted aircraft covers a position.
 14. A small flight gets the best balanced of its best plans, and no flight gives up cargo for balance.
-15. "NO SAFE PLAN" is printed only when it's true.
+15. "NO SAFE PLAN" and "There isn't room" are printed only when they're true.
 
 ## Other rules that a user would notice
 - A plan has to be safe from the takeoff fuel to the landing fuel, and no further.
@@ -31,7 +31,8 @@
 - A fixed container must fly, even with `"must_fly": false`. A `"position"` of null fixes nothing.
 - An unknown position, or one that's closed twice, is a mistake in the input. Instructions that can't be followed, such as two containers fixed in one position, aren't: they give NO SAFE PLAN.
 - A closed position stays empty and isn't free, but positions that overlap it stay open. It still counts toward "no position accepts this size" and "positions for this size take at most".
-- With instructions, a sheet with no plan gives every cause that applies, which may be none: each fixed container that can't go in its position, each stretch that the fixed containers overload, each unfixed container that must fly and that no open position accepts, and then the envelope with only the fixed containers. These count every fixed container, even one that can't go in its position.
+- With instructions, a sheet with no plan gives every cause that applies, which may be none: each fixed container that can't go in its position, each stretch that the fixed containers overload, each unfixed container that must fly and that no open position accepts, and then the envelope with only the fixed containers. These count every fixed container, even one that can't go in its position. If none applies but perhaps the envelope's, a lack of room is given in its place.
+- A larger flight is told that there isn't room if a short search shows it, whatever the effort. Cargo that's only too heavy for the envelope has room.
 - A limit may be met exactly: a weight may equal its limit, and the center of gravity may be on the outline.
 - Overlap isn't passed on. If A overlaps B and B overlaps C, then A and C may both be filled.
 - Names and sizes are compared exactly, so AKE1 and ake1 differ, as do a Cyrillic А and a Latin A, or two ways of typing an accent. A container whose size no position accepts is left behind, and isn't a mistake in the input.

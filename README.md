@@ -82,7 +82,7 @@ These optional fields of the flight file say what flies, and where.
 
 Of the safe plans that follow the instructions, the best has the most weight of priority 1, then the most of priority 2, and so on. So one light urgent container outranks any weight of less urgent ones, though those may fly as ballast. With instructions, the sheet has a column for each container's, and a plan's sheet lists the closed positions.
 
-No instruction overrides a safety rule. If they can't all be followed, there's no plan, and the sheet gives each cause that can be seen without a search:
+No instruction overrides a safety rule. If they can't all be followed, there's no plan, and the sheet gives each cause that it can tell:
 
     NO SAFE PLAN for FX 205 on Example feeder
     AKE2 can't go in C, which is filled or overlapped by PAG1.
@@ -90,7 +90,9 @@ No instruction overrides a safety rule. If they can't all be followed, there's n
     No open position accepts PMC1, which must fly.
     No safe plan follows the instructions.
 
-It may give no cause, as when two pallets must fly and there's room for one. Give them priority 1 in place of `must_fly` to see what can go.
+Failing those, the fixed and must-fly containers may be more than can be placed even with the envelope ignored, as when two pallets must fly and only one fits. The sheet then says "There isn't room for all the containers that must fly", and nothing about the balance. A small flight (see "The search") always gets that cause when it applies, but a larger one may go without.
+
+A sheet may give no cause. Give the containers priority 1 in place of `must_fly` to see what can go.
 
 ## Limits, and what to do
 - **The weight margin isn't room for a late container.** It holds the CG where it is at takeoff, and leaves out the rest of the burn and the structural limits. Add the container to the flight file, and plan again.
@@ -129,6 +131,7 @@ The check cuts the envelope into bands, at the weight of each corner. That each 
 These are **proved** too:
 - Every stretch of an aircraft that's accepted covers a position.
 - Each container is either loaded once or on the plan's left-behind list.
+- When the program finds that there isn't room for what must fly, no loading keeps rules 2 to 5.
 - No container is left behind that could replace a less urgent one in the very same position, with nothing else moved, and keep all five rules. That doesn't cover an urgent pallet that's kept out by containers in overlapping positions.
 - The CG could move forward or aft by the least margin on that side, or by any part of it, and stay inside the outline for the whole burn.
 - Takeoff could be heavier by its weight margin, or by any part of it, and stay inside the outline at the same exact CG.
@@ -144,7 +147,8 @@ These are **only tested**:
 - That takeoff's weight margin is less than 1 kg too small.
 - That the checks at run time pass, so that a valid flight gets a sheet.
 - That a small flight is settled, and not left at "More --effort might", and that more effort searches further. The search is compared with trying every loading, on flights of up to ten containers and seven positions, or with instructions, seven containers. test/effort.py shows more effort settling larger ones.
+- That "There isn't room" is printed just when the program finds so and no earlier cause applies, and that it always does find so for a small flight.
 - That a small flight gets the best balanced of its best plans, and the same one at any effort. On thousands of drawn flights, its margins are compared with those of every loading that's as good.
 - That large flights get a plan, and a good one. The search is tried on flights that are built around a known safe load, whether stretches or the balance limit it, and on ones where that load must fly or urgent cargo needs ballast. Others are planned again with part of their plan fixed. test/large.py and test/replan.py check printed sheets again in exact fractions.
 
-The rules are written out as claims in src/plan.stet, src/search.stet, src/ranking.stet, src/margins.stet, src/envelope.stet and src/units.stet. The longer arguments are in src/proofs/ and src/loading.stet.
+The rules are written out as claims in src/plan.stet, src/search.stet, src/sheet.stet, src/room.stet, src/input.stet, src/ranking.stet, src/margins.stet, src/envelope.stet and src/units.stet. The longer arguments are in src/proofs/ and src/loading.stet.

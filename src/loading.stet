@@ -2,7 +2,7 @@
 // trip's positions, or none to leave it behind. Nothing here is built into the program.
 import ./balance { Load }
 import ./fraction { whole }
-import ./plan { Placement, follows_instructions, is_safe, placement_of, placements_of }
+import ./plan { Placement, fits_structure, follows_instructions, is_safe, placement_of, placements_of }
 import ./score { rank_of, worth_of }
 import ./trip { Container, Position, Stretch, Trip }
 
@@ -19,6 +19,15 @@ pub spec fn is_safe_loading(trip: Trip, places: [Size?]) -> Bool {
 // Whether a loading keeps every rule that a Plan claims to.
 pub spec fn is_allowed(trip: Trip, places: [Size?]) -> Bool {
   is_safe_loading(trip, places) and follows_instructions(trip, places)
+}
+
+pub spec fn is_fitting_loading(trip: Trip, places: [Size?]) -> Bool {
+  is_loading(trip, places) and fits_structure(trip, placements_of(trip, places))
+}
+
+// Whether a loading keeps every rule but the envelope's.
+pub spec fn is_placeable(trip: Trip, places: [Size?]) -> Bool {
+  is_fitting_loading(trip, places) and follows_instructions(trip, places)
 }
 
 // Something that's added up over the containers aboard.
@@ -130,6 +139,11 @@ pub spec fn adds_to(fuller: [Size?], places: [Size?], addable: [Size]) -> Bool {
     and every i, place in places { fuller[i] == place or (place is none and addable.has(i)) }
 }
 
+// The same, with any containers added.
+pub spec fn keeps_places(fuller: [Size?], places: [Size?]) -> Bool {
+  fuller.size == places.size and every i, place in places { place is none or fuller[i] == place }
+}
+
 // What these containers would add, wherever they went.
 pub spec fn total_of(trip: Trip, containers: [Size], measure: Measure) -> Int {
   containers.sum(i => own_share_at(trip, i, measure))
@@ -167,7 +181,7 @@ proof fn is_placed(trip: Trip, places: [Size?], container: Int) {
 }
 
 pub proof fn safe_place_accepts(trip: Trip, places: [Size?], container: Int) {
-  require is_safe_loading(trip, places), 0 <= container < places.size
+  require is_fitting_loading(trip, places), 0 <= container < places.size
   claim if places[container] is some(at) {
     trip.positions[at].sizes.has(trip.containers[container].size)
       and trip.containers[container].weight_kg <= trip.positions[at].max_kg
@@ -184,7 +198,7 @@ pub proof fn safe_place_is_free(
   container: Int,
   at: Size,
 ) {
-  require is_safe_loading(trip, fuller), fuller.size == places.size
+  require is_fitting_loading(trip, fuller), fuller.size == places.size
   require every i, place in places { place is none or fuller[i] == place }
   require 0 <= container < places.size, places[container] is none, fuller[container] == at
   claim total(trip, places, :blockers_of(trip.positions[at])) == 0

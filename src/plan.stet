@@ -61,10 +61,13 @@ pub spec fn may_stay_behind(container: Container) -> Bool {
 }
 
 pub spec fn is_safe(trip: Trip, placements: [Placement]) -> Bool {
+  fits_structure(trip, placements) and stays_in_envelope(trip, placements)
+}
+
+pub spec fn fits_structure(trip: Trip, placements: [Placement]) -> Bool {
   each_container_fits(placements)
     and no_floor_is_shared(placements)
     and no_stretch_is_overloaded(trip.stretches, placements)
-    and stays_in_envelope(trip, placements)
 }
 
 spec fn each_container_fits(placements: [Placement]) -> Bool {

@@ -1,6 +1,7 @@
 // Says why a container is left behind, and why there's no plan.
 import ./margins { breach }
 import ./plan { Placement, Plan, cargo_kg_in, load_of }
+import ./room
 import ./trip { Container, Position, Trip }
 import ./units { Unit }
 
@@ -58,7 +59,7 @@ fn obstacle(plan: Plan, added: Placement, unit: Unit) -> Text {
   }
 }
 
-// Returns a sentence for each cause that can be seen without a search. There may be none.
+// Returns a sentence for each cause that it can tell. There may be none.
 pub fn why_no_plan(trip: Trip, unit: Unit) -> List<Text> {
   fixed = trip.containers.filter_map(container => fixed_placement(trip, container))
   var causes = List<Text>()
@@ -84,6 +85,11 @@ pub fn why_no_plan(trip: Trip, unit: Unit) -> List<Text> {
         and not open.any(position => position.accepts(container)) {
       causes.push("No open position accepts {container.id}, which must fly.")
     }
+  }
+
+  // With no room, the balance isn't why, though it may be wrong too.
+  if causes.is_empty() and room.is_lacking(trip) {
+    return ["There isn't room for all the containers that must fly."]
   }
 
   if why_not_with_only(trip, fixed, unit) is some(cause) { causes.push(cause) }

@@ -30,6 +30,18 @@ pub proof fn Draft.admits(self, rival: [Size?], addable: [Size]) {
 
   loading.safe_totals(@trip, rival)
   loading.totals_only_grow(@trip, rival, @places, :kg)
+  @has_room_for(rival)
+}
+
+// The part of that which holds whatever the envelope.
+pub proof fn Draft.has_room_for(self, rival: [Size?]) {
+  require loading.is_placeable(@trip, rival), loading.keeps_places(rival, @places)
+  claim @overload_kg == 0
+  claim every i, place in rival {
+    if place is some(at) and @places[i] is none { @choices[i].has(at) and @is_free(at) }
+  }
+
+  prove every stretch in @trip.stretches { total(@trip, rival, :kg_in(stretch)) <= stretch.max_kg }
   prove every i, stretch in @trip.stretches { @spare_kg[i] >= 0 } by {
     loading.totals_only_grow(@trip, rival, @places, :kg_in(stretch))
   }
