@@ -384,6 +384,7 @@ test "fixed and must-fly containers come before any priority" with scenarios {
     Load plan for FX 203 on Example feeder
     Loaded 3 of 6 containers, 4,950 kg. No safe plan follows the instructions better.
     Closed positions: E, C.
+    WARNING: PAG1 is in CD, which overlaps closed position C.
 
     Position  Container  Size  Instruction  Arm mm  Weight kg  Limit kg  Margin kg
     A         AKE1       AKE   fixed         7,000        700     1,200        500
@@ -984,6 +985,39 @@ test "closings, weight limits and overlaps can together leave no room" with scen
     PAG1         PAG   must fly         2,900  there is no plan
     AKE1         AKE   must fly         1,100  there is no plan
     AKE2         AKE   must fly         1,200  there is no plan
+
+    """
+}
+
+test "a pallet on closed floor has a warning for each closed position under it" with scenarios {
+  run = on_feeder(
+    "FX 408",
+    [`{"id": "PAG1", "size": "PAG", "weight_kg": 2000}`],
+    closed: `["D", "C", "B"]`,
+  )
+  expect run.exit_code == 0 and run.stdout == """
+    Load plan for FX 408 on Example feeder
+    Loaded 1 of 1 container, 2,000 kg. Nothing is left behind.
+    Closed positions: D, C, B.
+    WARNING: PAG1 is in BC, which overlaps closed position C.
+    WARNING: PAG1 is in BC, which overlaps closed position B.
+
+    Position  Container  Size  Instruction  Arm mm  Weight kg  Limit kg  Margin kg
+    BC        PAG1       PAG   priority 5   10,750      2,000     3,000      1,000
+
+    Stretch  From mm   To mm  Cargo kg  Limit kg  Margin kg
+    Forward    5,000  11,000     2,000     3,600      1,600
+    Aft       13,000  19,000         0     3,500      3,500
+
+    Balance  Fuel kg  Total kg   CG mm  Forward margin mm  Aft margin mm
+    Takeoff    4,200    18,200  11,985                276            415
+    Landing      800    14,800  11,963                262            437
+
+    The center of gravity stays inside the envelope from takeoff to landing.
+    The least forward margin is 262 mm, with about 800 kg of fuel aboard.
+    The least aft margin is 330 mm, with about 2,303 kg of fuel aboard.
+    At its center of gravity, takeoff is 4,800 kg under the envelope's limit.
+    The aircraft stays inside the envelope down to 0 kg of fuel, where the fuel table ends.
 
     """
 }
