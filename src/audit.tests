@@ -73,9 +73,7 @@ pub fn Audit.check_weights(self) {
   })
 
   expect model.follows_instructions(@trip, @places)
-  closed = @trip.closed_positions
-  expect @sheet.lines()[2]
-    == if closed.is_empty() { "" } else { "Closed positions: {closed.join(", ")}." }
+  @check_closings()
 
   summary = @words_after("Loaded ")
   expect [0, 2, 4].map(at => number(summary[at]))
@@ -85,6 +83,26 @@ pub fn Audit.check_weights(self) {
   takeoff = model.point_at(@chart, @kg, @moment, @chart.takeoff_kg, 1)
   expect margin_kg >= 0 and can_rise(@chart.outline, takeoff, margin_kg)
   expect not can_rise(@chart.outline, takeoff, margin_kg + 1)
+}
+
+// The heading ends with the closed positions, and then each container that's over one of them.
+fn Audit.check_closings(self) {
+  closed = @trip.closed_positions
+  var lines = List<Text>()
+  if not closed.is_empty() { lines.push("Closed positions: {closed.join(", ")}.") }
+  for row in rows(@sheet, "Position") {
+    for name in closed {
+      if lists_overlap(@trip, row[0], name) or lists_overlap(@trip, name, row[0]) {
+        lines.push("WARNING: {row[1]} is in {row[0]}, which overlaps closed position {name}.")
+      }
+    }
+  }
+
+  expect @sheet.cut_text("\n\n").0.lines()[2..].map(line => "{line}") == lines
+}
+
+fn lists_overlap(trip: Trip, name: Str, other: Str) -> Bool {
+  trip.positions.any(position => position.name == name and position.overlaps.any(listed => listed == other))
 }
 
 pub fn Audit.check_balance(self) {

@@ -113,6 +113,27 @@ test "with instructions, every line of the sheet is true" {
   expect seen.size == 23 and seen.all((_, count) => count > 10)
 }
 
+test "each container that's over closed floor is announced, in order" {
+  var rng = random.new(22), several = 0
+  for _ in 0..2000 {
+    scale = Scale.all[rng.below(Scale.all.size)]
+    made = scale.chart(edit rng, 0)
+    var trip = scale.trip(edit rng, made, 12, 8)
+    trip.closed_positions =
+      trip.positions.filter(_ => rng.chance(0.5)).map(position => position.name)
+    rng.shuffle(edit trip.closed_positions)
+
+    outcome =
+      search.find_plan(trip, Budget { rounds: 1, steps_per_round: 50, exhaustive_steps: 50 })
+    if outcome.plan is none { continue }
+    printed = Audit.new(made, trip, for_outcome(outcome, :kilograms))
+    printed.check_weights()
+    if printed.sheet.count("overlaps closed position") > 1 { several += 1 }
+  }
+
+  expect several > 30
+}
+
 test "a small flight is told that there isn't room just when there isn't" {
   set_time_limit(120s)
   scale = each(Scale.all)
