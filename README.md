@@ -80,7 +80,10 @@ These optional fields of the flight file say what flies, and where.
 | A container's `"priority"` | From 1, the most urgent, to 9, and 5 if absent. It counts only if the container may be left. |
 | The flight's `"closed_positions": ["C"]` | Keeps them empty. Positions that overlap them stay open. |
 
-Of the safe plans that follow the instructions, the best has the most weight of priority 1, then the most of priority 2, and so on. So one light urgent container outranks any weight of less urgent ones, though those may fly as ballast. With instructions, the sheet has a column for each container's, and a plan's sheet lists the closed positions.
+Of the safe plans that follow the instructions, the best has the most weight of priority 1, then the most of priority 2, and so on. So one light urgent container outranks any weight of less urgent ones, though those may fly as ballast. With instructions, the sheet has a column for each container's, and a plan's sheet lists the closed positions. It then warns of each filled position that overlaps one, which changes neither the plan nor the exit code:
+
+    Closed positions: C.
+    WARNING: PAG1 is in BC, which overlaps closed position C.
 
 No instruction overrides a safety rule. If they can't all be followed, there's no plan, and the sheet gives each cause that it can tell:
 
@@ -99,6 +102,7 @@ A sheet may give no cause. Give the containers priority 1 in place of `must_fly`
 - **Only a small flight is promised the best balance** (see "The search"). A larger one's plan may be near an edge of the envelope when another arrangement isn't. To try one, fix the containers in it.
 - **A plan may be unsafe below its landing fuel.** To be rid of the warning, plan with less landing fuel. At the fuel table's first entry, no plan has one, though less cargo may go, or there may be no safe plan.
 - **The fuel's balance point moves in a straight line between entries, and its moment doesn't.** If your manual interpolates moments, give closer entries. With the example's three, the two ways put the CG up to 63 mm apart.
+- **Closing a position doesn't close its floor.** For damaged floor, close every position over it, including the pallet positions that overlap it.
 - **Most slips in the aircraft file go unnoticed.** A mistyped stretch is refused only if it runs backward or covers no position at all. An overlap that neither position lists isn't noticed, so both may be filled. Check the file against the aircraft's manual.
 - **A container counts in a stretch in full or not at all,** by its position's `arm_mm`. For a pallet that straddles a stretch's end, widen the stretch to take in its position.
 
@@ -140,7 +144,7 @@ These are **proved** too:
 
 These are **only tested**:
 - Reading the command line and the two files, and refusing a file that has a mistake, such as an outline that crosses itself, a container that's listed twice, an unknown position or a name with an invisible character.
-- The exit code, and the text of the sheet: its tables, the positions' and stretches' margins, the takeoff and landing rows, the reasons for leaving a container, the causes of having no plan, that the proved figures are the ones printed, and whether the last line is a warning. On thousands of drawn flights, the printed sheet is read back and compared with models that share no code with the program. Their figures run from a few kilograms, through a feeder's and a wide-body's, to the ends of the ranges.
+- The exit code, and the text of the sheet: its tables, the positions' and stretches' margins, the takeoff and landing rows, the reasons for leaving a container, the causes of having no plan, the warnings about closed positions, that the proved figures are the ones printed, and whether the last line is a warning. On thousands of drawn flights, the printed sheet is read back and compared with models that share no code with the program. Their figures run from a few kilograms, through a feeder's and a wide-body's, to the ends of the ranges.
 - That `--pounds` converts every weight on the sheet, rounds each the right way, and changes nothing else, including the plan, the verdict and the exit code. Thousands of drawn sheets are compared with a separate conversion of their text in kilograms.
 - That a flight with no instructions gets the sheet without their column and wording.
 - That a balance margin is less than 1 mm too small, and where in the burn it's least. At exactly the weight of a step in the outline it can be smaller than that (NOTES.md).

@@ -102,7 +102,9 @@ fn Audit.check_closings(self) {
 }
 
 fn lists_overlap(trip: Trip, name: Str, other: Str) -> Bool {
-  trip.positions.any(position => position.name == name and position.overlaps.any(listed => listed == other))
+  trip.positions.any(
+    position => position.name == name and position.overlaps.any(listed => listed == other)
+  )
 }
 
 pub fn Audit.check_balance(self) {

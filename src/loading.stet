@@ -2,7 +2,9 @@
 // trip's positions, or none to leave it behind. Nothing here is built into the program.
 import ./balance { Load }
 import ./fraction { whole }
-import ./plan { Placement, fits_structure, follows_instructions, is_safe, placement_of, placements_of }
+import ./plan {
+  Placement, fits_structure, follows_instructions, is_safe, placement_of, placements_of,
+}
 import ./score { rank_of, worth_of }
 import ./trip { Container, Position, Stretch, Trip }
 

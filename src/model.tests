@@ -180,6 +180,10 @@ pub fn follows_instructions(trip: Trip, places: [Int?]) -> Bool {
 
 // Whether the fixed and must-fly containers can all be placed, with the envelope ignored.
 pub fn has_room(trip: Trip) -> Bool {
-  required = Trip { ..trip, containers: trip.containers.filter(container => not is_optional(container)) }
+  required = Trip {
+    ..trip,
+    containers: trip.containers.filter(container => not is_optional(container)),
+  }
+
   every_loading(required).any(places => follows_instructions(required, places))
 }

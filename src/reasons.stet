@@ -97,10 +97,7 @@ pub fn why_no_plan(trip: Trip, unit: Unit) -> List<Text> {
 }
 
 fn fixed_placement(trip: Trip, container: Container) -> Placement? {
-  name = try container.position
-  position = trip.positions.first_where(known => known.name == name)
-    else panic("an unknown position is refused")
-  Placement { container, position }
+  Placement { container, position: trip.position_named(try container.position) }
 }
 
 // Says what's wrong with a fixed container's position, given those that are listed before it.

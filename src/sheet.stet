@@ -3,7 +3,7 @@ import unicode { Align }
 import ./balance { Burn, Load }
 import ./loading
 import ./margins { Direction, least_safe_fuel_kg, margin_mm, tightest_fuel_kg, weight_margin_kg }
-import ./plan { Plan, cargo_kg, cargo_kg_in, load_of }
+import ./plan { Placement, Plan, cargo_kg, cargo_kg_in, load_of }
 import ./reasons
 import ./search { Outcome }
 import ./trip { Container, Trip }
@@ -100,6 +100,7 @@ fn summary(plan: Plan, conclusion: Str, unit: Unit) -> Text {
   "Load plan for {plan.trip.flight} on {plan.trip.aircraft}\n"
     + "Loaded {plan.placements.size} of {total}, {cargo}. {conclusion}\n"
     + closed_line(plan.trip)
+    + closed_floor_warnings(plan)
 }
 
 fn closed_line(trip: Trip) -> Text {
@@ -107,19 +108,38 @@ fn closed_line(trip: Trip) -> Text {
   "Closed positions: {trip.closed_positions.join(", ")}.\n"
 }
 
+// A position that overlaps a closed one stays open, but it may have been the floor that's damaged.
+fn closed_floor_warnings(plan: Plan) -> Text {
+  closed = plan.trip.closed_positions.map(name => plan.trip.position_named(name))
+  var text = ""
+  for Placement { container, position } in nose_to_tail(plan) {
+    for other in closed {
+      if position.blocks(other) {
+        text.add(
+          "WARNING: {container.id} is in {position.name}, which overlaps closed position {other.name}.\n"
+        )
+      }
+    }
+  }
+
+  text
+}
+
+fn nose_to_tail(plan: Plan) -> List<Placement> {
+  plan.placements.sorted_by(placed => (placed.position.arm_mm, placed.position.name[..]))
+}
+
 fn placements(plan: Plan, unit: Unit) -> Text {
   has_instructions = plan.trip.has_instructions()
-  rows = plan.placements
-    .sorted_by(placed => (placed.position.arm_mm, placed.position.name[..]))
-    .map(placed => {
-      (position, container) = (placed.position, placed.container)
-      row([position.name, container.id] + details(container, has_instructions), [
-        position.arm_mm,
-        unit.nearest(container.weight_kg),
-        unit.nearest(position.max_kg),
-        unit.rounded_down(position.max_kg - container.weight_kg),
-      ])
-    })
+  rows = nose_to_tail(plan).map(placed => {
+    (position, container) = (placed.position, placed.container)
+    row([position.name, container.id] + details(container, has_instructions), [
+      position.arm_mm,
+      unit.nearest(container.weight_kg),
+      unit.nearest(position.max_kg),
+      unit.rounded_down(position.max_kg - container.weight_kg),
+    ])
+  })
 
   columns(
     ["Position", "Container"] + detail_titles(has_instructions),

@@ -160,7 +160,7 @@ test "a sheet in pounds is the sheet in kilograms, with each figure converted" {
     "lb of fuel aboard",
     "lb under the envelope's limit",
     "lb of fuel, where",
-    "WARNING",
+    "WARNING: the aircraft",
     "this size take at most",
     "would put takeoff",
     "which takes at most",

@@ -72,6 +72,10 @@ pub fn Trip.has_instructions(self) -> Bool {
 // Whether it's quick to try every loading.
 pub fn Trip.is_small(self) -> Bool { @containers.size <= 10 and @positions.size <= 7 }
 
+pub fn Trip.position_named(self, name: Name) -> Position {
+  @positions.first_where(known => known.name == name) else panic("an unknown position is refused")
+}
+
 pub fn Trip.is_closed(self, position: Position) -> Bool { @closed_positions.has(position.name) }
 
 // Whether the instructions let the container go there.

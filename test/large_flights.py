@@ -84,6 +84,12 @@ def check(plane, trip, min_cargo_kg):
 
     places = {container["id"]: position["name"] for position, container in loaded}
     assert filled.isdisjoint(trip.get("closed_positions", []))
+    assert [line for line in run.stdout.splitlines()[:-1] if "WARNING" in line] == [
+        f"WARNING: {container['id']} is in {position['name']}, which overlaps closed position {name}."
+        for position, container in loaded
+        for name in trip.get("closed_positions", [])
+        if name in position.get("overlaps", []) or position["name"] in positions[name].get("overlaps", [])
+    ]
     for name, container in containers.items():
         assert places.get(name) == container.get("position", places.get(name))
         assert name in places or not container.get("must_fly")
@@ -122,4 +128,4 @@ def check_balance(plane, trip, weights, sheet):
     takeoff_kg = dry_kg + takeoff
     assert is_inside(takeoff_kg + margin_kg, cgs[takeoff_kg]) and not is_inside(takeoff_kg + margin_kg + 1, cgs[takeoff_kg])
     assert all(map(is_safe_with, range(least_kg, landing))) and not is_safe_with(least_kg - 1)
-    assert ("WARNING" in sheet) == (least_kg > 0)
+    assert ("WARNING: the aircraft" in sheet) == (least_kg > 0)
