@@ -1,7 +1,7 @@
 # Notes
 
 ## Open questions about the spec
-- The ticket for `--pounds` says that a weight goes to the nearest pound. Was that meant for margins and the last line's fuel too? The nearest pound can overstate a margin, against rule 6, or name less fuel than is safe, against rule 8. So margins are rounded down and that fuel up, which is 1 lb from the nearest about half the time.
+None.
 
 ## Rules that must always hold
 1. The center of gravity is inside the envelope at every moment from takeoff to landing, including between the fuel table's entries and between the envelope's corners.
