@@ -19,7 +19,6 @@ pub fn is_lacking(trip: Trip) -> Bool {
     .filled_by(trip.containers.size, i => Size(i))
     .filter(i => not trip.containers[i].may_be_left())
     .sorted_by(i => (draft.rank(i), -draft.weight_kg(i)))
-  proof loading.weightless_is_empty(trip, draft.places)
   not might_fit(edit draft, required, edit steps_left)
 }
 
@@ -49,8 +48,6 @@ fn might_fit(edit draft: Draft, required: [Size], edit steps_left: Int) -> Bool 
     if completes(rival, trip, places) {
       rival[container] is some(at) and choices.has(at) and draft.is_free(at)
     }
-  } by {
-    draft.has_room_for(rival)
   }
 
   for n, position in choices {

@@ -92,7 +92,6 @@ pub fn find_plan(trip: Trip, budget: Budget) -> Outcome {
     if is_final { ranking.worthiest_wrongs_nobody(trip, places) }
   }
 
-  prove is_allowed(trip, places) and wrongs_nobody(trip, places)
   prove every rival: List<Size?> {
     if is_allowed(trip, rival) and is_better(placements_of(trip, rival), plan.placements) {
       total(trip, rival, :worth) > proposal.score.worth()

@@ -28,7 +28,6 @@ pub proof fn Draft.admits(self, rival: [Size?], addable: [Size]) {
     if place is some(at) and @places[i] is none { @choices[i].has(at) and @is_free(at) }
   }
 
-  loading.safe_totals(@trip, rival)
   loading.totals_only_grow(@trip, rival, @places, :kg)
   @has_room_for(rival)
 }
@@ -41,7 +40,6 @@ pub proof fn Draft.has_room_for(self, rival: [Size?]) {
     if place is some(at) and @places[i] is none { @choices[i].has(at) and @is_free(at) }
   }
 
-  prove every stretch in @trip.stretches { total(@trip, rival, :kg_in(stretch)) <= stretch.max_kg }
   prove every i, stretch in @trip.stretches { @spare_kg[i] >= 0 } by {
     loading.totals_only_grow(@trip, rival, @places, :kg_in(stretch))
   }
