@@ -275,177 +275,10 @@ fn flight_file(name: Str, containers: [Str], closed: Str = "[]") -> Text {
   "\{\"name\": \"{name}\", {fields}, \"containers\": [{containers.join(", ")}]}"
 }
 
-fn run_with(command: Str, aircraft: Str, flight: Str) -> CommandResult {
+pub fn run_with(command: Str, aircraft: Str, flight: Str) -> CommandResult {
   var run = CommandResult { exit_code: 0 }
   with_files(aircraft, flight, () => run = run_command(command))
   run
-}
-
-test "a light urgent pallet flies in place of a heavy one" with scenarios {
-  run = on_feeder("FX 201", [
-    `{"id": "PAG1", "size": "PAG", "weight_kg": 2900, "priority": 2}`,
-    `{"id": "PAG2", "size": "PAG", "weight_kg": 600, "priority": 1}`,
-    `{"id": "AKE1", "size": "AKE", "weight_kg": 1350}`,
-    `{"id": "AKE2", "size": "AKE", "weight_kg": 1100}`,
-    `{"id": "AKE3", "size": "AKE", "weight_kg": 200}`,
-    `{"id": "AKE4", "size": "AKE", "weight_kg": 1450, "priority": 9}`,
-  ])
-
-  expect run.exit_code == 1 and run.stdout == """
-    Load plan for FX 201 on Example feeder
-    Loaded 4 of 6 containers, 3,250 kg. No safe plan follows the instructions better.
-
-    Position  Container  Size  Instruction  Arm mm  Weight kg  Limit kg  Margin kg
-    A         AKE2       AKE   priority 5    7,000      1,100     1,200        100
-    BC        PAG2       PAG   priority 1   10,750        600     3,000      2,400
-    D         AKE1       AKE   priority 5   14,500      1,350     1,500        150
-    E         AKE3       AKE   priority 5   17,000        200     1,000        800
-
-    Left behind  Size  Instruction  Weight kg  Why
-    PAG1         PAG   priority 2       2,900  every position that could take it is filled or overlapped
-    AKE4         AKE   priority 9       1,450  every position that could take it is filled or overlapped
-
-    Stretch  From mm   To mm  Cargo kg  Limit kg  Margin kg
-    Forward    5,000  11,000     1,700     3,600      1,900
-    Aft       13,000  19,000     1,550     3,500      1,950
-
-    Balance  Fuel kg  Total kg   CG mm  Forward margin mm  Aft margin mm
-    Takeoff    4,200    19,450  12,018                259            382
-    Landing      800    16,050  12,004                304            395
-
-    The center of gravity stays inside the envelope from takeoff to landing.
-    The least forward margin is 259 mm, with about 4,200 kg of fuel aboard.
-    The least aft margin is 299 mm, with about 2,267 kg of fuel aboard.
-    At its center of gravity, takeoff is 3,550 kg under the envelope's limit.
-    The aircraft stays inside the envelope down to 0 kg of fuel, where the fuel table ends.
-
-    """
-}
-
-test "closed positions stay empty, and are listed in the flight's order" with scenarios {
-  run = on_feeder(
-    "FX 202",
-    [
-      `{"id": "AKE1", "size": "AKE", "weight_kg": 1200, "priority": 1}`,
-      `{"id": "AKE2", "size": "AKE", "weight_kg": 1500, "priority": 1}`,
-      `{"id": "PAG1", "size": "PAG", "weight_kg": 2000, "priority": 3}`,
-      `{"id": "AKE3", "size": "AKE", "weight_kg": 1100, "priority": 4}`,
-      `{"id": "AKE4", "size": "AKE", "weight_kg": 900, "priority": 9}`,
-    ],
-    closed: `["D", "C", "CD"]`,
-  )
-
-  expect run.exit_code == 1 and run.stdout == """
-    Load plan for FX 202 on Example feeder
-    Loaded 3 of 5 containers, 3,600 kg. No safe plan follows the instructions better.
-    Closed positions: D, C, CD.
-
-    Position  Container  Size  Instruction  Arm mm  Weight kg  Limit kg  Margin kg
-    A         AKE1       AKE   priority 1    7,000      1,200     1,200          0
-    B         AKE2       AKE   priority 1    9,500      1,500     1,500          0
-    E         AKE4       AKE   priority 9   17,000        900     1,000        100
-
-    Left behind  Size  Instruction  Weight kg  Why
-    PAG1         PAG   priority 3       2,000  every position that could take it is closed, filled or overlapped
-    AKE3         AKE   priority 4       1,100  every position that could take it is closed, filled or overlapped
-
-    Stretch  From mm   To mm  Cargo kg  Limit kg  Margin kg
-    Forward    5,000  11,000     2,700     3,600        900
-    Aft       13,000  19,000       900     3,500      2,600
-
-    Balance  Fuel kg  Total kg   CG mm  Forward margin mm  Aft margin mm
-    Takeoff    4,200    19,800  11,847                 74            553
-    Landing      800    16,400  11,799                 98            601
-
-    The center of gravity stays inside the envelope from takeoff to landing.
-    The least forward margin is 74 mm, with about 4,200 kg of fuel aboard.
-    The least aft margin is 489 mm, with about 2,488 kg of fuel aboard.
-    At its center of gravity, takeoff is 1,874 kg under the envelope's limit.
-    The aircraft stays inside the envelope down to 0 kg of fuel, where the fuel table ends.
-
-    """
-}
-
-test "fixed and must-fly containers come before any priority" with scenarios {
-  run = on_feeder(
-    "FX 203",
-    [
-      `{"id": "AKE1", "size": "AKE", "weight_kg": 700, "position": "A", "priority": 9}`,
-      `{"id": "PAG1", "size": "PAG", "weight_kg": 2950, "must_fly": true, "priority": 9}`,
-      `{"id": "PAG2", "size": "PAG", "weight_kg": 2500, "priority": 1}`,
-      `{"id": "AKE2", "size": "AKE", "weight_kg": 1400}`,
-      `{"id": "AKE3", "size": "AKE", "weight_kg": 1300, "priority": 2}`,
-      `{"id": "AKE4", "size": "AKE", "weight_kg": 400, "priority": 3}`,
-    ],
-    closed: `["E", "C"]`,
-  )
-
-  expect run.exit_code == 1 and run.stdout == """
-    Load plan for FX 203 on Example feeder
-    Loaded 3 of 6 containers, 4,950 kg. No safe plan follows the instructions better.
-    Closed positions: E, C.
-    WARNING: PAG1 is in CD, which overlaps closed position C.
-
-    Position  Container  Size  Instruction  Arm mm  Weight kg  Limit kg  Margin kg
-    A         AKE1       AKE   fixed         7,000        700     1,200        500
-    B         AKE3       AKE   priority 2    9,500      1,300     1,500        200
-    CD        PAG1       PAG   must fly     13,250      2,950     3,000         50
-
-    Left behind  Size  Instruction  Weight kg  Why
-    PAG2         PAG   priority 1       2,500  every position that could take it is filled or overlapped
-    AKE2         AKE   priority 5       1,400  every position that could take it is closed, filled or overlapped
-    AKE4         AKE   priority 3         400  every position that could take it is closed, filled or overlapped
-
-    Stretch  From mm   To mm  Cargo kg  Limit kg  Margin kg
-    Forward    5,000  11,000     2,000     3,600      1,600
-    Aft       13,000  19,000     2,950     3,500        550
-
-    Balance  Fuel kg  Total kg   CG mm  Forward margin mm  Aft margin mm
-    Takeoff    4,200    21,150  11,960                134            439
-    Landing      800    17,750  11,937                237            462
-
-    The center of gravity stays inside the envelope from takeoff to landing.
-    The least forward margin is 134 mm, with about 4,200 kg of fuel aboard.
-    The least aft margin is 370 mm, with about 2,350 kg of fuel aboard.
-    At its center of gravity, takeoff is 1,850 kg under the envelope's limit.
-    The aircraft stays inside the envelope down to 0 kg of fuel, where the fuel table ends.
-
-    """
-}
-
-test "fixing every container checks a hand-made plan" with scenarios {
-  run = on_feeder("FX 204", [
-    `{"id": "AKE1", "size": "AKE", "weight_kg": 600, "position": "A"}`,
-    `{"id": "AKE2", "size": "AKE", "weight_kg": 900, "position": "B"}`,
-    `{"id": "PAG1", "size": "PAG", "weight_kg": 2000, "position": "CD"}`,
-    `{"id": "AKE3", "size": "AKE", "weight_kg": 400, "position": "E", "must_fly": false}`,
-  ])
-
-  expect run.exit_code == 0 and run.stdout == """
-    Load plan for FX 204 on Example feeder
-    Loaded 4 of 4 containers, 3,900 kg. Nothing is left behind.
-
-    Position  Container  Size  Instruction  Arm mm  Weight kg  Limit kg  Margin kg
-    A         AKE1       AKE   fixed         7,000        600     1,200        600
-    B         AKE2       AKE   fixed         9,500        900     1,500        600
-    CD        PAG1       PAG   fixed        13,250      2,000     3,000      1,000
-    E         AKE3       AKE   fixed        17,000        400     1,000        600
-
-    Stretch  From mm   To mm  Cargo kg  Limit kg  Margin kg
-    Forward    5,000  11,000     1,500     3,600      2,100
-    Aft       13,000  19,000     2,400     3,500      1,100
-
-    Balance  Fuel kg  Total kg   CG mm  Forward margin mm  Aft margin mm
-    Takeoff    4,200    20,100  12,073                289            326
-    Landing      800    16,700  12,072                371            328
-
-    The center of gravity stays inside the envelope from takeoff to landing.
-    The least forward margin is 289 mm, with about 4,200 kg of fuel aboard.
-    The least aft margin is 241 mm, with about 2,199 kg of fuel aboard.
-    At its center of gravity, takeoff is 2,900 kg under the envelope's limit.
-    The aircraft stays inside the envelope down to 0 kg of fuel, where the fuel table ends.
-
-    """
 }
 
 test "two pallets that must fly and can't both go have no plan" with scenarios {
@@ -464,49 +297,6 @@ test "two pallets that must fly and can't both go have no plan" with scenarios {
     PAG1         PAG   must fly         1,500  there is no plan
     PAG2         PAG   must fly         1,400  there is no plan
     AKE1         AKE   priority 1         500  there is no plan
-
-    """
-}
-
-test "fields that instruct nothing give the plain sheet" with scenarios {
-  run = on_feeder(
-    "FX 207",
-    [
-      `{"id": "PAG1", "size": "PAG", "weight_kg": 2600, "priority": 5}`,
-      `{"id": "AKE1", "size": "AKE", "weight_kg": 1350, "must_fly": false}`,
-      `{"id": "AKE2", "size": "AKE", "weight_kg": 1100}`,
-      `{"id": "AKE3", "size": "AKE", "weight_kg": 760}`,
-      `{"id": "PMC1", "size": "PMC", "weight_kg": 2100}`,
-    ],
-    closed: `[]`,
-  )
-
-  expect run.exit_code == 1 and run.stdout == """
-    Load plan for FX 207 on Example feeder
-    Loaded 4 of 5 containers, 5,810 kg. No safe plan carries more weight.
-
-    Position  Container  Size  Arm mm  Weight kg  Limit kg  Margin kg
-    A         AKE2       AKE    7,000      1,100     1,200        100
-    B         AKE1       AKE    9,500      1,350     1,500        150
-    CD        PAG1       PAG   13,250      2,600     3,000        400
-    E         AKE3       AKE   17,000        760     1,000        240
-
-    Left behind  Size  Weight kg  Why
-    PMC1         PMC       2,100  no position accepts this size
-
-    Stretch  From mm   To mm  Cargo kg  Limit kg  Margin kg
-    Forward    5,000  11,000     2,450     3,600      1,150
-    Aft       13,000  19,000     3,360     3,500        140
-
-    Balance  Fuel kg  Total kg   CG mm  Forward margin mm  Aft margin mm
-    Takeoff    4,200    22,010  12,018                157            382
-    Landing      800    18,610  12,007                282            393
-
-    The center of gravity stays inside the envelope from takeoff to landing.
-    The least forward margin is 157 mm, with about 4,200 kg of fuel aboard.
-    The least aft margin is 310 mm, with about 2,280 kg of fuel aboard.
-    At its center of gravity, takeoff is 990 kg under the envelope's limit.
-    The aircraft stays inside the envelope down to 0 kg of fuel, where the fuel table ends.
 
     """
 }
@@ -985,39 +775,6 @@ test "closings, weight limits and overlaps can together leave no room" with scen
     PAG1         PAG   must fly         2,900  there is no plan
     AKE1         AKE   must fly         1,100  there is no plan
     AKE2         AKE   must fly         1,200  there is no plan
-
-    """
-}
-
-test "a pallet on closed floor has a warning for each closed position under it" with scenarios {
-  run = on_feeder(
-    "FX 408",
-    [`{"id": "PAG1", "size": "PAG", "weight_kg": 2000}`],
-    closed: `["D", "C", "B"]`,
-  )
-  expect run.exit_code == 0 and run.stdout == """
-    Load plan for FX 408 on Example feeder
-    Loaded 1 of 1 container, 2,000 kg. Nothing is left behind.
-    Closed positions: D, C, B.
-    WARNING: PAG1 is in BC, which overlaps closed position C.
-    WARNING: PAG1 is in BC, which overlaps closed position B.
-
-    Position  Container  Size  Instruction  Arm mm  Weight kg  Limit kg  Margin kg
-    BC        PAG1       PAG   priority 5   10,750      2,000     3,000      1,000
-
-    Stretch  From mm   To mm  Cargo kg  Limit kg  Margin kg
-    Forward    5,000  11,000     2,000     3,600      1,600
-    Aft       13,000  19,000         0     3,500      3,500
-
-    Balance  Fuel kg  Total kg   CG mm  Forward margin mm  Aft margin mm
-    Takeoff    4,200    18,200  11,985                276            415
-    Landing      800    14,800  11,963                262            437
-
-    The center of gravity stays inside the envelope from takeoff to landing.
-    The least forward margin is 262 mm, with about 800 kg of fuel aboard.
-    The least aft margin is 330 mm, with about 2,303 kg of fuel aboard.
-    At its center of gravity, takeoff is 4,800 kg under the envelope's limit.
-    The aircraft stays inside the envelope down to 0 kg of fuel, where the fuel table ends.
 
     """
 }
