@@ -35,8 +35,11 @@ pub data Cargo {
   priority: Int? = none,
 }
 
-// The aircraft in examples/feeder.json.
+// The two files in examples/.
 pub const feeder: Aircraft = json.try_decode<Aircraft>(samples.feeder) else panic("it's valid")
+
+pub const feeder_flight: Flight =
+  json.try_decode<Flight>(samples.feeder_flight) else panic("it's valid")
 
 pub fn run_on(aircraft: Aircraft, flight: Flight, command: Str = "a.json f.json") -> CommandResult {
   run_with(command, json.encode(aircraft), json.encode(flight))
