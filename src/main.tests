@@ -5,12 +5,13 @@ import server/scenarios { CommandResult, run_command, start_command }
 import ./audit { Audit }
 import ./audit_pounds { in_pounds }
 import ./audit_reasons { check_no_plan, check_reasons }
+import ./command/trainer { behind, trainer_sheet }
 import ./envelope { Corner }
 import ./fuel { Entry }
 import ./full_size { drawn_flight }
 import ./geometry
 import ./model { Chart }
-import ./samples { burn_of, chart, feeder, feeder_flight }
+import ./samples { feeder, feeder_flight }
 import ./trip { Container, EmptyAircraft, Position, Stretch }
 
 fn with_files(aircraft: Str, flight: Str, scene: fn()) {
@@ -152,107 +153,6 @@ test "a reader that goes away ends the tool with 141" with scenarios {
     process.close_output()
     expect process.wait_for_exit(1m) == 141
   })
-}
-
-// Plans one 2,000 kg pallet on a 10,000 kg aircraft, which burns from 3,000 kg of fuel to 1,000.
-fn trainer_sheet(
-  outline: [(Int, Int)],
-  fuel_table: [(Int, Int)] = [(0, 10_000), (5000, 10_000)],
-  pallet_mm: Int = 10_000,
-  empty_mm: Int = 10_000,
-  command: Str = "a.json f.json",
-) -> Text {
-  made = chart(outline, fuel_table, 3000, 1000)
-  (aircraft, flight) = files_of(made, Trip {
-    aircraft: "A",
-    flight: "F",
-    empty: EmptyAircraft { weight_kg: 10_000, cg_mm: empty_mm },
-    positions: [Position { name: "A", arm_mm: pallet_mm, max_kg: 3000, sizes: ["PAG"] }],
-    stretches: [],
-    burn: burn_of(made),
-    containers: [Container { id: "PAG1", size: "PAG", weight_kg: 2000 }],
-  })
-
-  var printed = ""
-  with_files(aircraft, flight, () => {
-    run = run_command(command)
-    expect run.exit_code == 0 and run.stderr == ""
-    printed = run.stdout
-  })
-
-  printed
-}
-
-// An outline with this forward side, and an aft side that's upright at 10,300 mm.
-fn behind(forward: [(Int, Int)]) -> List<(Int, Int)> {
-  forward + [(forward[forward.size - 1].0, 10_300), (forward[0].0, 10_300)]
-}
-
-// The last two lines of a sheet.
-fn ending(margin_kg: Str, reserve: Str = safe_until_dry) -> Text {
-  "\nAt its center of gravity, takeoff is {margin_kg} kg under the envelope's limit.\n{reserve}\n"
-}
-
-const safe_until_dry =
-  "The aircraft stays inside the envelope down to 0 kg of fuel, where the fuel table ends."
-
-fn warning(fuel_kg: Str) -> Text {
-  "WARNING: the aircraft stays inside the envelope only down to {fuel_kg} kg of fuel."
-}
-
-test "the weight margin stops at a step in the envelope's top" with scenarios {
-  stepped = behind([(9000, 9700), (15_011, 9700), (15_011, 10_100), (21_800, 10_100)])
-  expect trainer_sheet(stepped).ends_with(ending("11"))
-}
-
-test "the weight margin stops at a slope, by the exact center of gravity" with scenarios {
-  // The center of gravity is at 9,867.07 mm. From 9,867 mm, the margin would be 2,340 kg.
-  sloped = behind([(9000, 9700), (14_000, 9700), (22_000, 10_100)])
-  expect trainer_sheet(sloped, pallet_mm: 9003).ends_with(ending("2,341"))
-}
-
-test "the weight margin stops at a notch, though the outline goes on above" with scenarios {
-  notch = [(16_000, 9700), (16_000, 10_100), (17_000, 10_100), (17_000, 9700)]
-  notched = behind([(9000, 9700)] + notch + [(22_000, 9700)])
-  expect trainer_sheet(notched).ends_with(ending("1,000"))
-}
-
-test "the weight margin runs on along an upright side" with scenarios {
-  stepped = behind([(9000, 9700), (16_000, 9700), (16_000, 10_000), (20_000, 10_000)])
-  expect trainer_sheet(stepped).ends_with(ending("5,000"))
-}
-
-const upright: List<(Int, Int)> = [(9000, 9700), (22_000, 9700)]
-
-test "a plan that's out of balance with dry tanks has a warning" with scenarios {
-  printed = trainer_sheet(behind(upright), [(0, 11_000), (5000, 11_000)], pallet_mm: 7900)
-  expect printed.contains("The least forward margin is 53 mm, with about 1,000 kg of fuel aboard.")
-  expect printed.ends_with(ending("7,000", warning("462")))
-}
-
-test "the warning stops at an unsafe part of the reserve, though dry tanks are safe"
-    with scenarios {
-  fuel_table = [(0, 10_000), (500, 14_000), (1000, 10_000), (5000, 10_000)]
-  printed = trainer_sheet(behind(upright), fuel_table, pallet_mm: 10_200, empty_mm: 10_200)
-  expect printed.ends_with(ending("7,000", warning("767")))
-}
-
-test "falling under the envelope's lowest weight has a warning" with scenarios {
-  (lowest_kg, reserve) = each(
-    (13_000, warning("1,000")),
-    (12_400, warning("400")),
-    (12_101, warning("101")),
-    (12_100, safe_until_dry.replace(" 0 kg", " 100 kg")),
-    (9000, safe_until_dry.replace(" 0 kg", " 100 kg")),
-  )
-
-  outline = behind([(lowest_kg, 9700), (22_000, 9700)])
-  expect trainer_sheet(outline, [(100, 10_000), (5000, 10_000)]).ends_with(ending("7,000", reserve))
-}
-
-test "a fuel table that ends at the landing fuel has no warning" with scenarios {
-  expect trainer_sheet(behind(upright), [(1000, 10_000), (5000, 10_000)])
-    .ends_with(ending("7,000", safe_until_dry.replace(" 0 kg", " 1,000 kg")))
 }
 
 // Plans a flight of the example feeder, given the JSON of each container.
