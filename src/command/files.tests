@@ -1,9 +1,9 @@
 // Writes the command's two files, and runs it on them. The tests in this folder share these.
 import json { Json }
-import server/scenarios { CommandResult }
+import server/scenarios { CommandResult, run_command }
 import ../envelope { Corner }
 import ../fuel { Entry }
-import ../main { run_with }
+import ../main { with_files }
 import ../samples
 import ../trip { EmptyAircraft, Position, Stretch }
 
@@ -42,5 +42,7 @@ pub const feeder_flight: Flight =
   json.try_decode<Flight>(samples.feeder_flight) else panic("it's valid")
 
 pub fn run_on(aircraft: Aircraft, flight: Flight, command: Str = "a.json f.json") -> CommandResult {
-  run_with(command, json.encode(aircraft), json.encode(flight))
+  var run = CommandResult { exit_code: 0 }
+  with_files(json.encode(aircraft), json.encode(flight), () => run = run_command(command))
+  run
 }
