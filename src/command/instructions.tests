@@ -257,3 +257,38 @@ test "a pallet on closed floor has a warning for each closed position under it" 
 
     """
 }
+
+test "the least urgent cargo flies as ballast for a fixed container" with scenarios {
+  flight = Flight {
+    name: "FX 502",
+    containers: [
+      Cargo { id: "AKE1", size: "AKE", weight_kg: 1000, position: "E" },
+      Cargo { id: "AKE2", size: "AKE", weight_kg: 1100, priority: 9 },
+    ],
+  }
+
+  run = run_on(feeder, flight)
+  expect run.exit_code == 0 and run.stdout == """
+    Load plan for FX 502 on Example feeder
+    Loaded 2 of 2 containers, 2,100 kg. Nothing is left behind.
+
+    Position  Container  Size  Instruction  Arm mm  Weight kg  Limit kg  Margin kg
+    A         AKE2       AKE   priority 9    7,000      1,100     1,200        100
+    E         AKE1       AKE   fixed        17,000      1,000     1,000          0
+
+    Stretch  From mm   To mm  Cargo kg  Limit kg  Margin kg
+    Forward    5,000  11,000     1,100     3,600      2,500
+    Aft       13,000  19,000     1,000     3,500      2,500
+
+    Balance  Fuel kg  Total kg   CG mm  Forward margin mm  Aft margin mm
+    Takeoff    4,200    18,300  12,094                381            306
+    Landing      800    14,900  12,097                397            302
+
+    The center of gravity stays inside the envelope from takeoff to landing.
+    The least forward margin is 381 mm, with about 4,200 kg of fuel aboard.
+    The least aft margin is 208 mm, with about 2,161 kg of fuel aboard.
+    At its center of gravity, takeoff is 4,700 kg under the envelope's limit.
+    The aircraft stays inside the envelope down to 0 kg of fuel, where the fuel table ends.
+
+    """
+}

@@ -52,3 +52,16 @@ test "a container that's fixed in an unknown position is refused" with scenarios
     stderr: "loadplan: f.json: container AKE1 is fixed in Z9, but the aircraft has no such position\n",
   }
 }
+
+test "a position that's closed twice is refused" with scenarios {
+  flight = Flight {
+    name: "FX 507",
+    closed_positions: ["E", "C", "E"],
+    containers: [Cargo { id: "AKE1", size: "AKE", weight_kg: 900 }],
+  }
+
+  expect run_on(feeder, flight) == CommandResult {
+    exit_code: 2,
+    stderr: "loadplan: f.json: closed position E is listed twice\n",
+  }
+}

@@ -1,6 +1,6 @@
 // Sheets that have no plan, and the causes that they give.
 import server/scenarios
-import ../trip { EmptyAircraft }
+import ../trip { EmptyAircraft, Stretch }
 import ./files { Aircraft, Cargo, Flight, feeder, feeder_flight, run_on }
 
 test "with no safe plan, every container is named" with scenarios {
@@ -142,6 +142,30 @@ test "where there's room, the fixed container's balance is still the cause" with
     Left behind  Size  Instruction  Weight kg  Why
     AKE1         AKE   fixed            1,000  there is no plan
     AKE2         AKE   must fly           100  there is no plan
+
+    """
+}
+
+test "a limit on the whole payload can leave no room" with scenarios {
+  payload = Stretch { name: "Payload", from_mm: 0, to_mm: 20_000, max_kg: 1999 }
+  aircraft = Aircraft { ..feeder, stretches: feeder.stretches + [payload] }
+  flight = Flight {
+    name: "FX 506",
+    containers: [
+      Cargo { id: "AKE1", size: "AKE", weight_kg: 1000, must_fly: true },
+      Cargo { id: "AKE2", size: "AKE", weight_kg: 1000, must_fly: true },
+    ],
+  }
+
+  run = run_on(aircraft, flight)
+  expect run.exit_code == 3 and run.stdout == """
+    NO SAFE PLAN for FX 506 on Example feeder
+    There isn't room for all the containers that must fly.
+    No safe plan follows the instructions.
+
+    Left behind  Size  Instruction  Weight kg  Why
+    AKE1         AKE   must fly         1,000  there is no plan
+    AKE2         AKE   must fly         1,000  there is no plan
 
     """
 }

@@ -1,6 +1,6 @@
 // Which plan a flight gets, and the sheet that shows it.
 import server/scenarios
-import ../trip { Stretch }
+import ../trip { Position, Stretch }
 import ./files { Aircraft, Cargo, Flight, feeder, run_on }
 
 test "a flight with everything loaded exits with 0" with scenarios {
@@ -136,6 +136,116 @@ test "a small flight with instructions gets the best balanced of its best plans"
     The least forward margin is 268 mm, with about 4,200 kg of fuel aboard.
     The least aft margin is 273 mm, with about 2,236 kg of fuel aboard.
     At its center of gravity, takeoff is 3,110 kg under the envelope's limit.
+    The aircraft stays inside the envelope down to 0 kg of fuel, where the fuel table ends.
+
+    """
+}
+
+test "a table with no rows is left out" with scenarios {
+  aircraft = Aircraft { ..feeder, stretches: [] }
+  flight = Flight { name: "Ferry 503", takeoff_fuel_kg: 5000, landing_fuel_kg: 0, containers: [] }
+  run = run_on(aircraft, flight)
+  expect run.exit_code == 0 and run.stdout == """
+    Load plan for Ferry 503 on Example feeder
+    Loaded 0 of 0 containers, 0 kg. Nothing is left behind.
+
+    Balance  Fuel kg  Total kg   CG mm  Forward margin mm  Aft margin mm
+    Takeoff    5,000    17,000  12,041                341            358
+    Landing        0    12,000  12,100                400            300
+
+    The center of gravity stays inside the envelope from takeoff to landing.
+    The least forward margin is 341 mm, with about 5,000 kg of fuel aboard.
+    The least aft margin is 144 mm, with about 2,086 kg of fuel aboard.
+    At its center of gravity, takeoff is 6,000 kg under the envelope's limit.
+    The aircraft stays inside the envelope down to 0 kg of fuel, where the fuel table ends.
+
+    """
+}
+
+test "two positions that overlap the same third one may both be filled" with scenarios {
+  aircraft = Aircraft {
+    ..feeder,
+    positions: [
+      Position { name: "A", arm_mm: 7000, max_kg: 1200, sizes: ["AKE"] },
+      Position { name: "B", arm_mm: 9500, max_kg: 1500, sizes: ["AKE"], overlaps: ["A", "C"] },
+      Position { name: "C", arm_mm: 12_000, max_kg: 1500, sizes: ["AKE"] },
+    ],
+    stretches: [Stretch { name: "Forward", from_mm: 5000, to_mm: 11_000, max_kg: 800 }],
+  }
+
+  flight = Flight {
+    name: "FX 504",
+    containers: [
+      Cargo { id: "AKE1", size: "AKE", weight_kg: 800 },
+      Cargo { id: "AKE2", size: "AKE", weight_kg: 1500 },
+      Cargo { id: "AKE3", size: "AKE", weight_kg: 400 },
+    ],
+  }
+
+  run = run_on(aircraft, flight)
+  expect run.exit_code == 1 and run.stdout == """
+    Load plan for FX 504 on Example feeder
+    Loaded 2 of 3 containers, 2,300 kg. No safe plan carries more weight.
+
+    Position  Container  Size  Arm mm  Weight kg  Limit kg  Margin kg
+    A         AKE1       AKE    7,000        800     1,200        400
+    C         AKE2       AKE   12,000      1,500     1,500          0
+
+    Left behind  Size  Weight kg  Why
+    AKE3         AKE         400  every position that could take it is filled or overlapped
+
+    Stretch  From mm   To mm  Cargo kg  Limit kg  Margin kg
+    Forward    5,000  11,000       800       800          0
+
+    Balance  Fuel kg  Total kg   CG mm  Forward margin mm  Aft margin mm
+    Takeoff    4,200    18,500  11,904                183            496
+    Landing      800    15,100  11,864                164            535
+
+    The center of gravity stays inside the envelope from takeoff to landing.
+    The least forward margin is 164 mm, with about 800 kg of fuel aboard.
+    The least aft margin is 421 mm, with about 2,409 kg of fuel aboard.
+    At its center of gravity, takeoff is 4,500 kg under the envelope's limit.
+    The aircraft stays inside the envelope down to 0 kg of fuel, where the fuel table ends.
+
+    """
+}
+
+test "a reason gives each free position's own obstacle" with scenarios {
+  var aircraft = feeder
+  aircraft.stretches[0] = Stretch { name: "Forward", from_mm: 5000, to_mm: 11_000, max_kg: 3000 }
+  flight = Flight {
+    name: "FX 501",
+    containers: [
+      Cargo { id: "PAG1", size: "PAG", weight_kg: 2600, position: "BC" },
+      Cargo { id: "AKE1", size: "AKE", weight_kg: 1500, position: "D" },
+      Cargo { id: "AKE2", size: "AKE", weight_kg: 980 },
+    ],
+  }
+
+  run = run_on(aircraft, flight)
+  expect run.exit_code == 1 and run.stdout == """
+    Load plan for FX 501 on Example feeder
+    Loaded 2 of 3 containers, 4,100 kg. No safe plan follows the instructions better.
+
+    Position  Container  Size  Instruction  Arm mm  Weight kg  Limit kg  Margin kg
+    BC        PAG1       PAG   fixed        10,750      2,600     3,000        400
+    D         AKE1       AKE   fixed        14,500      1,500     1,500          0
+
+    Left behind  Size  Instruction  Weight kg  Why
+    AKE2         AKE   priority 5         980  in A it would overload stretch Forward; in E it would take the center of gravity too far aft
+
+    Stretch  From mm   To mm  Cargo kg  Limit kg  Margin kg
+    Forward    5,000  11,000     2,600     3,000        400
+    Aft       13,000  19,000     1,500     3,500      2,000
+
+    Balance  Fuel kg  Total kg   CG mm  Forward margin mm  Aft margin mm
+    Takeoff    4,200    20,300  12,134                341            266
+    Landing      800    16,900  12,145                444            255
+
+    The center of gravity stays inside the envelope from takeoff to landing.
+    The least forward margin is 341 mm, with about 4,200 kg of fuel aboard.
+    The least aft margin is 174 mm, with about 2,121 kg of fuel aboard.
+    At its center of gravity, takeoff is 2,700 kg under the envelope's limit.
     The aircraft stays inside the envelope down to 0 kg of fuel, where the fuel table ends.
 
     """

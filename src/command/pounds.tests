@@ -284,3 +284,22 @@ test "the last line in pounds never names less fuel than is known to be safe" wi
   fuel_table = [(100, 10_000), (5000, 10_000)]
   expect trainer_sheet(outline, fuel_table, command: "a.json f.json --pounds").ends_with(reserve)
 }
+
+test "how far an aircraft is under its lowest weight is in pounds" with scenarios {
+  aircraft = Aircraft { ..feeder, empty: EmptyAircraft { weight_kg: 9500, cg_mm: 12_100 } }
+  flight = Flight {
+    name: "FX 505",
+    containers: [Cargo { id: "AKE1", size: "AKE", weight_kg: 400 }],
+  }
+
+  run = run_on(aircraft, flight, "a.json f.json --pounds")
+  expect run.exit_code == 3 and run.stdout == """
+    NO SAFE PLAN for FX 505 on Example feeder
+    With no cargo, landing is 1,543 lb under the envelope's lowest weight.
+    No loading keeps the aircraft inside its envelope.
+
+    Left behind  Size  Weight lb  Why
+    AKE1         AKE         882  there is no plan
+
+    """
+}
