@@ -8,43 +8,16 @@ import random
 import ./draft { Draft, Proposal, is_progress }
 import ./goal { Goal }
 import ./score { Rank, Score, fixed_rank, must_fly_rank }
+import ./tactics { Tactics }
 
 type Round {
   goal: Goal,
+  tactics: Tactics,
   rng: random.Rng,
-  penalty: F64,  // what a kilogram over a limit costs, in kilograms of cargo
-  ballast_cost: F64,  // what a kilogram of a later rank than the goal's costs
   lever_mm: F64,  // turns a moment that's out of balance into kilograms over a limit
-  is_close: Bool,  // see `looks_closely`
   movable: List<Size>,  // the containers that a step chooses among
   moved: List<(Size, Size?)> = [],  // each container that this step has lifted, and where it was
 }
-
-// Some flights need to pass through unsafe loadings freely, and others need to be kept from them,
-// so the rounds take turns with these.
-const penalties = [1.5, 4.0, 12.0]
-
-// Likewise for the first temperature, as a share of the average container's weight.
-const first_temperatures = [0.3, 0.12]
-
-// And for how ballast is treated. If it were free, it would stay in the way of the cargo that's
-// sought. But then cargo that needs a lot of it doesn't pay, so some rounds insist on more than the
-// best loading has. And until there's a plan, some close rounds do make it free.
-table Manner | ballast_cost: F64 | insists: Bool | frees_ballast: Bool {
-  wary       | 0.5               | false         | true
-  lavish     | 0.1               | true          | true
-  sparing    | 1.0               | false         | false
-  firm       | 0.5               | true          | false
-}
-
-// How heavy a loading a round may try. Where balance limits the load, a much heavier one that's
-// only just unsafe can cost less than any safe one, and a round that can reach it never comes back.
-type Reach =
-  | unlimited
-  | rising     // from the heaviest container more than the best loading, to any weight by the end
-  | near_best  // an average container more than the best loading, or `rising` until there is one
-
-const rounds_per_reach = 4
 
 // How many other containers a step offers the room that's left.
 const refill_tries = [0, 0, 0, 0, 1, 1, 4, 16]
@@ -63,7 +36,7 @@ pub fn search(edit draft: Draft, edit best: Proposal?, round_number: Size, steps
   if draft.max_cargo_kg <= 0 { return }
 
   // Nothing else counts until all that must fly is safely aboard.
-  if best is none and draft.least_score != Score {} {
+  if best is none and draft.has_required_cargo() {
     goal = Goal.new(draft, draft.least_score, must_fly_rank)
     pursue(edit draft, edit best, goal, round_number, steps)
     if best is none { return }
@@ -83,13 +56,6 @@ pub fn search(edit draft: Draft, edit best: Proposal?, round_number: Size, steps
   }
 }
 
-// Cargo that can't be left may be safe only with nearly all the rest as ballast, packed toward one
-// end. So if the first round doesn't settle such a flight, the others look closely: they leave the
-// fixed containers be, try exchanges, and may take any amount of ballast to get a plan.
-fn looks_closely(draft: Draft, round_number: Size) -> Bool {
-  round_number > 0 and draft.least_score != Score {}
-}
-
 fn unmet_goal(draft: Draft, best: Proposal?, rank: Rank) -> Goal? {
   so_far = best?.score else Score {}
   goal = Goal.new(draft, so_far, rank)
@@ -100,14 +66,14 @@ fn unmet_goal(draft: Draft, best: Proposal?, rank: Rank) -> Goal? {
 fn pursue(edit draft: Draft, edit best: Proposal?, goal: Goal, round_number: Size, max_steps: Int) {
   claim draft.trip == old draft.trip and is_progress(draft.trip, old best, best)
 
-  is_close = looks_closely(draft, round_number)
+  tactics = Tactics.for_round(round_number, draft, goal)
   if best is some(found) {
     for container, place in found.places {
       if place is some(position) and draft.rank(container) < goal.rank {
         draft.put(container, position)
       }
     }
-  } else if is_close {
+  } else if tactics.skips_fixed {
     for container in draft.loadable() {
       position = draft.choices[container][0]
       if draft.rank(container) == fixed_rank and draft.is_free(position) {
@@ -118,40 +84,30 @@ fn pursue(edit draft: Draft, edit best: Proposal?, goal: Goal, round_number: Siz
 
   // A close round saves the steps that would have gone to fixed containers.
   loadable = draft.loadable()
-  stirred = loadable.filter(container => not is_close or draft.rank(container) != fixed_rank)
+  stirred =
+    loadable.filter(container => not tactics.skips_fixed or draft.rank(container) != fixed_rank)
   steps = max_steps * stirred.size / loadable.size
 
-  manner = Manner.all[round_number % Manner.all.size]
-  takes_any_load = is_close and goal.rank == must_fly_rank and manner.frees_ballast
   var round = Round {
     goal,
     rng: random.new(round_number),
-    penalty: penalties[round_number % penalties.size],
-    ballast_cost: if takes_any_load { 0.0 } else { manner.ballast_cost },
+    tactics,
     lever_mm: lever_mm(draft),
-    is_close,
     movable: goal.movable(draft, stirred),
-  }
-
-  reach = if takes_any_load {
-    Reach.unlimited
-  } else {
-    Reach.all[round_number / rounds_per_reach % Reach.all.size]
   }
 
   (owed_kg, average_kg) = (goal.owed_kg(), goal.average_kg)
 
   // It starts hot enough to move any cargo, and ends cold enough for the goal's to count.
   hot_kg = max(average_kg, loadable.sum(container => draft.weight_kg(container)) / loadable.size)
-  var temperature = F64(hot_kg) * first_temperatures[round_number % first_temperatures.size]
+  var temperature = F64(hot_kg) * tactics.heat
   cooling = (0.015 * (F64(average_kg) / F64(hot_kg))).pow(1.0 / F64(steps))
-  insists = manner.insists and goal.has_ballast and goal.rank != must_fly_rank
-  if insists { round.goal.insist_on_beating(best?.score else Score {}) }
+  if tactics.insists { round.goal.insist_on_beating(best?.score else Score {}) }
   var cost = round.cost(edit draft)
   for step in 0..steps {
     best_kg = owed_kg + (best?.score.kg_by_rank[goal.rank] else 0)
     room_kg = draft.max_cargo_kg - best_kg
-    gain_kg = match reach {
+    gain_kg = match tactics.reach {
       :unlimited => room_kg
       :near_best if best is not none => average_kg
       :near_best | :rising => goal.heaviest_kg + room_kg * step / steps
@@ -166,7 +122,7 @@ fn pursue(edit draft: Draft, edit best: Proposal?, goal: Goal, round_number: Siz
       cost = new_cost
       if not draft.offer(edit best) { continue }
       if goal.is_met(draft.score) { break }
-      if insists {
+      if tactics.insists {
         round.goal.insist_on_beating(draft.score)
         cost = round.cost(edit draft)
       }
@@ -190,14 +146,14 @@ fn lever_mm(draft: Draft) -> F64 {
 
 fn Round.cost(self, edit draft: Draft) -> F64 {
   slack = draft.slack() else return unflyable_cost - F64(draft.cargo_kg)
-  @weight_cost(draft) + @penalty * F64(max(-slack, 0)) / @lever_mm
+  @weight_cost(draft) + @tactics.penalty * F64(max(-slack, 0)) / @lever_mm
 }
 
 fn Round.weight_cost(self, draft: Draft) -> F64 {
-  @penalty * F64(draft.overload_kg)
+  @tactics.penalty * F64(draft.overload_kg)
     - F64(draft.score.kg_by_rank[@goal.rank])
     + shortfall_cost * F64(@goal.shortfall_kg(draft.score))
-    + @ballast_cost * F64(@goal.ballast_kg(draft.score))
+    + @tactics.ballast_cost * F64(@goal.ballast_kg(draft.score))
 }
 
 // Returns the draft's cost, if the change is to be kept. Most are refused on weight alone, which
@@ -226,7 +182,7 @@ fn Round.change(edit self, edit draft: Draft) {
     draft.put(container, position)
 
     // In an exchange, they get the room that it left. Sent anywhere, they'd spoil a packed load.
-    vacated = if @is_close and @rng.below(4) == 0 { old_place } else { none }
+    vacated = if @tactics.exchanges and @rng.below(4) == 0 { old_place } else { none }
     for i in 1..@moved.size {
       displaced = @moved[i].0
       if vacated is some(place) and draft.room_at(displaced, place) is some(room) {

@@ -238,6 +238,9 @@ pub fn Draft.weight_kg(self, container: Size) -> Int { @trip.containers[containe
 
 pub fn Draft.rank(self, container: Size) -> Rank { @ranks[container] }
 
+// Whether any container is fixed or must fly.
+pub fn Draft.has_required_cargo(self) -> Bool { @least_score != Score {} }
+
 // The containers that have somewhere to go.
 pub fn Draft.loadable(self) -> List<Size> {
   claim every i in result { i < @choices.size }

@@ -38,6 +38,9 @@ pub fn Goal.new(draft: Draft, so_far: Score, rank: Rank) -> Goal {
   }
 }
 
+// Whether all that's sought is some plan with the cargo that can't be left.
+pub fn Goal.is_first_plan(self) -> Bool { @rank == must_fly_rank }
+
 pub fn Goal.is_met(self, score: Score) -> Bool { score.kg_by_rank[@rank] >= @most_kg }
 
 pub fn Goal.insist_on_beating(edit self, score: Score) { @least_kg = score.kg_by_rank[@rank] + 1 }
