@@ -68,11 +68,7 @@ fn pursue(edit draft: Draft, edit best: Proposal?, goal: Goal, round_number: Siz
 
   tactics = Tactics.for_round(round_number, draft, goal)
   if best is some(found) {
-    for container, place in found.places {
-      if place is some(position) and draft.rank(container) < goal.rank {
-        draft.put(container, position)
-      }
-    }
+    draft.put_all(places_before(goal.rank, draft, found))
   } else if tactics.skips_fixed {
     for container in draft.loadable() {
       position = draft.choices[container][0]
@@ -132,6 +128,13 @@ fn pursue(edit draft: Draft, edit best: Proposal?, goal: Goal, round_number: Siz
   }
 
   for container in loadable { draft.lift(container) }
+}
+
+// The same loading, with only the containers of earlier ranks than this.
+fn places_before(rank: Rank, draft: Draft, found: Proposal) -> List<Size?> {
+  List.filled_by(found.places.size, container => {
+    if draft.rank(container) < rank { found.places[container] } else { none }
+  })
 }
 
 // About how far a container can be moved to correct the balance.

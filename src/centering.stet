@@ -21,10 +21,7 @@ pub fn best_balanced(trip: Trip, best: Proposal) -> List<Size?> {
 
   spec worth = best.score.worth()
   var draft = Draft.new(trip)
-  for container, place in best.places {
-    if place is some(position) { draft.put(container, position) }
-  }
-
+  draft.put_all(best.places)
   load = draft.load()
   var ties: Ties = Map.of_pairs([(load.moment, best.places)])
   draft = Draft.new(trip)

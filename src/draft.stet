@@ -288,6 +288,21 @@ pub fn Draft.put(edit self, container: Size, position: Size) {
   @tally(container, position, 1)
 }
 
+// Loads an empty draft with each container that has a place in this list.
+pub fn Draft.put_all(edit self, places: [Size?]) {
+  require @cargo_kg == 0, places.size == @places.size
+  claim @places == places
+
+  proof loading.weightless_is_empty(@trip, @places)
+  for container, place in places {
+    invariant @places.size == places.size and every i, put in @places {
+      put == if i < container { places[i] } else { none }
+    }
+
+    if place is some(position) { @put(container, position) }
+  }
+}
+
 // Takes the container off, if it's aboard.
 pub fn Draft.lift(edit self, container: Size) {
   claim @places == (old @places).with_item_at(container, none)

@@ -19,16 +19,7 @@ pub fn improve(edit draft: Draft, edit best: Proposal?) {
 
   spec trip = draft.trip
   spec is_true = is_progress(trip, none, best)
-  proof loading.weightless_is_empty(trip, draft.places)
-  start = (best else return).places
-  for container, place in start {
-    invariant draft.trip == trip and every i, put in draft.places {
-      put == if i < container { start[i] } else { none }
-    }
-
-    if place is some(position) { draft.put(container, position) }
-  }
-
+  draft.put_all((best else return).places)
   loop {
     invariant draft.trip == trip and is_progress(trip, old best, best)
     invariant if is_true { is_shown(draft, best) }
