@@ -10,14 +10,28 @@ import ./goal { Goal }
 import ./score { Rank, Score, fixed_rank, must_fly_rank }
 import ./tactics { Tactics }
 
-type Round {
+// One round's work on one goal.
+type Pursuit {
   goal: Goal,
   tactics: Tactics,
   rng: random.Rng,
+  steps: Int,
   lever_mm: F64,  // turns a moment that's out of balance into kilograms over a limit
   movable: List<Size>,  // the containers that a step chooses among
   moved: List<(Size, Size?)> = [],  // each container that this step has lifted, and where it was
 }
+
+// What's left of a round's heat at its end. That's too cold to give up a whole container of the
+// goal's, but still lets containers of nearly the same weight take each other's places.
+const last_heat_share = 0.015
+
+// One step in this many only unloads. That's how a draft sheds weight, but it loses cargo and is
+// nearly always refused, so it's rare.
+const unload_odds = 16
+
+// Where the tactics allow exchanges, one move in this many is one. An exchange keeps a load packed
+// as it is, so most moves are left to find other ways to pack it.
+const exchange_odds = 4
 
 // How many other containers a step offers the room that's left.
 const refill_tries = [0, 0, 0, 0, 1, 1, 4, 16]
@@ -62,7 +76,7 @@ fn unmet_goal(draft: Draft, best: Proposal?, rank: Rank) -> Goal? {
   if goal.is_met(so_far) { none } else { goal }
 }
 
-// Starts from what the best loading has of earlier ranks, and leaves the draft empty.
+// Anneals toward one goal, and leaves the draft empty.
 fn pursue(edit draft: Draft, edit best: Proposal?, goal: Goal, round_number: Size, max_steps: Int) {
   claim draft.trip == old draft.trip and is_progress(draft.trip, old best, best)
 
@@ -70,64 +84,12 @@ fn pursue(edit draft: Draft, edit best: Proposal?, goal: Goal, round_number: Siz
   if best is some(found) {
     draft.put_all(places_before(goal.rank, draft, found))
   } else if tactics.skips_fixed {
-    for container in draft.loadable() {
-      position = draft.choices[container][0]
-      if draft.rank(container) == fixed_rank and draft.is_free(position) {
-        draft.put(container, position)
-      }
-    }
+    put_fixed(edit draft)
   }
 
-  // A close round saves the steps that would have gone to fixed containers.
-  loadable = draft.loadable()
-  stirred =
-    loadable.filter(container => not tactics.skips_fixed or draft.rank(container) != fixed_rank)
-  steps = max_steps * stirred.size / loadable.size
-
-  var round = Round {
-    goal,
-    rng: random.new(round_number),
-    tactics,
-    lever_mm: lever_mm(draft),
-    movable: goal.movable(draft, stirred),
-  }
-
-  (owed_kg, average_kg) = (goal.owed_kg(), goal.average_kg)
-
-  // It starts hot enough to move any cargo, and ends cold enough for the goal's to count.
-  hot_kg = max(average_kg, loadable.sum(container => draft.weight_kg(container)) / loadable.size)
-  var temperature = F64(hot_kg) * tactics.heat
-  cooling = (0.015 * (F64(average_kg) / F64(hot_kg))).pow(1.0 / F64(steps))
-  if tactics.insists { round.goal.insist_on_beating(best?.score else Score {}) }
-  var cost = round.cost(edit draft)
-  for step in 0..steps {
-    best_kg = owed_kg + (best?.score.kg_by_rank[goal.rank] else 0)
-    room_kg = draft.max_cargo_kg - best_kg
-    gain_kg = match tactics.reach {
-      :unlimited => room_kg
-      :near_best if best is not none => average_kg
-      :near_best | :rising => goal.heaviest_kg + room_kg * step / steps
-    }
-
-    max_kg = best_kg + min(gain_kg, room_kg)
-    temperature *= cooling
-    luck = 1.0 - round.rng.float()
-    round.change(edit draft)
-    if draft.cargo_kg <= max_kg
-        and round.cost_within(edit draft, cost, temperature, luck) is some(new_cost) {
-      cost = new_cost
-      if not draft.offer(edit best) { continue }
-      if goal.is_met(draft.score) { break }
-      if tactics.insists {
-        round.goal.insist_on_beating(draft.score)
-        cost = round.cost(edit draft)
-      }
-    } else {
-      draft.restore(round.moved)
-    }
-  }
-
-  for container in loadable { draft.lift(container) }
+  var pursuit = Pursuit.new(draft, goal, tactics, random.new(round_number), max_steps)
+  pursuit.run(edit draft, edit best)
+  for container in draft.loadable() { draft.lift(container) }
 }
 
 // The same loading, with only the containers of earlier ranks than this.
@@ -135,6 +97,37 @@ fn places_before(rank: Rank, draft: Draft, found: Proposal) -> List<Size?> {
   List.filled_by(found.places.size, container => {
     if draft.rank(container) < rank { found.places[container] } else { none }
   })
+}
+
+// Leaves off a fixed container if an earlier one is in its way.
+fn put_fixed(edit draft: Draft) {
+  for container in draft.loadable() {
+    position = draft.choices[container][0]
+    if draft.rank(container) == fixed_rank and draft.is_free(position) {
+      draft.put(container, position)
+    }
+  }
+}
+
+// If fixed containers are skipped, their share of the steps is saved.
+fn Pursuit.new(
+  draft: Draft,
+  goal: Goal,
+  tactics: Tactics,
+  take rng: random.Rng,
+  max_steps: Int,
+) -> Pursuit {
+  loadable = draft.loadable()
+  chosen =
+    loadable.filter(container => not (tactics.skips_fixed and draft.rank(container) == fixed_rank))
+  Pursuit {
+    goal,
+    tactics,
+    rng,
+    steps: max_steps * chosen.size / loadable.size,
+    lever_mm: lever_mm(draft),
+    movable: goal.movable(draft, chosen),
+  }
 }
 
 // About how far a container can be moved to correct the balance.
@@ -147,12 +140,62 @@ fn lever_mm(draft: Draft) -> F64 {
   )
 }
 
-fn Round.cost(self, edit draft: Draft) -> F64 {
+// Changes the draft until the goal is met or the steps run out, and offers each change that's kept.
+fn Pursuit.run(edit self, edit draft: Draft, edit best: Proposal?) {
+  claim draft.trip == old draft.trip and is_progress(draft.trip, old best, best)
+
+  (first_temperature, cooling) = @cooling_schedule(draft)
+  owed_kg = @goal.owed_kg()
+  if @tactics.insists { @goal.insist_on_beating(best?.score else Score {}) }
+  var temperature = first_temperature, cost = @cost(edit draft)
+  for step in 0..@steps {
+    temperature *= cooling
+    luck = 1.0 - @rng.float()
+    @change(edit draft)
+    if draft.cargo_kg <= @reach_kg(draft, best, owed_kg, step)
+        and @cost_within(edit draft, cost, temperature, luck) is some(new_cost) {
+      cost = new_cost
+      if not draft.offer(edit best) { continue }
+      if @goal.is_met(draft.score) { return }
+      if @tactics.insists {
+        @goal.insist_on_beating(draft.score)
+        cost = @cost(edit draft)
+      }
+    } else {
+      draft.restore(@moved)
+    }
+  }
+}
+
+// Returns the first temperature, and what each step multiplies it by. It starts hot enough to move
+// any cargo, and ends cold enough for the goal's to count.
+fn Pursuit.cooling_schedule(self, draft: Draft) -> (F64, F64) {
+  loadable = draft.loadable()
+  hot_kg =
+    max(@goal.average_kg, loadable.sum(container => draft.weight_kg(container)) / loadable.size)
+  whole_fall = last_heat_share * (F64(@goal.average_kg) / F64(hot_kg))
+  (F64(hot_kg) * @tactics.heat, whole_fall.pow(1.0 / F64(@steps)))
+}
+
+// The most cargo that this step may try.
+fn Pursuit.reach_kg(self, draft: Draft, best: Proposal?, owed_kg: Int, step: Int) -> Int {
+  best_kg = owed_kg + (best?.score.kg_by_rank[@goal.rank] else 0)
+  room_kg = draft.max_cargo_kg - best_kg
+  gain_kg = match @tactics.reach {
+    :unlimited => room_kg
+    :near_best if best is not none => @goal.average_kg
+    :near_best | :rising => @goal.heaviest_kg + room_kg * step / @steps
+  }
+
+  best_kg + min(gain_kg, room_kg)
+}
+
+fn Pursuit.cost(self, edit draft: Draft) -> F64 {
   slack = draft.slack() else return unflyable_cost - F64(draft.cargo_kg)
   @weight_cost(draft) + @tactics.penalty * F64(max(-slack, 0)) / @lever_mm
 }
 
-fn Round.weight_cost(self, draft: Draft) -> F64 {
+fn Pursuit.weight_cost(self, draft: Draft) -> F64 {
   @tactics.penalty * F64(draft.overload_kg)
     - F64(draft.score.kg_by_rank[@goal.rank])
     + shortfall_cost * F64(@goal.shortfall_kg(draft.score))
@@ -161,7 +204,13 @@ fn Round.weight_cost(self, draft: Draft) -> F64 {
 
 // Returns the draft's cost, if the change is to be kept. Most are refused on weight alone, which
 // saves working out their balance.
-fn Round.cost_within(self, edit draft: Draft, old_cost: F64, temperature: F64, luck: F64) -> F64? {
+fn Pursuit.cost_within(
+  self,
+  edit draft: Draft,
+  old_cost: F64,
+  temperature: F64,
+  luck: F64,
+) -> F64? {
   if is_too_costly(@weight_cost(draft), old_cost, temperature, luck) { return none }
   cost = @cost(edit draft)
   if is_too_costly(cost, old_cost, temperature, luck) { none } else { cost }
@@ -174,18 +223,18 @@ fn is_too_costly(cost: F64, old_cost: F64, temperature: F64, luck: F64) -> Bool 
 }
 
 // Unloads a container, or puts one somewhere and finds room for those that were in its way.
-fn Round.change(edit self, edit draft: Draft) {
+fn Pursuit.change(edit self, edit draft: Draft) {
   @moved.clear()
   container = @movable[@rng.below(@movable.size)]
   old_place = draft.places[container]
   @lift(edit draft, container)
-  if @rng.below(16) != 0 {
+  if @rng.below(unload_odds) != 0 {
     position = draft.choices[container][@rng.below(draft.choices[container].size)]
     while draft.blocker_of(position) is some(blocker) { @lift(edit draft, blocker) }
     draft.put(container, position)
 
     // In an exchange, they get the room that it left. Sent anywhere, they'd spoil a packed load.
-    vacated = if @tactics.exchanges and @rng.below(4) == 0 { old_place } else { none }
+    vacated = if @tactics.exchanges and @rng.below(exchange_odds) == 0 { old_place } else { none }
     for i in 1..@moved.size {
       displaced = @moved[i].0
       if vacated is some(place) and draft.room_at(displaced, place) is some(room) {
@@ -206,7 +255,7 @@ fn Round.change(edit self, edit draft: Draft) {
   }
 }
 
-fn Round.lift(edit self, edit draft: Draft, container: Size) {
+fn Pursuit.lift(edit self, edit draft: Draft, container: Size) {
   if not @moved.any(((earlier, _)) => earlier == container) {
     @moved.push((container, draft.places[container]))
   }
@@ -215,7 +264,7 @@ fn Round.lift(edit self, edit draft: Draft, container: Size) {
 }
 
 // Leaves the container off if none of its choices is free.
-fn Round.put_anywhere(edit self, edit draft: Draft, container: Size) {
+fn Pursuit.put_anywhere(edit self, edit draft: Draft, container: Size) {
   choices = draft.choices[container]
   start = @rng.below(choices.size)
   position = choices[start..].first_where(choice => draft.is_free(choice))
