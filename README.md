@@ -155,4 +155,4 @@ These are **only tested**:
 - That a small flight gets the best balanced of its best plans, and the same one at any effort. On thousands of drawn flights, its margins are compared with those of every loading that's as good.
 - That large flights get a plan, and a good one. The search is tried on flights that are built around a known safe load, whether stretches or the balance limit it, and on ones where that load must fly or urgent cargo needs ballast. Others are planned again with part of their plan fixed. test/large.py and test/replan.py check printed sheets again in exact fractions.
 
-The rules are written out as claims in src/plan.stet, src/search.stet, src/sheet.stet, src/room.stet, src/input.stet, src/ranking.stet, src/margins.stet, src/envelope.stet and src/units.stet. The longer arguments are in src/proofs/ and src/loading.stet.
+The rules are written out as claims in src/plan.stet, src/search.stet, src/sheet.stet, src/room.stet, src/input.stet, src/margins.stet, src/envelope.stet and src/units.stet. The terms that they share and the longer arguments are in src/proofs/.

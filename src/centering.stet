@@ -2,7 +2,7 @@
 // the same weight, so their balance depends only on their moments.
 import ./balance { Burn }
 import ./draft { Draft, Proposal }
-import ./loading { is_loading, total, total_of }
+import ./proofs/loading { is_loading, total, total_of }
 import ./margins { Direction }
 import ./score { Score }
 import ./trip { Trip }

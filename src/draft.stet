@@ -4,9 +4,9 @@
 part proofs/draft
 
 import ./balance { Load }
-import ./loading { is_allowed, is_loading, is_safe_loading, total }
+import ./proofs/loading { is_allowed, is_loading, is_safe_loading, total }
 import ./plan { may_go }
-import ./ranking { rank_kg, required_kg }
+import ./proofs/ranking { rank_kg, required_kg }
 import ./score { Rank, Score, rank_of }
 import ./trip { Trip }
 import ./windows { Windows }

@@ -3,7 +3,7 @@
 part proofs/exhaustive
 
 import ./draft { Draft, Proposal, best_worth, is_progress, loads_only_loadable }
-import ./loading { adds_to, is_allowed, total, total_of }
+import ./proofs/loading { adds_to, is_allowed, total, total_of }
 import ./score { Score }
 import ./trip { Trip }
 

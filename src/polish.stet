@@ -5,9 +5,9 @@ part proofs/polish
 
 import ./draft { Draft, Proposal, best_worth, is_progress, undoes }
 import ./trip { Trip }
-import ./loading { is_allowed, total }
+import ./proofs/loading { is_allowed, total }
 import ./score
-import ./ranking { exchanged, is_wronged, wrongs_nobody }
+import ./proofs/ranking { exchanged, is_wronged, wrongs_nobody }
 
 // The draft has to be empty, and ends up as the best loading.
 pub fn improve(edit draft: Draft, edit best: Proposal?) {

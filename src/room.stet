@@ -1,6 +1,6 @@
 // Looks for a way to place all the containers that can't be left, with the envelope ignored.
 import ./draft { Draft }
-import ./loading { is_placeable, keeps_places }
+import ./proofs/loading { is_placeable, keeps_places }
 import ./plan { may_stay_behind }
 import ./trip { Trip }
 

@@ -4,10 +4,10 @@ import ./anneal
 import ./centering
 import ./draft { Draft, Proposal, is_progress }
 import ./exhaustive
-import ./loading { is_allowed, total }
+import ./proofs/loading { is_allowed, total }
 import ./plan { Plan, placements_of }
 import ./polish
-import ./ranking { is_better, wrongs_nobody }
+import ./proofs/ranking { is_better, wrongs_nobody }
 import ./trip { Trip }
 
 // `is_final` says that no safe plan is better, or if there's no plan, that none exists.

@@ -1,12 +1,12 @@
 // Terms and lemmas for the claims about the search. A loading gives each container's index in the
 // trip's positions, or none to leave it behind. Nothing here is built into the program.
-import ./balance { Load }
-import ./fraction { whole }
-import ./plan {
+import ../balance { Load }
+import ../fraction { whole }
+import ../plan {
   Placement, fits_structure, follows_instructions, is_safe, placement_of, placements_of,
 }
-import ./score { rank_of, worth_of }
-import ./trip { Container, Position, Stretch, Trip }
+import ../score { rank_of, worth_of }
+import ../trip { Container, Position, Stretch, Trip }
 
 pub spec fn is_loading(trip: Trip, places: [Size?]) -> Bool {
   places.size == trip.containers.size and every place in places {

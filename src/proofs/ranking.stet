@@ -1,10 +1,10 @@
 // Why the search's one number, a loading's worth, puts loadings in the order that the priorities
 // do. Nothing here is built into the program.
 import ./loading { is_allowed, own_share, share_at, total }
-import ./plan { Placement, follows_instructions, may_stay_behind, placement_of, placements_of }
-import ./score { must_fly_rank, over_ranks, worth_by }
-import ./trip { Container, Trip }
-import ./units { max_kg }
+import ../plan { Placement, follows_instructions, may_stay_behind, placement_of, placements_of }
+import ../score { must_fly_rank, over_ranks, worth_by }
+import ../trip { Container, Trip }
+import ../units { max_kg }
 
 pub spec fn rank_kg(trip: Trip, places: [Size?], rank: Int) -> Int {
   total(trip, places, :kg_of_rank(rank))
