@@ -127,7 +127,9 @@ pub fn Burn.rounded_cg_mm(self, load: Load, fuel_kg: Kg) -> Int {
 
 // How far under the envelope's highest corner the aircraft is at takeoff. No load can be heavier by
 // more, but this isn't a margin, since the outline may end far lower at this center of gravity.
-pub fn Burn.spare_kg(self, load_kg: Int) -> Int { @envelope.heaviest_kg() - load_kg - @takeoff_kg }
+pub fn Burn.headroom_kg(self, load_kg: Int) -> Int {
+  @envelope.heaviest_kg() - load_kg - @takeoff_kg
+}
 
 // How far under the bottom of the envelope the aircraft is at landing.
 pub fn Burn.missing_kg(self, load_kg: Int) -> Int {
@@ -135,7 +137,7 @@ pub fn Burn.missing_kg(self, load_kg: Int) -> Int {
 }
 
 pub fn Burn.allows_weight(self, load_kg: Int) -> Bool {
-  @spare_kg(load_kg) >= 0 and @missing_kg(load_kg) <= 0
+  @headroom_kg(load_kg) >= 0 and @missing_kg(load_kg) <= 0
 }
 
 // Returns the stages, starting from the landing. A flight that burns no fuel has one.

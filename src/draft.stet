@@ -28,9 +28,9 @@ pub type Draft {
   pub readonly score: Score = Score {},
   pub readonly overload_kg: Int = 0,  // summed over the stretches
   cargo_moment: Int = 0,
-  holders: List<Size?>,       // for each position
-  blocker_counts: List<Int>,  // for each position, how many of its `blocked_by` are filled
-  spare_kg: List<Int>,        // for each stretch
+  holders: List<Size?>,         // for each position
+  blocker_counts: List<Int>,    // for each position, how many of its `blocked_by` are filled
+  stretch_spare_kg: List<Int>,  // for each stretch
 }
   claim @windows.burn == @trip.burn
   claim @ranks.size == @trip.containers.size
@@ -51,11 +51,11 @@ pub type Draft {
     @blocker_counts[i] == total(@trip, @places, :blockers_of(position))
   }
 
-  claim @spare_kg.size == @trip.stretches.size and every i, stretch in @trip.stretches {
-    @spare_kg[i] == stretch.max_kg - total(@trip, @places, :kg_in(stretch))
+  claim @stretch_spare_kg.size == @trip.stretches.size and every i, stretch in @trip.stretches {
+    @stretch_spare_kg[i] == stretch.max_kg - total(@trip, @places, :kg_in(stretch))
   }
 
-  claim @overload_kg == @spare_kg.sum(spare => max(-spare, 0))
+  claim @overload_kg == @stretch_spare_kg.sum(spare => max(-spare, 0))
 
 spec fn lists_choices(trip: Trip, choices: [List<Size>]) -> Bool {
   choices.size == trip.containers.size and every i, container in trip.containers {
@@ -131,7 +131,7 @@ pub fn Draft.new(trip: Trip) -> Draft {
   )
   loadable = indexes_where(choices, places => not places.is_empty())
   loadable_kg = loadable.sum(i => trip.containers[i].weight_kg)
-  max_cargo_kg = min(loadable_kg, trip.burn.spare_kg(trip.empty.weight_kg))
+  max_cargo_kg = min(loadable_kg, trip.burn.headroom_kg(trip.empty.weight_kg))
   places: List<Size?> = List.filled(trip.containers.size, none)
   proof loading.nothing_is_placed(trip, places)
   prove every rival: List<Size?> {
@@ -159,7 +159,7 @@ pub fn Draft.new(trip: Trip) -> Draft {
     places,
     holders: List.filled(positions.size, none),
     blocker_counts: List.filled(positions.size, 0),
-    spare_kg: trip.stretches.map(stretch => Int(stretch.max_kg)),
+    stretch_spare_kg: trip.stretches.map(stretch => Int(stretch.max_kg)),
   }
 }
 
@@ -373,7 +373,7 @@ fn Draft.tally(edit self, container: Size, position: Size, sign: Int) {
   @score.add(@ranks[container], kg)
   @cargo_moment += kg * @trip.positions[position].arm_mm
   add_to_each(edit @blocker_counts, @blocked_by[position], sign)
-  @overload_kg += use_up(edit @spare_kg, @stretches_over[position], kg)
+  @overload_kg += use_up(edit @stretch_spare_kg, @stretches_over[position], kg)
 }
 
 fn add_to_each(edit counts: [Int], indexes: [Size], amount: Int) {

@@ -106,7 +106,7 @@ pub fn least_safe_fuel_kg(burn: Burn, load: Load) -> Kg {
 
 // Returns the worst way in which the load fails to keep these margins, or none if it keeps them.
 pub fn breach(burn: Burn, load: Load, margins: Margins = Margins {}) -> Breach? {
-  if burn.spare_kg(load.kg) < 0 { return :too_heavy(-burn.spare_kg(load.kg)) }
+  if burn.headroom_kg(load.kg) < 0 { return :too_heavy(-burn.headroom_kg(load.kg)) }
   if burn.missing_kg(load.kg) > 0 { return :too_light(burn.missing_kg(load.kg)) }
 
   var worst: Breach? = none, worst_mm = 0.0

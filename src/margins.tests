@@ -126,7 +126,7 @@ test "takeoff can be heavier by any part of the weight margin, and no more" {
     margin_kg = weight_margin_kg(burn, load)
     expect margin_kg == parts / 128
     measured += 1
-    if margin_kg < burn.spare_kg(load.kg) { under_the_top += 1 }
+    if margin_kg < burn.headroom_kg(load.kg) { under_the_top += 1 }
     if margin_kg == 0 { at_the_limit += 1 }
   }
 

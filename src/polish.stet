@@ -18,11 +18,11 @@ pub fn improve(edit draft: Draft, edit best: Proposal?) {
   }
 
   spec trip = draft.trip
-  spec is_true = is_progress(trip, none, best)
+  spec is_scored_right = is_progress(trip, none, best)
   draft.put_all((best else return).places)
   loop {
     invariant draft.trip == trip and is_progress(trip, old best, best)
-    invariant if is_true { is_shown(draft, best) }
+    invariant if is_scored_right { holds_best(draft, best) }
 
     if not try_every_move(edit draft, edit best) { return }
   }
@@ -31,11 +31,11 @@ pub fn improve(edit draft: Draft, edit best: Proposal?) {
 // Returns whether any move helped.
 fn try_every_move(edit draft: Draft, edit best: Proposal?) -> Bool {
   claim draft.trip == old draft.trip and is_progress(draft.trip, old best, best)
-  claim if is_shown(old draft, old best) {
-    is_shown(draft, best) and (result or wrongs_nobody(draft.trip, draft.places))
+  claim if holds_best(old draft, old best) {
+    holds_best(draft, best) and (result or wrongs_nobody(draft.trip, draft.places))
   }
 
-  spec (trip, places, was_shown) = (draft.trip, draft.places, is_shown(draft, best))
+  spec (trip, places, held_best) = (draft.trip, draft.places, holds_best(draft, best))
   prove every left: Size {
     every position: Size {
       if is_wronged(trip, places, left, position) { draft.choices[left].has(position) }
@@ -51,8 +51,8 @@ fn try_every_move(edit draft: Draft, edit best: Proposal?) -> Bool {
     invariant draft.trip == trip
       and draft.choices == all_choices
       and is_progress(trip, old best, best)
-    invariant if was_shown { is_shown(draft, best) }
-    invariant if was_shown and not has_improved {
+    invariant if held_best { holds_best(draft, best) }
+    invariant if held_best and not has_improved {
       draft.places == places and every left in loadable[..n] {
         every position in all_choices[left] { not is_wronged(trip, places, left, position) }
       }
@@ -61,7 +61,7 @@ fn try_every_move(edit draft: Draft, edit best: Proposal?) -> Bool {
     spec had_improved = has_improved
     choices = copy draft.choices[container]
     for k, position in choices {
-      invariant if was_shown and not has_improved {
+      invariant if held_best and not has_improved {
         not had_improved
           and draft.places == places
           and every tried in choices[..k] { not is_wronged(trip, places, container, tried) }
@@ -79,16 +79,16 @@ fn try_every_move(edit draft: Draft, edit best: Proposal?) -> Bool {
 fn try_move(edit draft: Draft, edit best: Proposal?, container: Size, position: Size) -> Bool {
   claim draft.trip == old draft.trip and is_progress(draft.trip, old best, best)
   claim draft.choices == old draft.choices
-  claim if is_shown(old draft, old best) {
-    is_shown(draft, best)
+  claim if holds_best(old draft, old best) {
+    holds_best(draft, best)
       and (result
         or (draft.places == old draft.places
           and not is_wronged(draft.trip, draft.places, container, position)))
   }
 
   spec (trip, places) = (draft.trip, draft.places)
-  spec was_shown = is_shown(draft, best)
-  prove if was_shown { best_worth(best) == total(trip, places, :worth) }
+  spec held_best = holds_best(draft, best)
+  prove if held_best { best_worth(best) == total(trip, places, :worth) }
   spec is_owed = is_wronged(trip, places, container, position)
   old_place = draft.places[container]
   var moved: List<(Size, Size?)> = [(container, old_place)]

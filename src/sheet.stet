@@ -41,10 +41,10 @@ fn verdict(outcome: Outcome) -> Str {
     == (outcome.plan is some(plan) and plan.left_behind.is_empty())
 
   if outcome.plan is some(plan) and plan.left_behind.is_empty() { return "Nothing is left behind." }
-  shortfall(outcome.trip.has_instructions(), outcome.plan is not none, outcome.is_final)
+  search_verdict(outcome.trip.has_instructions(), outcome.plan is not none, outcome.is_final)
 }
 
-table shortfall(has_instructions: Bool, has_plan: Bool, is_final: Bool) -> Str {
+table search_verdict(has_instructions: Bool, has_plan: Bool, is_final: Bool) -> Str {
   false | true  | true  => "No safe plan carries more weight."
   false | true  | false => "More --effort might find a plan that carries more weight."
   false | false | true  => "No loading keeps the aircraft inside its envelope."

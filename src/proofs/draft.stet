@@ -16,7 +16,7 @@ pub proof fn loads_only_loadable(
   prove every i, place in rival {
     if place is some(at) { choices[i].has(at) }
   } by {
-    loading.safe_place_accepts(trip, rival, i)
+    loading.fitting_place_accepts(trip, rival, i)
   }
 }
 
@@ -40,14 +40,14 @@ pub proof fn Draft.has_room_for(self, rival: [Size?]) {
     if place is some(at) and @places[i] is none { @choices[i].has(at) and @is_free(at) }
   }
 
-  prove every i, stretch in @trip.stretches { @spare_kg[i] >= 0 } by {
+  prove every i, stretch in @trip.stretches { @stretch_spare_kg[i] >= 0 } by {
     loading.totals_only_grow(@trip, rival, @places, :kg_in(stretch))
   }
 
   prove every i, place in rival {
     if place is some(at) and @places[i] is none { @choices[i].has(at) and @is_free(at) }
   } by {
-    loading.safe_place_accepts(@trip, rival, i)
-    loading.safe_place_is_free(@trip, rival, @places, i, rival[i] else 0)
+    loading.fitting_place_accepts(@trip, rival, i)
+    loading.fitting_place_is_free(@trip, rival, @places, i, rival[i] else 0)
   }
 }

@@ -182,7 +182,7 @@ proof fn is_placed(trip: Trip, places: [Size?], container: Int) {
   if container < places.size - 1 { is_placed(trip, places[..places.size - 1], container) }
 }
 
-pub proof fn safe_place_accepts(trip: Trip, places: [Size?], container: Int) {
+pub proof fn fitting_place_accepts(trip: Trip, places: [Size?], container: Int) {
   require is_fitting_loading(trip, places), 0 <= container < places.size
   claim if places[container] is some(at) {
     trip.positions[at].sizes.has(trip.containers[container].size)
@@ -192,8 +192,9 @@ pub proof fn safe_place_accepts(trip: Trip, places: [Size?], container: Int) {
   is_placed(trip, places, container)
 }
 
-// In a safe loading, the only container in the way of a filled position is its own.
-pub proof fn safe_place_is_free(
+// In a loading that fits the structure, the only container in the way of a filled position is its
+// own.
+pub proof fn fitting_place_is_free(
   trip: Trip,
   fuller: [Size?],
   places: [Size?],
@@ -310,7 +311,7 @@ pub proof fn adds_at_most_worthiest(
   if addable.first() is some(first) {
     spec rest = addable[1..]
     if places[first] is none and fuller[first] is some(at) {
-      safe_place_is_free(trip, fuller, places, first, at)
+      fitting_place_is_free(trip, fuller, places, first, at)
       filling_uses_a_position(trip, places, first, at)
       total_after_move(trip, places, first, at, :worth)
       prove room >= 1

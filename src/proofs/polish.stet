@@ -2,7 +2,7 @@
 part of polish
 
 // Whether the draft holds the best loading.
-spec fn is_shown(draft: Draft, best: Proposal?) -> Bool {
+spec fn holds_best(draft: Draft, best: Proposal?) -> Bool {
   best is some(found)
     and found.places == draft.places
     and found.score.worth() == draft.score.worth()
@@ -18,7 +18,7 @@ proof fn wronged_has_choice(draft: Draft, left: Size, position: Size) {
       draft.choices[left].has(position)
     }
   } by {
-    loading.safe_place_accepts(draft.trip, exchanged(draft.places, left, aboard), left)
+    loading.fitting_place_accepts(draft.trip, exchanged(draft.places, left, aboard), left)
   }
 }
 
@@ -42,7 +42,7 @@ proof fn blocker_is_less_urgent(
     }
   } by {
     spec lifted = places.with_item_at(aboard, none)
-    loading.safe_place_is_free(trip, exchanged(places, left, aboard), lifted, left, position)
+    loading.fitting_place_is_free(trip, exchanged(places, left, aboard), lifted, left, position)
     if aboard != blocker { loading.blocks_neighbor(trip, lifted, blocker, position) }
   }
 
