@@ -1,5 +1,5 @@
 // How good a loading is, for the search: the weight that it carries of each rank of container.
-import ./trip { Container }
+import ./trip { Container, Priority }
 
 // Fixed containers come first, then those that must fly, and then the nine priorities.
 pub const rank_count = 11
@@ -7,13 +7,16 @@ pub const fixed_rank = 0
 pub const must_fly_rank = 1
 pub type Rank = Int where 0 <= it < rank_count
 
+// A planner gives priorities, from 1. Only the search has ranks, and this is the one link.
+pub fn rank_of_priority(priority: Priority) -> Rank { must_fly_rank + priority }
+
 pub fn rank_of(container: Container) -> Rank {
   if container.position is not none {
     fixed_rank
   } else if container.must_fly {
     must_fly_rank
   } else {
-    container.priority + 1
+    rank_of_priority(container.priority)
   }
 }
 

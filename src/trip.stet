@@ -24,7 +24,7 @@ fn is_seen(c: Char) -> Bool {
 // 1 is the most urgent.
 pub type Priority = Int where 1 <= it <= 9
 
-const usual_priority = 5
+pub const usual_priority = 5
 
 pub data Container {
   id: Name,

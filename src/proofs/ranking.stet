@@ -2,8 +2,8 @@
 // do. Nothing here is built into the program.
 import ./loading { is_allowed, own_share, share_at, total }
 import ../plan { Placement, follows_instructions, may_stay_behind, placement_of, placements_of }
-import ../score { must_fly_rank, over_ranks, worth_by }
-import ../trip { Container, Trip }
+import ../score { must_fly_rank, over_ranks, rank_of_priority, worth_by }
+import ../trip { Container, Trip, usual_priority }
 import ../units { max_kg }
 
 pub spec fn rank_kg(trip: Trip, places: [Size?], rank: Int) -> Int {
@@ -99,17 +99,20 @@ pub proof fn better_is_worthier(trip: Trip, one: [Size?], other: [Size?]) {
   }
 
   prove every priority in 1..=9 {
-    priority_kg(placements_of(trip, one), priority) == rank_kg(trip, one, priority + 1)
-      and priority_kg(placements_of(trip, other), priority) == rank_kg(trip, other, priority + 1)
+    priority_kg(placements_of(trip, one), priority)
+        == rank_kg(trip, one, rank_of_priority(priority))
+      and priority_kg(placements_of(trip, other), priority)
+        == rank_kg(trip, other, rank_of_priority(priority))
   }
 
   score.first_digit_decides(rank => rank_kg(trip, one, rank), rank => rank_kg(trip, other, rank))
 }
 
-// With no instructions, every container has priority 5, which is rank 6.
+// With no instructions, every container has the same rank.
 pub proof fn plain_worth(trip: Trip, places: [Size?]) {
   require not trip.has_instructions()
-  claim total(trip, places, :worth) == score.kg_worth(6, total(trip, places, :kg))
+  claim total(trip, places, :worth)
+    == score.kg_worth(rank_of_priority(usual_priority), total(trip, places, :kg))
 
   if places.size > 0 { plain_worth(trip, places[..places.size - 1]) }
 }
