@@ -3,10 +3,9 @@
 import ./balance { Burn }
 import ./draft { Draft, Proposal }
 import ./proofs/loading { is_loading, total, total_of }
-import ./margins { Direction }
+import ./margins { Direction, impossible_margin_mm }
 import ./score { Score }
 import ./trip { Trip }
-import ./units { max_mm }
 import ./windows { best_slack, windows_at }
 
 // Equally good loadings, with one for each moment. They needn't be inside the envelope.
@@ -90,7 +89,7 @@ fn arrange(edit draft: Draft, containers: [Size], edit ties: Ties) {
 // Returns the first of the moments whose smaller margin is widest. Halving the margin goes through
 // the fuel table a few dozen times, where measuring each moment's could take millions.
 fn widest_moment(burn: Burn, kg: Int, moments: [Int]) -> Int {
-  var widest = moments[0], kept_mm = 0, too_wide_mm = 2 * max_mm + 1
+  var widest = moments[0], kept_mm = 0, too_wide_mm = impossible_margin_mm
   while too_wide_mm - kept_mm > 1 {
     middle_mm = (kept_mm + too_wide_mm) / 2
     if first_keeping(burn, kg, moments, middle_mm) is some(moment) {

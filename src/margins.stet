@@ -4,6 +4,9 @@ import ./envelope { Band, encloses }
 import ./fraction { Fraction, whole }
 import ./units { Kg, max_mm }
 
+// No load keeps this margin, since the envelope's edges are both within `max_mm` of the datum.
+pub const impossible_margin_mm = 2 * max_mm + 1
+
 pub type Direction = forward | aft
 
 // A way of being outside the envelope.
@@ -44,7 +47,7 @@ pub fn margin_mm(burn: Burn, load: Load, direction: Direction) -> Int {
     }
   }
 
-  var kept = 0, too_wide = 2 * max_mm + 1
+  var kept = 0, too_wide = impossible_margin_mm
   while too_wide - kept > 1 {
     middle = (kept + too_wide) / 2
     if burn.keeps(load, direction.margins(middle)) { kept = middle } else { too_wide = middle }

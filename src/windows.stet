@@ -48,16 +48,18 @@ pub fn best_slack(windows: [Window], moment: Int) -> Int? {
 // If no moment is safe by these margins, this returns one empty window, which still shows the
 // search which way to go.
 pub fn windows_at(burn: Burn, kg: Int, margins: Margins = Margins {}) -> List<Window> {
-  claim if margins == Margins {} { miss_nothing(result, burn, kg) }
+  // A verdict rests only on the windows with no margins. The others are just for centering.
+  spec has_no_margins = margins == Margins {}
+  claim if has_no_margins { miss_nothing(result, burn, kg) }
 
   var windows: List<Window> = [Window { low: Int.min_value(), high: Int.max_value() }]
   var narrowed = List<Window>()
   for stage in burn.stages(kg) {
-    invariant if margins == Margins {} { miss_nothing(windows, burn, kg) }
+    invariant if has_no_margins { miss_nothing(windows, burn, kg) }
 
     for b, band in burn.envelope.bands {
       invariant every moment: Int {
-        if margins == Margins {}
+        if has_no_margins
             and any_has(windows, moment)
             and any done in burn.envelope.bands[..b] { stage.clears(done, Load { kg, moment }) } {
           any_has(narrowed, moment)
@@ -83,7 +85,7 @@ pub fn windows_at(burn: Burn, kg: Int, margins: Margins = Margins {}) -> List<Wi
     }
 
     prove every moment: Int {
-      if margins == Margins {} and burn.stays_in_outline(Load { kg, moment }, whole(0)) {
+      if has_no_margins and burn.stays_in_outline(Load { kg, moment }, whole(0)) {
         any_has(narrowed, moment)
       }
     } by {
