@@ -1,15 +1,13 @@
 // Finds the best balanced of a small flight's equally good loadings, by listing them all. They have
 // the same weight, so their balance depends only on their moments.
+import ./arrangements { Arrangements, are_worth, is_worth }
 import ./balance { Burn }
 import ./draft { Draft, Proposal }
-import ./proofs/loading { is_loading, total, total_of }
+import ./proofs/loading { total_of }
 import ./margins { Direction, impossible_margin_mm }
 import ./score { Score }
 import ./trip { Trip }
 import ./windows { best_slack, windows_at }
-
-// Equally good loadings, with one for each moment. They needn't be inside the envelope.
-type Ties = Map<Int, List<Size?>>
 
 // Of the loadings that score what `best` does, returns one where the smaller of the two least
 // margins is widest. That's `best` itself, unless another is wider.
@@ -22,23 +20,18 @@ pub fn best_balanced(trip: Trip, best: Proposal) -> List<Size?> {
   var draft = Draft.new(trip)
   draft.put_all(best.places)
   load = draft.load()
-  var ties: Ties = Map.of_pairs([(load.moment, best.places)])
+  var ties = Arrangements { by_moment: Map.of_pairs([(load.moment, best.places)]) }
   draft = Draft.new(trip)
   for containers in subsets(draft.loadable()) {
-    invariant draft.trip == trip and draft.score.worth() == 0 and are_worth(trip, ties, worth)
+    invariant draft.trip == trip
+      and draft.score.worth() == 0
+      and are_worth(trip, ties.by_moment, worth)
 
-    if score_of(trip, containers) == best.score { arrange(edit draft, containers, edit ties) }
+    if score_of(trip, containers) == best.score { _ = ties.collect(edit draft, containers) }
   }
 
-  ties.get(widest_moment(trip.burn, load.kg, ties.keys())) else panic("it's one of the keys")
-}
-
-spec fn is_worth(trip: Trip, places: [Size?], worth: Int) -> Bool {
-  is_loading(trip, places) and total(trip, places, :worth) == worth
-}
-
-spec fn are_worth(trip: Trip, ties: Ties, worth: Int) -> Bool {
-  every _, places in ties { is_worth(trip, places, worth) }
+  moment = widest_moment(trip.burn, load.kg, ties.by_moment.keys())
+  ties.by_moment.get(moment) else panic("it's one of the keys")
 }
 
 fn subsets(items: [Size]) -> List<List<Size>> {
@@ -58,32 +51,6 @@ fn score_of(trip: Trip, containers: [Size]) -> Score {
   }
 
   score
-}
-
-// Notes each way to add all these containers to the draft, and leaves it as it was.
-fn arrange(edit draft: Draft, containers: [Size], edit ties: Ties) {
-  claim draft.trip == old draft.trip and draft.places == old draft.places
-  spec worth = (old draft).score.worth() + total_of((old draft).trip, containers, :worth)
-  claim if are_worth(draft.trip, old ties, worth) { are_worth(draft.trip, ties, worth) }
-
-  spec (trip, places) = (draft.trip, draft.places)
-  if draft.overload_kg > 0 { return }
-  container = containers.first() else {
-    moment = draft.load().moment
-    if not ties.has(moment) { ties[moment] = draft.places }
-    return
-  }
-
-  for position in copy draft.choices[container] {
-    invariant draft.trip == trip and draft.places == places
-    invariant if are_worth(trip, old ties, worth) { are_worth(trip, ties, worth) }
-
-    if not draft.is_free(position) { continue }
-    proof loading.total_after_move(trip, places, container, position, :worth)
-    draft.put(container, position)
-    arrange(edit draft, containers[1..], edit ties)
-    draft.lift(container)
-  }
 }
 
 // Returns the first of the moments whose smaller margin is widest. Halving the margin goes through
