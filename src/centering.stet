@@ -1,5 +1,9 @@
 // Finds the best balanced of a small flight's equally good loadings, by listing them all. They have
 // the same weight, so their balance depends only on their moments.
+//
+// The polish has already improved the balance, but only as far as single moves go, and by its slack
+// in kg·mm, which is quick enough for any flight. This goes by the margins in millimeters that the
+// sheet prints, and misses nothing, which only a small flight has time for.
 import ./arrangements { Arrangements, are_worth, is_worth }
 import ./balance { Burn }
 import ./draft { Draft, Proposal }

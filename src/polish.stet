@@ -1,6 +1,9 @@
 // Improves a safe loading by one move or exchange at a time, until none helps. That takes the
 // balance toward the middle of its window, and leaves nothing behind that could simply be added, or
 // take the place of a less urgent container.
+//
+// Every flight is polished, and a large one's balance gets nothing more. A small one is then
+// centered, which keeps the polished loading unless another has wider margins.
 part proofs/polish
 
 import ./draft { Draft, Proposal, best_worth, is_progress, undoes }

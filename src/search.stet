@@ -1,5 +1,7 @@
 // Finds the safe plan that follows the instructions, and carries the most weight of each priority
 // in turn.
+part proofs/search
+
 import ./anneal
 import ./centering
 import ./draft { Draft, Proposal, is_progress }
@@ -57,72 +59,72 @@ pub fn Budget.for_effort(effort: Int) -> Budget {
 pub fn find_plan(trip: Trip, budget: Budget) -> Outcome {
   claim result.trip == trip
 
-  var draft = Draft.new(trip), best: Proposal? = none
+  if trip.is_small() { plan_small(trip, budget) } else { plan_large(trip, budget) }
+}
 
-  // A small flight is settled at once, in at most 12 million steps, so effort can't change its
-  // plan. For a larger one, what annealing finds lets the second exhaustive search skip far more.
-  first_steps = if trip.is_small() {
-    budget.exhaustive_steps
-  } else {
-    budget.exhaustive_steps / 100
+// The first exhaustive search gets the whole budget. It needs at most 12 million steps, so effort
+// can't change the plan.
+fn plan_small(trip: Trip, budget: Budget) -> Outcome {
+  claim result.trip == trip
+
+  (best, is_final) = find_loading(trip, budget, first_steps: budget.exhaustive_steps)
+  proposal = best else return without_plan(trip, is_final)
+  if not is_final { return with_plan(trip, proposal.places, is_final) }
+  places = centering.best_balanced(trip, proposal)
+  proof ranking.worthiest_wrongs_nobody(trip, places)
+  with_plan(trip, places, is_final)
+}
+
+// The first exhaustive search is brief, since what annealing finds lets the second skip far more.
+fn plan_large(trip: Trip, budget: Budget) -> Outcome {
+  claim result.trip == trip
+
+  (best, is_final) = find_loading(trip, budget, first_steps: budget.exhaustive_steps / 100)
+  proposal = best else return without_plan(trip, is_final)
+  with_plan(trip, proposal.places, is_final)
+}
+
+// Returns the best loading that it finds, and whether a better one is ruled out. It searches
+// exhaustively for `first_steps`, and if that doesn't finish, anneals and then tries again.
+fn find_loading(trip: Trip, budget: Budget, first_steps: Int) -> (Proposal?, Bool) {
+  claim if result.0 is some(found) {
+    found.score.worth() == total(trip, found.places, :worth)
+      and is_sound(trip, found.places, result.1)
+  } else if result.1 {
+    is_best(trip, none)
   }
 
-  var is_final = exhaustive.search(edit draft, edit best, first_steps)
-  if not is_final {
+  var draft = Draft.new(trip), best: Proposal? = none
+  var has_finished = exhaustive.search(edit draft, edit best, first_steps)
+  if not has_finished {
     for round in 0..budget.rounds {
       invariant draft.trip == trip and is_progress(trip, none, best)
 
       anneal.search(edit draft, edit best, round, budget.steps_per_round)
     }
 
-    is_final = exhaustive.search(edit draft, edit best, budget.exhaustive_steps)
+    has_finished = exhaustive.search(edit draft, edit best, budget.exhaustive_steps)
   }
 
   polish.improve(edit draft, edit best)
-  proposal = best else return Outcome { trip, plan: none, is_final }
-  places = if is_final and trip.is_small() {
-    centering.best_balanced(trip, proposal)
-  } else {
-    proposal.places
-  }
-
-  plan = Plan.checked(trip, places) else panic("the search proposed an unsafe loading")
-  prove proposal.score.worth() == total(trip, places, :worth)
-  proof {
-    if is_final { ranking.worthiest_wrongs_nobody(trip, places) }
-  }
-
-  prove every rival: List<Size?> {
-    if is_allowed(trip, rival) and is_better(placements_of(trip, rival), plan.placements) {
-      total(trip, rival, :worth) > proposal.score.worth()
-    }
-  } by {
-    ranking.better_is_worthier(trip, rival, places)
-  }
-
-  prove if not trip.has_instructions()
-      and loading.nothing_beats(trip, :worth, proposal.score.worth()) {
-    is_heaviest(plan)
-  } by {
-    worthiest_is_heaviest(plan, places)
-  }
-
-  Outcome { trip, plan, is_final: is_final or proposal.score == draft.top_score }
+  is_final = has_finished or best?.score == draft.top_score
+  (best, is_final)
 }
 
-proof fn worthiest_is_heaviest(plan: Plan, places: [Size?]) {
-  require not plan.trip.has_instructions(), plan.placements == placements_of(plan.trip, places)
-  require loading.nothing_beats(plan.trip, :worth, total(plan.trip, places, :worth))
-  claim is_heaviest(plan)
+fn with_plan(trip: Trip, places: [Size?], is_final: Bool) -> Outcome {
+  proved require is_sound(trip, places, is_final)
+  claim result.trip == trip
 
-  spec trip = plan.trip
-  prove every rival: List<Size?> {
-    if loading.is_safe_loading(trip, rival) { total(trip, rival, :kg) <= total(trip, places, :kg) }
-  } by {
-    ranking.plain_is_allowed(trip, rival)
-    ranking.plain_worth(trip, rival)
-    ranking.plain_worth(trip, places)
+  plan = Plan.checked(trip, places) else panic("the search proposed an unsafe loading")
+  proof {
+    if is_final { worthiest_is_best(plan, places) }
   }
 
-  prove total(trip, places, :kg) == plan.placements.sum(placed => placed.container.weight_kg)
+  Outcome { trip, plan, is_final }
+}
+
+fn without_plan(trip: Trip, is_final: Bool) -> Outcome {
+  proved require if is_final { is_best(trip, none) }
+
+  Outcome { trip, plan: none, is_final }
 }
