@@ -1,8 +1,8 @@
 // Says why a container is left behind, and why there's no plan.
-import ./margins { breach }
+import ./causes { Cause, Fault }
+import ./margins { Breach, breach }
 import ./plan { Placement, Plan, cargo_kg_in, load_of }
-import ./room
-import ./trip { Container, Position, Trip }
+import ./trip { Container, Position }
 import ./units { Unit }
 
 // Says what stops this container from being added to the plan as it stands. The plan has to be one
@@ -59,68 +59,36 @@ fn obstacle(plan: Plan, added: Placement, unit: Unit) -> Text {
   }
 }
 
-// Returns a sentence for each cause that it can tell. There may be none.
-pub fn why_no_plan(trip: Trip, unit: Unit) -> List<Text> {
-  fixed = trip.containers.filter_map(container => fixed_placement(trip, container))
-  var causes = List<Text>()
-  for i, placed in fixed {
-    if why_not_there(trip, placed, fixed[..i], unit) is some(why) {
-      causes.push("{placed.container.id} can't go in {placed.position.name}, which {why}.")
+// Puts one cause of having no plan into a sentence.
+pub fn why_no_plan(cause: Cause, unit: Unit) -> Text {
+  match cause {
+    :misplaced(container, position, fault) =>
+      "{container} can't go in {position}, which {fault_text(fault, unit)}."
+    :overloaded(stretch, by_kg) =>
+      "The fixed containers overload stretch {stretch} by {unit.weight_text(by_kg)}."
+    :unaccepted(container) => "No open position accepts {container}, which must fly."
+    :no_room => "There isn't room for all the containers that must fly."
+    :outside_envelope(found, has_fixed_cargo) => {
+      opening = if has_fixed_cargo { "With only the fixed containers" } else { "With no cargo" }
+      "{opening}, {breach_text(found, unit)}."
     }
   }
-
-  for stretch in trip.stretches {
-    over_kg = cargo_kg_in(stretch, fixed) - stretch.max_kg
-    if over_kg > 0 {
-      causes.push(
-        "The fixed containers overload stretch {stretch.name} by {unit.weight_text(over_kg)}."
-      )
-    }
-  }
-
-  open = trip.positions.filter(position => not trip.is_closed(position))
-  for container in trip.containers {
-    if container.must_fly
-        and container.position is none
-        and not open.any(position => position.accepts(container)) {
-      causes.push("No open position accepts {container.id}, which must fly.")
-    }
-  }
-
-  // With no room, the balance isn't why, though it may be wrong too.
-  if causes.is_empty() and room.is_lacking(trip) {
-    return ["There isn't room for all the containers that must fly."]
-  }
-
-  if why_not_with_only(trip, fixed, unit) is some(cause) { causes.push(cause) }
-  causes
 }
 
-fn fixed_placement(trip: Trip, container: Container) -> Placement? {
-  Placement { container, position: trip.position_named(try container.position) }
-}
-
-// Says what's wrong with a fixed container's position, given those that are listed before it.
-fn why_not_there(trip: Trip, placed: Placement, earlier: [Placement], unit: Unit) -> Text? {
-  (container, position) = (placed.container, placed.position)
-  if trip.is_closed(position) { return "is closed" }
-  if not position.sizes.has(container.size) { return "doesn't accept its size" }
-  if container.weight_kg > position.max_kg {
-    return "takes at most {unit.weight_text(position.max_kg)}"
+fn fault_text(fault: Fault, unit: Unit) -> Text {
+  match fault {
+    :closed => "is closed"
+    :wrong_size => "doesn't accept its size"
+    :too_weak(max_kg) => "takes at most {unit.weight_text(max_kg)}"
+    :blocked(by) => "is filled or overlapped by {by}"
   }
-
-  blocker = try earlier.first_where(other => other.position.blocks(position))
-  "is filled or overlapped by {blocker.container.id}"
 }
 
-// Returns none if the aircraft stays in its envelope with just the fixed containers.
-fn why_not_with_only(trip: Trip, fixed: [Placement], unit: Unit) -> Text? {
-  opening = if fixed.is_empty() { "With no cargo" } else { "With only the fixed containers" }
-  match try breach(trip.burn, load_of(trip, fixed)) {
+fn breach_text(found: Breach, unit: Unit) -> Text {
+  match found {
     :too_heavy(by_kg) =>
-      "{opening}, takeoff is already {unit.weight_text(by_kg)} over the envelope's highest weight."
-    :too_light(by_kg) =>
-      "{opening}, landing is {unit.weight_text(by_kg)} under the envelope's lowest weight."
-    :off_balance(direction, fuel_kg) => "{opening}, the center of gravity is too far {direction} with about {unit.weight_text(fuel_kg)} of fuel aboard."
+      "takeoff is already {unit.weight_text(by_kg)} over the envelope's highest weight"
+    :too_light(by_kg) => "landing is {unit.weight_text(by_kg)} under the envelope's lowest weight"
+    :off_balance(direction, fuel_kg) => "the center of gravity is too far {direction} with about {unit.weight_text(fuel_kg)} of fuel aboard"
   }
 }

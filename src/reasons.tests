@@ -41,13 +41,14 @@ test "a container that would make the aircraft too heavy" {
     == "in A or 4 other free positions it would put takeoff 40 kg over the envelope's highest weight"
 }
 
-fn why_empty(weight_kg: Int, cg_mm: Int) -> Text? {
+fn why_empty(weight_kg: Int, cg_mm: Int) -> Text {
   aircraft = feeder.replace(`12000, "cg_mm": 12100`, "{weight_kg}, \"cg_mm\": {cg_mm}")
-  why_not_with_only(input.read_trip(aircraft, feeder_flight), [], :kilograms)
+  found = causes.of_no_plan(input.read_trip(aircraft, feeder_flight))
+  found.map(cause => why_no_plan(cause, :kilograms)).join("\n")
 }
 
 test "why an aircraft can't fly empty" {
-  expect why_empty(12_000, 12_100) is none
+  expect why_empty(12_000, 12_100) == ""
   expect why_empty(19_000, 12_100)
     == "With no cargo, takeoff is already 200 kg over the envelope's highest weight."
   expect why_empty(10_000, 12_100)

@@ -3,6 +3,7 @@
 part proofs/search
 
 import ./anneal
+import ./causes { Cause }
 import ./centering
 import ./draft { Draft, Proposal, is_progress }
 import ./exhaustive
@@ -12,8 +13,12 @@ import ./polish
 import ./proofs/ranking { is_better, wrongs_nobody }
 import ./trip { Trip }
 
-// `is_final` says that no safe plan is better, or if there's no plan, that none exists.
-pub type Outcome { pub readonly trip: Trip, pub readonly plan: Plan?, pub readonly is_final: Bool }
+pub type Outcome {
+  pub readonly trip: Trip,
+  pub readonly plan: Plan?,
+  pub readonly is_final: Bool,  // no safe plan is better, or if there's no plan, none exists
+  pub readonly causes: List<Cause> = [],  // of having no plan
+}
   claim if @plan is some(plan) { plan.trip == @trip }
   claim if @is_final { is_best(@trip, @plan) }
 
@@ -126,5 +131,5 @@ fn with_plan(trip: Trip, places: [Size?], is_final: Bool) -> Outcome {
 fn without_plan(trip: Trip, is_final: Bool) -> Outcome {
   proved require if is_final { is_best(trip, none) }
 
-  Outcome { trip, plan: none, is_final }
+  Outcome { trip, plan: none, is_final, causes: causes.of_no_plan(trip) }
 }

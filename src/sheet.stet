@@ -83,11 +83,10 @@ fn no_plan_words(outcome: Outcome) -> (Str, Str) {
 
 fn for_no_plan(outcome: Outcome, unit: Unit) -> Text {
   (trip, (title, why)) = (outcome.trip, no_plan_words(outcome))
-  causes = reasons.why_no_plan(trip, unit).map(cause => "{cause}\n").join("")
-  join_sections([
-    "{title} for {trip.flight} on {trip.aircraft}\n{causes}{verdict(outcome)}\n",
-    left_behind(trip, trip.containers, unit, _ => why),
-  ])
+  var heading = "{title} for {trip.flight} on {trip.aircraft}\n"
+  for cause in outcome.causes { heading.add("{reasons.why_no_plan(cause, unit)}\n") }
+  heading.add("{verdict(outcome)}\n")
+  join_sections([heading, left_behind(trip, trip.containers, unit, _ => why)])
 }
 
 fn join_sections(sections: [Text]) -> Text {
