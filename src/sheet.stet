@@ -10,11 +10,19 @@ import ./trip { Container, Trip }
 import ./units { Kg, Unit }
 
 pub fn for_outcome(outcome: Outcome, unit: Unit) -> Text {
-  if outcome.plan is some(plan) {
-    for_plan(plan, verdict(outcome), unit)
-  } else {
-    for_no_plan(outcome, unit)
-  }
+  plan = outcome.plan else return for_no_plan(outcome, unit)
+  heading = "Load plan for {plan.trip.flight} on {plan.trip.aircraft}\n"
+    + "{summary(plan, unit)} {verdict(outcome)}\n"
+    + closed_line(plan.trip)
+    + closed_floor_warnings(plan)
+
+  join_sections([
+    heading,
+    placements(plan, unit),
+    left_behind(plan.trip, plan.left_behind, unit, left => reasons.why_left(plan, left, unit)),
+    stretches(plan, unit),
+    balance(plan.trip.burn, load_of(plan.trip, plan.placements), unit),
+  ])
 }
 
 // Says whether a better plan might exist.
@@ -55,18 +63,6 @@ table search_verdict(has_instructions: Bool, has_plan: Bool, is_final: Bool) -> 
   true  | false | false => "The search found no safe plan that follows the instructions. More --effort might."
 }
 
-fn for_plan(plan: Plan, conclusion: Str, unit: Unit) -> Text {
-  sections: List<Text> = [
-    summary(plan, conclusion, unit),
-    placements(plan, unit),
-    left_behind(plan.trip, plan.left_behind, unit, left => reasons.why_left(plan, left, unit)),
-    stretches(plan, unit),
-    balance(plan.trip.burn, load_of(plan.trip, plan.placements), unit),
-  ]
-
-  join_sections(sections)
-}
-
 // The title of a sheet with no plan, and its reason for leaving each container.
 fn no_plan_words(outcome: Outcome) -> (Str, Str) {
   require outcome.plan is none
@@ -93,13 +89,10 @@ fn join_sections(sections: [Text]) -> Text {
   sections.filter(section => not section.is_empty()).join("\n")
 }
 
-fn summary(plan: Plan, conclusion: Str, unit: Unit) -> Text {
+fn summary(plan: Plan, unit: Unit) -> Text {
   total = plan.trip.containers.size.with_noun("container", "containers")
   cargo = unit.weight_text(cargo_kg(plan.placements))
-  "Load plan for {plan.trip.flight} on {plan.trip.aircraft}\n"
-    + "Loaded {plan.placements.size} of {total}, {cargo}. {conclusion}\n"
-    + closed_line(plan.trip)
-    + closed_floor_warnings(plan)
+  "Loaded {plan.placements.size} of {total}, {cargo}."
 }
 
 fn closed_line(trip: Trip) -> Text {
@@ -140,11 +133,9 @@ fn placements(plan: Plan, unit: Unit) -> Text {
     ])
   })
 
-  columns(
-    ["Position", "Container"] + detail_titles(has_instructions),
-    ["Arm mm", "Weight {unit.symbol}", "Limit {unit.symbol}", "Margin {unit.symbol}"],
-    rows,
-  )
+  columns = of_words(["Position", "Container"] + detail_titles(has_instructions))
+    + of_numbers(["Arm mm", "Weight {unit.symbol}", "Limit {unit.symbol}", "Margin {unit.symbol}"])
+  tabulate(columns, rows)
 }
 
 fn left_behind(
@@ -153,16 +144,16 @@ fn left_behind(
   unit: Unit,
   why: fn(Container) -> Text,
 ) -> Text {
-  if containers.is_empty() { return "" }
   has_instructions = trip.has_instructions()
-  word_titles = ["Left behind"] + detail_titles(has_instructions)
-  var rows: List<List<Text>> = [word_titles + ["Weight {unit.symbol}", "Why"]]
-  for container in containers {
+  rows = containers.map(container => {
     words = [container.id] + details(container, has_instructions)
-    rows.push(words + [unit.nearest(container.weight_kg).with_commas(), why(container)])
-  }
+    words + [unit.nearest(container.weight_kg).with_commas(), why(container)]
+  })
 
-  unicode.format_table(rows, word_titles.map(_ => Align.left) + [Align.right, Align.left])
+  columns = of_words(["Left behind"] + detail_titles(has_instructions))
+    + of_numbers(["Weight {unit.symbol}"])
+    + of_words(["Why"])
+  tabulate(columns, rows)
 }
 
 // The columns that follow a container's id, in both tables.
@@ -194,22 +185,20 @@ fn stretches(plan: Plan, unit: Unit) -> Text {
     )
   })
 
-  columns(
-    ["Stretch"],
-    ["From mm", "To mm", "Cargo {unit.symbol}", "Limit {unit.symbol}", "Margin {unit.symbol}"],
-    rows,
-  )
+  columns = of_words(["Stretch"])
+    + of_numbers(["From mm", "To mm"])
+    + of_numbers(["Cargo {unit.symbol}", "Limit {unit.symbol}", "Margin {unit.symbol}"])
+  tabulate(columns, rows)
 }
 
 fn balance(burn: Burn, load: Load, unit: Unit) -> Text {
-  var text = columns(
-    ["Balance"],
-    ["Fuel {unit.symbol}", "Total {unit.symbol}", "CG mm", "Forward margin mm", "Aft margin mm"],
-    [
-      balance_row("Takeoff", burn, load, burn.takeoff_kg, unit),
-      balance_row("Landing", burn, load, burn.landing_kg, unit),
-    ],
-  )
+  columns = of_words(["Balance"])
+    + of_numbers(["Fuel {unit.symbol}", "Total {unit.symbol}"])
+    + of_numbers(["CG mm", "Forward margin mm", "Aft margin mm"])
+  var text = tabulate(columns, [
+    balance_row("Takeoff", burn, load, burn.takeoff_kg, unit),
+    balance_row("Landing", burn, load, burn.landing_kg, unit),
+  ])
 
   text.add("\nThe center of gravity stays inside the envelope from takeoff to landing.\n")
   for direction in Direction.all {
@@ -253,9 +242,17 @@ fn row(words: [Text], numbers: [Int]) -> List<Text> {
   words + numbers.map(number => number.with_commas())
 }
 
-// Words are aligned left and numbers right. A table with no rows is left out.
-fn columns(word_titles: [Text], number_titles: [Text], rows: [List<Text>]) -> Text {
+type Column { title: Text, align: Align }
+
+fn of_words(titles: [Text]) -> List<Column> { titles.map(title => Column { title, align: :left }) }
+
+fn of_numbers(titles: [Text]) -> List<Column> {
+  titles.map(title => Column { title, align: :right })
+}
+
+// A table with no rows is left out.
+fn tabulate(columns: [Column], take rows: List<List<Text>>) -> Text {
   if rows.is_empty() { return "" }
-  alignments = word_titles.map(_ => Align.left) + number_titles.map(_ => Align.right)
-  unicode.format_table([word_titles + number_titles] + rows, alignments)
+  rows.insert(0, columns.map(column => column.title))
+  unicode.format_table(rows, columns.map(column => column.align))
 }
