@@ -34,6 +34,7 @@ pub spec fn completes(rival: [Size?], trip: Trip, places: [Size?], containers: [
 pub fn Arrangements.collect(edit self, edit draft: Draft, containers: [Size]) -> Bool {
   require every i in containers.first_items(1) { draft.places[i] is none }
   claim draft.trip == old draft.trip and draft.places == old draft.places
+  claim draft.choices == old draft.choices
 
   // Whatever is noted has just the draft's cargo and these containers.
   spec worth = (old draft).score.worth() + total_of((old draft).trip, containers, :worth)
@@ -59,15 +60,17 @@ pub fn Arrangements.collect(edit self, edit draft: Draft, containers: [Size]) ->
     return @by_moment.size < @max_count
   }
 
-  choices = copy draft.choices[container]
+  // The choices are read by index, since copying them at each step would slow the walk.
+  choice_count = draft.choices[container].size
+  spec choices = draft.choices[container]
   prove every rival: List<Size?> {
     if completes(rival, trip, places, containers) {
       rival[container] is some(at) and choices.has(at) and draft.is_free(at)
     }
   }
 
-  for n, position in choices {
-    invariant draft.trip == trip and draft.places == places
+  for n in 0..choice_count {
+    invariant draft.trip == trip and draft.places == places and draft.choices == old draft.choices
     invariant if are_worth(trip, old @by_moment, worth) { are_worth(trip, @by_moment, worth) }
     invariant @by_moment.size >= old @by_moment.size
     invariant every rival: List<Size?> {
@@ -78,6 +81,7 @@ pub fn Arrangements.collect(edit self, edit draft: Draft, containers: [Size]) ->
 
     if @steps_left <= 0 { return false }
     @steps_left -= 1
+    position = draft.choices[container][n]
     if not draft.is_free(position) { continue }
     proof loading.total_after_move(trip, places, container, position, :worth)
     draft.put(container, position)

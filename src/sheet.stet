@@ -80,13 +80,18 @@ fn no_plan_words(outcome: Outcome) -> (Str, Str) {
 fn for_no_plan(outcome: Outcome, unit: Unit) -> Text {
   (trip, (title, why)) = (outcome.trip, no_plan_words(outcome))
   var heading = "{title} for {trip.flight} on {trip.aircraft}\n"
-  for cause in outcome.causes { heading.add("{reasons.why_no_plan(cause, unit)}\n") }
+  for cause in outcome.causes {
+    heading.add(reasons.why_no_plan(cause, unit))
+    heading.push('\n')
+  }
+
   heading.add("{verdict(outcome)}\n")
   join_sections([heading, left_behind(trip, trip.containers, unit, _ => why)])
 }
 
-fn join_sections(sections: [Text]) -> Text {
-  sections.filter(section => not section.is_empty()).join("\n")
+fn join_sections(take sections: List<Text>) -> Text {
+  sections.retain(section => not section.is_empty())
+  sections.join("\n")
 }
 
 fn summary(plan: Plan, unit: Unit) -> Text {
