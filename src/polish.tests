@@ -1,23 +1,15 @@
 import random
 import ./model
-import ./samples { box, burn_of, chart, random_chart, random_trip }
-import ./trip { Container, EmptyAircraft, Position, Trip }
+import ./samples { box, chart, open_trip, random_chart, random_trip }
+import ./trip { EmptyAircraft }
 
 test "of equally heavy loadings, the better balanced one is chosen" {
-  trip = Trip {
-    aircraft: "A",
-    flight: "F",
-    empty: EmptyAircraft { weight_kg: 150, cg_mm: 0 },
-    positions: [-300, 200].map(arm_mm => Position {
-      name: "{arm_mm}",
-      arm_mm,
-      max_kg: 50,
-      sizes: ["S"],
-    }),
-    stretches: [],
-    burn: burn_of(chart(box, [(0, 0), (10, 0)], 10, 0)),
-    containers: [30, 20].map(weight_kg => Container { id: "{weight_kg}", size: "S", weight_kg }),
-  }
+  trip = open_trip(
+    chart(box, [(0, 0), (10, 0)], 10, 0),
+    EmptyAircraft { weight_kg: 150, cg_mm: 0 },
+    arms_mm: [-300, 200],
+    weights_kg: [30, 20],
+  )
 
   var draft = Draft.new(trip)
   score = draft.top_score

@@ -1,12 +1,9 @@
 import ./input
-import ./samples { feeder, feeder_flight }
+import ./samples { feeder, feeder_flight, feeder_plan }
 
 // Why the container `id` is left out of this loading, given as each container's position or "-".
 fn why(id: Str, names: Str, aircraft: Str = feeder) -> Text {
-  trip = input.read_trip(aircraft, feeder_flight)
-  places: List<Size?> =
-    names.words().map(name => trip.positions.find_where(position => position.name == name))
-  plan = Plan.checked(trip, places) else panic("the loading is safe")
+  plan = feeder_plan(names, aircraft) else panic("the loading is safe")
   why_left(
     plan,
     plan.left_behind.first_where(container => container.id == id) else panic("it's left"),

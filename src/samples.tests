@@ -3,7 +3,9 @@ import random
 import ./balance { Burn, Load }
 import ./envelope { Corner, Envelope }
 import ./fuel
+import ./input
 import ./model { Chart }
+import ./plan { Plan }
 import ./trip { Container, EmptyAircraft, Position, Stretch, Trip }
 
 pub const box: List<(Int, Int)> = [(100, -100), (300, -100), (300, 100), (100, 100)]
@@ -45,6 +47,33 @@ pub fn random_chart(edit rng: random.Rng) -> Chart? {
 
 pub const feeder: Str = embed "../examples/feeder.json"
 pub const feeder_flight: Str = embed "../examples/feeder-flight.json"
+
+// Checks a loading of the example flight, given as each container's position or "-".
+pub fn feeder_plan(names: Str, aircraft: Str = feeder, flight: Str = feeder_flight) -> Plan? {
+  trip = input.read_trip(aircraft, flight)
+  Plan.checked(
+    trip,
+    names.words().map(name => trip.positions.find_where(position => position.name == name)),
+  )
+}
+
+// A trip with no stretches or overlaps, in which every container fits every position.
+pub fn open_trip(made: Chart, empty: EmptyAircraft, arms_mm: [Int], weights_kg: [Int]) -> Trip {
+  max_kg = weights_kg.max() else panic("there's a container")
+  Trip {
+    aircraft: "A",
+    flight: "F",
+    empty,
+    positions: List.filled_by(arms_mm.size, i => {
+      Position { name: "P{i}", arm_mm: arms_mm[i], max_kg, sizes: ["S"] }
+    }),
+    stretches: [],
+    burn: burn_of(made),
+    containers: List.filled_by(weights_kg.size, i => {
+      Container { id: "C{i}", size: "S", weight_kg: weights_kg[i] }
+    }),
+  }
+}
 
 // A trip that's small enough to try every loading of, in which each rule often matters.
 pub fn random_trip(edit rng: random.Rng, made: Chart) -> Trip {

@@ -6,8 +6,8 @@ import ./input
 import ./margins { margin_mm }
 import ./model { Chart }
 import ./plan { cargo_kg, load_of }
-import ./samples { burn_of, chart, feeder, feeder_flight, instructed, random_chart, random_trip }
-import ./trip { Container, EmptyAircraft, Position }
+import ./samples { chart, feeder, feeder_flight, instructed, open_trip, random_chart, random_trip }
+import ./trip { Container, EmptyAircraft }
 
 fn Outcome.cargo_kg(self) -> Int? { @plan.map(plan => cargo_kg(plan.placements)) }
 
@@ -211,20 +211,12 @@ test "no plan of a small flight is as good and better balanced" {
 test "the hardest small flight is settled at the least effort" {
   set_time_limit(120s)
   outline = [(9000, 4000), (20_000, 4000), (20_000, 4400), (9000, 4400)]
-  trip = Trip {
-    aircraft: "A",
-    flight: "F",
-    empty: EmptyAircraft { weight_kg: 10_000, cg_mm: 9000 },
-    positions: List.filled_by(7, i => Position {
-      name: "P{i}",
-      arm_mm: 1000 * i,
-      max_kg: 200,
-      sizes: ["S"],
-    }),
-    stretches: [],
-    burn: burn_of(chart(outline, [(0, 5000), (1000, 5000)], 1000, 0)),
-    containers: List.filled_by(10, i => Container { id: "C{i}", size: "S", weight_kg: 100 + i }),
-  }
+  trip = open_trip(
+    chart(outline, [(0, 5000), (1000, 5000)], 1000, 0),
+    EmptyAircraft { weight_kg: 10_000, cg_mm: 9000 },
+    arms_mm: List.filled_by(7, i => 1000 * i),
+    weights_kg: List.filled_by(10, i => 100 + i),
+  )
 
   outcome = find_plan(trip, Budget.for_effort(1))
   expect outcome.is_final and outcome.plan is none
