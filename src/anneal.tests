@@ -1,3 +1,4 @@
+import ./brute_force
 import ./geometry
 import ./model
 import ./samples { burn_of, chart, instructed, random_chart, random_trip }
@@ -152,7 +153,7 @@ test "annealing alone finds the best plan of a small flight with instructions" {
   for _ in 0..3000 {
     made = random_chart(edit rng) else continue
     trip = instructed(edit rng, random_trip(edit rng, made))
-    expect best_merit(trip, 12, 500) == geometry.best_merit(made, trip)
+    expect best_merit(trip, 12, 500) == brute_force.best_merit(made, trip)
   }
 }
 

@@ -3,32 +3,9 @@
 // of the program's code.
 import ./envelope { Corner }
 import ./model { Chart, Point }
-import ./trip { Trip }
 
 // Fuel is counted here in parts of a kilogram. With many more, the sums wouldn't fit in 128 bits.
 pub const parts_per_kg = 4096
-
-// Tries every way to place the containers. Returns none if no way is safe.
-pub fn most_cargo_kg(chart: Chart, trip: Trip) -> Int? {
-  loads = model.every_load(trip).keys().sorted()
-  heaviest = try loads.last_where(((kg, moment)) => stays_inside(chart, kg, moment))
-  heaviest.0 - trip.empty.weight_kg
-}
-
-// Likewise, but returns the best loading's `model.merit`.
-pub fn best_merit(chart: Chart, trip: Trip) -> List<Int>? {
-  loadings = model.every_loading(trip).map(places => (model.merit(trip, places), places))
-  best = try loadings
-    .sorted_by(loading => loading.0[..])
-    .last_where(((_, places)) => allows(chart, trip, places))
-  best.0
-}
-
-// Whether this loading may fly.
-pub fn allows(chart: Chart, trip: Trip, places: [Int?]) -> Bool {
-  (kg, moment) = model.weigh(trip, places) else return false
-  model.follows_instructions(trip, places) and stays_inside(chart, kg, moment)
-}
 
 // Whether the aircraft stays inside the outline for the whole burn.
 pub fn stays_inside(chart: Chart, kg: Int, moment: Int) -> Bool {

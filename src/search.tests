@@ -1,5 +1,6 @@
 import random
 import ./balance { Load }
+import ./brute_force
 import ./full_size { Scale, drawn_flight }
 import ./geometry
 import ./input
@@ -82,7 +83,7 @@ test "with six to ten containers at full size, an answer is final only if it's t
   for _ in 0..200 {
     made = scale.chart(edit rng, rng.below(5))
     trip = scale.trip(edit rng, made, rng.between(5, 7), rng.between(6, 10))
-    most_kg = geometry.most_cargo_kg(made, trip)
+    most_kg = brute_force.most_cargo_kg(made, trip)
 
     ample = find_plan(trip, Budget.for_effort(1))
     expect ample.is_final and ample.cargo_kg() == most_kg
@@ -114,11 +115,11 @@ test "with instructions, a small flight gets the best plan, or there's none" {
     (made, plain) = drawn_flight(edit rng)
     trip = instructed(edit rng, plain)
     outcome = find_plan(trip, Budget.for_effort(1))
-    expect outcome.is_final and outcome.merit() == geometry.best_merit(made, trip)
+    expect outcome.is_final and outcome.merit() == brute_force.best_merit(made, trip)
 
     if outcome.plan is some(plan) {
-      expect geometry.allows(made, trip, places_of(plan))
-      if outcome.cargo_kg() != geometry.most_cargo_kg(made, plain) { lighter += 1 }
+      expect brute_force.allows(made, trip, places_of(plan))
+      if outcome.cargo_kg() != brute_force.most_cargo_kg(made, plain) { lighter += 1 }
     } else {
       impossible += 1
     }
@@ -132,7 +133,7 @@ test "with instructions, a search that's cut short is final only if it's right" 
   for _ in 0..4000 {
     (made, plain) = drawn_flight(edit rng)
     trip = instructed(edit rng, plain)
-    best_merit = geometry.best_merit(made, trip)
+    best_merit = brute_force.best_merit(made, trip)
     for exhaustive_steps in [0, 1, 2, 3, 5, 8, 13, 30, 100, 300] {
       budget = Budget { rounds: rng.below(2), steps_per_round: rng.below(4), exhaustive_steps }
       outcome = find_plan(trip, budget)
@@ -166,7 +167,7 @@ test "however short the search, nothing is left that could take a less urgent co
 
         var exchanged = copy places
         exchanged.swap(i, j)
-        expect not geometry.allows(made, trip, exchanged)
+        expect not brute_force.allows(made, trip, exchanged)
         pairs += 1
       }
     }

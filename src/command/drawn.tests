@@ -4,8 +4,8 @@ import server/scenarios { CommandResult }
 import ../audit { Audit }
 import ../audit_pounds { in_pounds }
 import ../audit_reasons { check_no_plan, check_reasons }
+import ../brute_force
 import ../full_size { drawn_flight }
-import ../geometry
 import ../model { Chart }
 import ../trip { Stretch, Trip }
 import ./files { Aircraft, Cargo, Flight, run_on }
@@ -70,7 +70,7 @@ test "from drawn files, the sheet is true and its plan is the heaviest" with sce
   (made, trip) = accepted_flight(edit rng)
   run = run_drawn(made, trip)
   printed = Audit.new(made, trip, run.stdout)
-  if geometry.most_cargo_kg(made, trip) is some(most_kg) {
+  if brute_force.most_cargo_kg(made, trip) is some(most_kg) {
     expect printed.kg == trip.empty.weight_kg + most_kg
     printed.check_weights()
     printed.check_balance()
