@@ -1,5 +1,5 @@
 import random
-import ./audit { Audit }
+import ./audit { Audit, rows }
 import ./audit_pounds { in_pounds }
 import ./audit_reasons { check_no_plan, check_reasons }
 import ./full_size { Scale, drawn_flight }
@@ -7,14 +7,15 @@ import ./model
 import ./samples { instructed, random_chart, random_trip }
 import ./search { Budget }
 
-// Returns the first words of each line in the table whose heading starts with `title`.
-fn first_words(sheet: Str, title: Str, count: Size) -> List<Text> {
-  lines = sheet.lines()
-  heading = lines.find_where(line => line.starts_with(title)) else return []
-  rows = lines[heading + 1..]
-  rows[..rows.find_where(line => line.is_empty()) else rows.size].map(
-    line => line.words().list().first_items(count).join(" ")
-  )
+// A search that's often cut short, since that has to give a true sheet too.
+fn short_search(edit rng: random.Rng, trip: Trip, max_steps: Int = 400) -> Outcome {
+  budget = Budget {
+    rounds: 1,
+    steps_per_round: rng.below(9),
+    exhaustive_steps: rng.below(max_steps),
+  }
+
+  search.find_plan(trip, budget)
 }
 
 test "every sheet names each container once, in its position or as left behind" (seed: u32) {
@@ -22,22 +23,18 @@ test "every sheet names each container once, in its position or as left behind" 
   for _ in 0..20 {
     made = random_chart(edit rng) else continue
     trip = random_trip(edit rng, made)
-
-    // A search that's cut short has to give a whole sheet too.
-    budget = Budget { rounds: 1, steps_per_round: rng.below(9), exhaustive_steps: rng.below(400) }
-    outcome = search.find_plan(trip, budget)
+    outcome = short_search(edit rng, trip)
+    sheet = for_outcome(outcome, :kilograms)
+    left = rows(sheet, "Left behind").map(row => row[0])
     plan = outcome.plan else {
-      expect first_words(for_outcome(outcome, :kilograms), "Left behind", 1)
-        == trip.containers.map(container => "{container.id}")
-      expect for_outcome(outcome, :kilograms).contains("No loading keeps") == outcome.is_final
+      expect left == trip.containers.map(container => "{container.id}")
+      expect sheet.contains("No loading keeps") == outcome.is_final
       continue
     }
 
-    sheet = for_outcome(outcome, :kilograms)
-    expect first_words(sheet, "Position", 2).sorted()
+    expect rows(sheet, "Position").map(row => row[..2].join(" ")).sorted()
       == plan.placements.map(placed => "{placed.position.name} {placed.container.id}").sorted()
-    expect first_words(sheet, "Left behind", 1)
-      == plan.left_behind.map(container => "{container.id}")
+    expect left == plan.left_behind.map(container => "{container.id}")
     expect sheet.contains("No safe plan carries more")
       == (outcome.is_final and not plan.left_behind.is_empty())
   }
@@ -47,8 +44,7 @@ test "every figure on the sheet is right" (seed: u32) {
   var rng = random.new(seed)
   for _ in 0..40 {
     (made, trip) = drawn_flight(edit rng)
-    budget = Budget { rounds: 1, steps_per_round: rng.below(9), exhaustive_steps: rng.below(400) }
-    outcome = search.find_plan(trip, budget)
+    outcome = short_search(edit rng, trip)
     if outcome.plan is none { continue }
     printed = Audit.new(made, trip, for_outcome(outcome, :kilograms))
     printed.check_weights()
@@ -60,8 +56,7 @@ test "every reason on the sheet is true" {
   var rng = random.new(10), reasons = Map<Text, Int>(), causes = Map<Text, Int>()
   for _ in 0..6000 {
     (made, trip) = drawn_flight(edit rng)
-    budget = Budget { rounds: 1, steps_per_round: rng.below(9), exhaustive_steps: rng.below(400) }
-    outcome = search.find_plan(trip, budget)
+    outcome = short_search(edit rng, trip)
     if outcome.plan is not none {
       printed = Audit.new(made, trip, for_outcome(outcome, :kilograms))
       for kind in check_reasons(printed) { reasons.increment(kind) }
@@ -86,8 +81,7 @@ test "with instructions, every line of the sheet is true" {
     trip = instructed(edit rng, plain)
     if not model.has_instructions(trip) { continue }
 
-    budget = Budget { rounds: 1, steps_per_round: rng.below(9), exhaustive_steps: rng.below(20) }
-    outcome = search.find_plan(trip, budget)
+    outcome = short_search(edit rng, trip, max_steps: 20)
     printed = Audit.new(made, trip, for_outcome(outcome, :kilograms))
     if outcome.plan is not none {
       printed.check_weights()
@@ -174,8 +168,7 @@ test "a sheet in pounds is the sheet in kilograms, with each figure converted" {
   for _ in 0..4000 {
     (_, plain) = drawn_flight(edit rng)
     trip = if rng.chance(0.5) { instructed(edit rng, plain) } else { plain }
-    budget = Budget { rounds: 1, steps_per_round: rng.below(9), exhaustive_steps: rng.below(400) }
-    outcome = search.find_plan(trip, budget)
+    outcome = short_search(edit rng, trip)
     sheet = for_outcome(outcome, :pounds)
     expect sheet == in_pounds(for_outcome(outcome, :kilograms)) and not sheet.contains("kg")
     for phrase in phrases {
