@@ -4,34 +4,68 @@ import ./geometry { stays_inside, strays }
 import ./model
 import ./trip { Container, Position, Trip }
 
-// Returns each reason's last word, so that a test can tell which kinds it has seen.
-pub fn check_reasons(printed: Audit) -> List<Text> {
+// The kinds of reason and of cause, so that a test can tell which ones it has seen.
+pub type ReasonKind =
+  | unknown_size
+  | too_heavy_for_size
+  | all_filled
+  | all_closed_or_filled
+  | overloads(stretch: Text)
+  | over_highest_weight
+  | too_far_forward
+  | too_far_aft
+
+pub type CauseKind =
+  | closed
+  | wrong_size
+  | too_weak
+  | taken
+  | overload
+  | nowhere
+  | no_room
+  | too_heavy
+  | too_light
+  | too_far_forward
+  | too_far_aft
+
+// Returns each reason's kind. One with several obstacles counts as its last.
+pub fn check_reasons(printed: Audit) -> List<ReasonKind> {
   rows(printed.sheet, "Left behind").map(row => {
     container =
       printed.trip.containers.first_where(left => left.id == row[0]) else panic("no such id")
-    reason = row[row.size - 1]
-    check_reason(printed, container, reason)
-    reason.split(' ').map(word => "{word}").last() else panic("there's a reason")
+    check_reason(printed, container, row[row.size - 1])
   })
 }
 
-fn check_reason(printed: Audit, container: Container, reason: Str) {
+fn check_reason(printed: Audit, container: Container, reason: Str) -> ReasonKind {
   sized = printed.trip.positions.filter(position => position.sizes.has(container.size))
   strong = sized.filter(position => position.max_kg >= container.weight_kg)
   open = strong.filter(position => not printed.trip.closed_positions.has(position.name))
   free = open.filter(position => is_free(printed, position))
   if sized.is_empty() {
     expect reason == "no position accepts this size"
+    :unknown_size
   } else if strong.is_empty() {
     most_kg = sized.map(position => position.max_kg).max() else panic("there's a position")
     expect reason == "positions for this size take at most {most_kg.with_commas()} kg"
+    :too_heavy_for_size
   } else if free.is_empty() and open != strong {
     expect reason == "every position that could take it is closed, filled or overlapped"
+    :all_closed_or_filled
   } else if free.is_empty() {
     expect reason == "every position that could take it is filled or overlapped"
+    :all_filled
   } else {
     check_obstacles(printed, container, free, reason)
+    last_obstacle(reason)
   }
+}
+
+fn last_obstacle(reason: Str) -> ReasonKind {
+  obstacle = reason.split_text(" it would ").last() else panic("there's an obstacle")
+  if obstacle.strip_prefix("overload stretch ") is some(name) { return :overloads(name) }
+  if obstacle.starts_with("put takeoff ") { return :over_highest_weight }
+  if obstacle.ends_with("too far aft") { :too_far_aft } else { :too_far_forward }
 }
 
 fn is_free(printed: Audit, position: Position) -> Bool {
@@ -91,8 +125,8 @@ fn is_true(printed: Audit, container: Container, position: Position, obstacle: S
   })
 }
 
-// Checks a sheet with no plan. Returns a word for each kind of cause that it gives.
-pub fn check_no_plan(printed: Audit) -> List<Text> {
+// Checks a sheet with no plan. Returns the kind of each cause that it gives.
+pub fn check_no_plan(printed: Audit) -> List<CauseKind> {
   gave_up = printed.sheet.contains("More --effort might")
   expect printed.sheet.starts_with(if gave_up { "NO PLAN FOUND for " } else { "NO SAFE PLAN for " })
   why: Text = if gave_up { "no plan was found" } else { "there is no plan" }
@@ -114,7 +148,7 @@ pub fn check_no_plan(printed: Audit) -> List<Text> {
   var kinds = conflicts.map(((kind, _)) => kind)
   if conflicts.is_empty() and not model.has_room(printed.trip) {
     expect causes == ["There isn't room for all the containers that must fly."]
-    kinds.push("room")
+    kinds.push(:no_room)
   } else if stays_inside(printed.chart, kg, moment) {
     expect model.has_instructions(printed.trip) and causes == conflicts.map(((_, line)) => line)
   } else {
@@ -127,22 +161,22 @@ pub fn check_no_plan(printed: Audit) -> List<Text> {
 }
 
 // Returns the kind and the line of each cause that doesn't involve the envelope, in order.
-fn conflicts_in(trip: Trip, fixed: [(Container, Position)]) -> List<(Text, Text)> {
-  var found = List<(Text, Text)>()
+fn conflicts_in(trip: Trip, fixed: [(Container, Position)]) -> List<(CauseKind, Text)> {
+  var found = List<(CauseKind, Text)>()
   for i, (container, position) in fixed {
-    var faults = List<(Text, Text)>()
-    if trip.closed_positions.has(position.name) { faults.push(("closed", "is closed")) }
+    var faults = List<(CauseKind, Text)>()
+    if trip.closed_positions.has(position.name) { faults.push((:closed, "is closed")) }
     if not position.sizes.has(container.size) {
-      faults.push(("unsized", "doesn't accept its size"))
+      faults.push((:wrong_size, "doesn't accept its size"))
     }
 
     if position.max_kg < container.weight_kg {
-      faults.push(("weak", "takes at most {position.max_kg.with_commas()} kg"))
+      faults.push((:too_weak, "takes at most {position.max_kg.with_commas()} kg"))
     }
 
     for (other, at) in fixed[..i] {
       if at == position or at.overlaps.has(position.name) or position.overlaps.has(at.name) {
-        faults.push(("taken", "is filled or overlapped by {other.id}"))
+        faults.push((:taken, "is filled or overlapped by {other.id}"))
       }
     }
 
@@ -155,39 +189,39 @@ fn conflicts_in(trip: Trip, fixed: [(Container, Position)]) -> List<(Text, Text)
     kg = inside.sum(((container, _)) => container.weight_kg)
     if kg <= stretch.max_kg { continue }
     by_kg = (kg - stretch.max_kg).with_commas()
-    found.push(("overload", "The fixed containers overload stretch {stretch.name} by {by_kg} kg."))
+    found.push((:overload, "The fixed containers overload stretch {stretch.name} by {by_kg} kg."))
   }
 
   for container in trip.containers.filter(listed => listed.must_fly and listed.position is none) {
     takers =
       trip.positions.filter(at => at.sizes.has(container.size) and at.max_kg >= container.weight_kg)
     if takers.all(at => trip.closed_positions.has(at.name)) {
-      found.push(("nowhere", "No open position accepts {container.id}, which must fly."))
+      found.push((:nowhere, "No open position accepts {container.id}, which must fly."))
     }
   }
 
   found
 }
 
-fn check_breach(printed: Audit, words: [Text], kg: Int, moment: Int) -> Text {
+fn check_breach(printed: Audit, words: [Text], kg: Int, moment: Int) -> CauseKind {
   chart = printed.chart
   lowest_kg = chart.outline.map(corner => corner.weight_kg).min() else panic("there are corners")
   match words[0][..] {
     "takeoff" => {
       over_kg = kg + chart.takeoff_kg - printed.highest_kg()
       expect over_kg > 0 and number(words[3]) == over_kg
+      :too_heavy
     }
     "landing" => {
       under_kg = lowest_kg - kg - chart.landing_kg
       expect under_kg > 0 and number(words[2]) == under_kg
+      :too_light
     }
     else => {
       expect words[7] == "forward" or words[7] == "aft"
       sign = if words[7] == "aft" { 1 } else { -1 }
       expect strays(around(chart, number(words[10])), kg, moment, sign)
-      return words[7]
+      if sign > 0 { :too_far_aft } else { :too_far_forward }
     }
   }
-
-  words[0]
 }

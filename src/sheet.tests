@@ -1,7 +1,7 @@
 import random
 import ./audit { Audit, rows }
 import ./audit_pounds { in_pounds }
-import ./audit_reasons { check_no_plan, check_reasons }
+import ./audit_reasons { CauseKind, ReasonKind, check_no_plan, check_reasons }
 import ./full_size { Scale, drawn_flight }
 import ./model
 import ./samples { instructed, random_chart, random_trip }
@@ -17,6 +17,26 @@ fn short_search(edit rng: random.Rng, trip: Trip, max_steps: Int = 400) -> Outco
 
   search.find_plan(trip, budget)
 }
+
+// Returns those of the wanted kinds that weren't seen more than `times`, so that a failure names
+// them.
+fn scarce<T: Equal + Copy>(wanted: [T], seen: [T], times: Int) -> List<T> {
+  wanted.filter(kind => seen.count(other => other == kind) <= times)
+}
+
+// What a sheet can say of a flight with no instructions.
+const plain_reasons: List<ReasonKind> = [
+  :unknown_size,
+  :too_heavy_for_size,
+  :all_filled,
+  :overloads("Z0"),
+  :overloads("Z1"),
+  :over_highest_weight,
+  :too_far_forward,
+  :too_far_aft,
+]
+
+const plain_causes: List<CauseKind> = [:too_heavy, :too_light, :too_far_forward, :too_far_aft]
 
 test "every sheet names each container once, in its position or as left behind" (seed: u32) {
   var rng = random.new(seed)
@@ -53,29 +73,34 @@ test "every figure on the sheet is right" (seed: u32) {
 }
 
 test "every reason on the sheet is true" {
-  var rng = random.new(10), reasons = Map<Text, Int>(), causes = Map<Text, Int>()
+  var rng = random.new(10), reasons = List<ReasonKind>(), causes = List<CauseKind>()
   for _ in 0..6000 {
     (made, trip) = drawn_flight(edit rng)
     outcome = short_search(edit rng, trip)
+    printed = Audit.new(made, trip, for_outcome(outcome, :kilograms))
     if outcome.plan is not none {
-      printed = Audit.new(made, trip, for_outcome(outcome, :kilograms))
-      for kind in check_reasons(printed) { reasons.increment(kind) }
+      reasons.append(check_reasons(printed))
     } else {
-      for kind in check_no_plan(Audit.new(made, trip, for_outcome(outcome, :kilograms))) {
-        causes.increment(kind)
-      }
+      causes.append(check_no_plan(printed))
     }
   }
 
-  for kind in ["size", "kg", "overlapped", "Z0", "Z1", "weight", "forward", "aft"] {
-    expect (reasons.get(kind) else 0) > 50
-  }
+  expect scarce(plain_reasons, reasons, 50) == []
+  expect scarce(plain_causes, causes, 50) == []
+}
 
-  for kind in ["takeoff", "landing", "forward", "aft"] { expect (causes.get(kind) else 0) > 50 }
+// What a sheet with instructions may conclude.
+table Verdict  | sentence: Str {
+  all_loaded   | "Nothing is left behind."
+  best         | "No safe plan follows the instructions better."
+  perhaps_best | "More --effort might find a better plan."
+  no_plan      | "No safe plan follows the instructions."
+  gave_up      | "The search found no safe plan that follows the instructions. More --effort might."
 }
 
 test "with instructions, every line of the sheet is true" {
-  var rng = random.new(14), seen = Map<Text, Int>()
+  var rng = random.new(14)
+  var reasons = List<ReasonKind>(), causes = List<CauseKind>(), verdicts = List<Verdict>()
   for _ in 0..6000 {
     (made, plain) = drawn_flight(edit rng)
     trip = instructed(edit rng, plain)
@@ -86,25 +111,26 @@ test "with instructions, every line of the sheet is true" {
     if outcome.plan is not none {
       printed.check_weights()
       printed.check_balance()
-      for kind in check_reasons(printed) { seen.increment(kind) }
+      reasons.append(check_reasons(printed))
     } else {
-      for kind in check_no_plan(printed) { seen.increment(kind) }
+      causes.append(check_no_plan(printed))
     }
 
-    said = match outcome.plan {
-      some(plan) if plan.left_behind.is_empty() => "Nothing is left behind."
-      some(_) if outcome.is_final => "No safe plan follows the instructions better."
-      some(_) => "More --effort might find a better plan."
-      none if outcome.is_final => "No safe plan follows the instructions."
-      none => "The search found no safe plan that follows the instructions. More --effort might."
+    said: Verdict = match outcome.plan {
+      some(plan) if plan.left_behind.is_empty() => :all_loaded
+      some(_) if outcome.is_final => :best
+      some(_) => :perhaps_best
+      none if outcome.is_final => :no_plan
+      none => :gave_up
     }
 
-    expect printed.sheet.contains("{said}\n")
-    seen.increment(said)
+    expect printed.sheet.contains("{said.sentence}\n")
+    verdicts.push(said)
   }
 
-  // There are five verdicts, nine kinds of reason and eleven causes, of which two words are shared.
-  expect seen.size == 23 and seen.all((_, count) => count > 10)
+  expect scarce(plain_reasons + [:all_closed_or_filled, :overloads("Z2")], reasons, 10) == []
+  expect scarce(CauseKind.all, causes, 10) == []
+  expect scarce(Verdict.all, verdicts, 10) == []
 }
 
 test "each container that's over closed floor is announced, in order" {
@@ -140,7 +166,7 @@ test "a small flight is told that there isn't room just when there isn't" {
     outcome = search.find_plan(trip, Budget.for_effort(1))
     if outcome.plan is not none { continue }
     kinds = check_no_plan(Audit.new(made, trip, for_outcome(outcome, :kilograms)))
-    if kinds.has("room") { crowded += 1 }
+    if kinds.has(:no_room) { crowded += 1 }
     if model.has_room(trip) { roomy += 1 }
   }
 
@@ -149,7 +175,7 @@ test "a small flight is told that there isn't room just when there isn't" {
 
 test "a sheet in pounds is the sheet in kilograms, with each figure converted" {
   // There's one of these for each sentence or reason that has a weight.
-  phrases = [
+  phrases: List<Text> = [
     "Loaded ",
     "lb of fuel aboard",
     "lb under the envelope's limit",
@@ -164,7 +190,7 @@ test "a sheet in pounds is the sheet in kilograms, with each figure converted" {
     "gravity is too far",
   ]
 
-  var rng = random.new(17), seen = Map<Text, Int>()
+  var rng = random.new(17), seen = List<Text>()
   for _ in 0..4000 {
     (_, plain) = drawn_flight(edit rng)
     trip = if rng.chance(0.5) { instructed(edit rng, plain) } else { plain }
@@ -172,9 +198,9 @@ test "a sheet in pounds is the sheet in kilograms, with each figure converted" {
     sheet = for_outcome(outcome, :pounds)
     expect sheet == in_pounds(for_outcome(outcome, :kilograms)) and not sheet.contains("kg")
     for phrase in phrases {
-      if sheet.contains(phrase) { seen.increment(phrase) }
+      if sheet.contains(phrase) { seen.push(phrase) }
     }
   }
 
-  expect seen.size == phrases.size and seen.all((_, count) => count > 10)
+  expect scarce(phrases, seen, 10) == []
 }
