@@ -156,8 +156,6 @@ pub fn Burn.stages(self, load_kg: Int) -> List<Stage> {
       }
     }
 
-    invariant @landing_kg <= from_kg and every stage in stages { @has_stage(stage, load_kg) }
-
     leg = @fuel.leg_from(from_kg)
     var to_kg = min(leg.high_kg, @takeoff_kg)
     if @envelope.next_corner_kg(load_kg + from_kg) is some(corner_kg) {

@@ -1,6 +1,5 @@
-// Finds a flight's best loading by trying them all, at any scale. It takes the structural limits
-// from the model and the balance from the geometry, and like them, calls none of the program's
-// code.
+// Finds a flight's best loading by trying them all, at any scale. The model gives the structural
+// limits and the geometry the balance. Like them, it calls none of the program's code.
 import ./geometry { stays_inside }
 import ./model { Chart }
 import ./trip { Trip }

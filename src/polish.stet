@@ -51,9 +51,6 @@ fn try_every_move(edit draft: Draft, edit best: Proposal?) -> Bool {
   loadable = draft.loadable()
   spec all_choices = draft.choices
   for n, container in loadable {
-    invariant draft.trip == trip
-      and draft.choices == all_choices
-      and is_progress(trip, old best, best)
     invariant if held_best { holds_best(draft, best) }
     invariant if held_best and not has_improved {
       draft.places == places and every left in loadable[..n] {

@@ -314,7 +314,6 @@ pub proof fn adds_at_most_worthiest(
       fitting_place_is_free(trip, fuller, places, first, at)
       filling_uses_a_position(trip, places, first, at)
       total_after_move(trip, places, first, at, :worth)
-      prove room >= 1
       adds_at_most_worthiest(trip, fuller, places.with_item_at(first, at), rest, room - 1)
     } else {
       adds_at_most_worthiest(trip, fuller, places, rest, room)

@@ -90,10 +90,7 @@ proof fn walk(f: Parabola, from: Int, to: Int, k: Int, parts: Int, room: Int, t:
 
   if t != goal {
     spec next = Fraction { top: if t < goal { t + 1 } else { t - 1 }, bottom: parts }
-    prove room > 0
     rises_slowly(f, to, parts, t, next.top, 1)
-    prove next.room_in(from, to) >= room
-    mul_monotonic(f.scaled_at(next), steepest(f, to) * parts, k)
     mul_monotonic(k * steepest(f, to) + 1, next.room_in(from, to), parts)
     walk(f, from, to, k, parts, room, next.top, goal)
   }

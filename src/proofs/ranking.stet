@@ -4,7 +4,6 @@ import ./loading { is_allowed, own_share, share_at, total }
 import ../plan { Placement, follows_instructions, may_stay_behind, placement_of, placements_of }
 import ../score { must_fly_rank, over_ranks, rank_of_priority, worth_by }
 import ../trip { Container, Trip, usual_priority }
-import ../units { max_kg }
 
 pub spec fn rank_kg(trip: Trip, places: [Size?], rank: Int) -> Int {
   total(trip, places, :kg_of_rank(rank))
@@ -88,13 +87,14 @@ pub proof fn better_is_worthier(trip: Trip, one: [Size?], other: [Size?]) {
 
   // No safe loading is heavy enough for a digit to carry.
   loading.safe_weight(trip, other)
-  prove total(trip, other, :kg) <= max_kg
 
   // Both have all that can't be left, so the priorities decide.
   prove every rank in 0..=must_fly_rank {
     rank_kg(trip, one, rank) == rank_kg(trip, other, rank)
   } by {
     carries_required(trip, one, rank)
+
+    // The prover can do without this, but a reader would miss the other half of the argument.
     carries_required(trip, other, rank)
   }
 
