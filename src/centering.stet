@@ -7,8 +7,8 @@
 import ./arrangements { Arrangements, are_worth, is_worth }
 import ./balance { Burn }
 import ./draft { Draft, Proposal }
-import ./proofs/loading { total_of }
 import ./margins { Direction, impossible_margin_mm }
+import ./proofs/loading { total_of }
 import ./score { Score }
 import ./trip { Trip }
 import ./windows { best_slack, windows_at }

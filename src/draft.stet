@@ -4,8 +4,8 @@
 part proofs/draft
 
 import ./balance { Load }
-import ./proofs/loading { is_allowed, is_loading, is_safe_loading, total }
 import ./plan { may_go }
+import ./proofs/loading { is_allowed, is_loading, is_safe_loading, total }
 import ./proofs/ranking { rank_kg, required_kg }
 import ./score { Rank, Score, rank_of }
 import ./trip { Trip }

@@ -7,10 +7,10 @@
 part proofs/polish
 
 import ./draft { Draft, Proposal, best_worth, is_progress, undoes }
-import ./trip { Trip }
 import ./proofs/loading { is_allowed, total }
-import ./score
 import ./proofs/ranking { exchanged, is_wronged, wrongs_nobody }
+import ./score
+import ./trip { Trip }
 
 // The draft has to be empty, and ends up as the best loading.
 pub fn improve(edit draft: Draft, edit best: Proposal?) {

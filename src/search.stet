@@ -7,9 +7,9 @@ import ./causes { Cause }
 import ./centering
 import ./draft { Draft, Proposal, is_progress }
 import ./exhaustive
-import ./proofs/loading { is_allowed, total }
 import ./plan { Plan, placements_of }
 import ./polish
+import ./proofs/loading { is_allowed, total }
 import ./proofs/ranking { is_better, wrongs_nobody }
 import ./trip { Trip }
 
@@ -68,7 +68,7 @@ pub fn find_plan(trip: Trip, budget: Budget) -> Outcome {
 }
 
 // The first exhaustive search gets the whole budget. It needs at most 12 million steps, so effort
-// can't change the plan.
+// can't change the plan, and only a test's budget is too short to settle it.
 fn plan_small(trip: Trip, budget: Budget) -> Outcome {
   claim result.trip == trip
 

@@ -1,9 +1,9 @@
 // The load sheet that the command prints.
 import unicode { Align }
 import ./balance { Burn, Load }
-import ./proofs/loading
 import ./margins { Direction, least_safe_fuel_kg, margin_mm, tightest_fuel_kg, weight_margin_kg }
 import ./plan { Placement, Plan, cargo_kg, cargo_kg_in, load_of }
+import ./proofs/loading
 import ./reasons
 import ./search { Outcome }
 import ./trip { Container, Trip }
